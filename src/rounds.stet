@@ -4,14 +4,25 @@ import ./versions { Version }
 // A plugin's place in the round, counted in order of arrival.
 pub type Seat = Size
 
+pub type ChangeLimit = Int where it >= 1, "has to be at least 1"
+
 pub data Member {
   name: Text,
+  max_changes: ChangeLimit,
   is_ready: Bool = false,     // It has finished waiting for others to arrive.
   last_turn: Size = 0,        // Turns count from 1.
   accepted: Version? = none,  // The text that its latest turn left unchanged.
 }
 
-pub type Outcome = published | superseded | failed(seat: Seat, reason: Text)
+// A turn that changed the text.
+pub data Change { seat: Seat, before: Version, after: Version }
+
+pub type Outcome =
+  | published
+  | superseded
+  | quarrel(first_change: Size)  // The text that this change began with has come back.
+  | unsettled(seat: Seat)        // This plugin went over its limit, and no text came back.
+  | failed(seat: Seat, reason: Text)
 
 pub type Phase = between_turns | turn(Seat) | agreed | over(Outcome)
 
@@ -19,12 +30,34 @@ pub type Round {
   pub readonly saved: Version,
   pub readonly current: Version,
   pub readonly members: List<Member> = [],
+  pub readonly changes: List<Change> = [],
   pub readonly phase: Phase = :between_turns,
   turn_count: Size = 0,
 }
   // There's a result only when every plugin has left that very text unchanged.
   claim if @phase is :agreed | :over(:published) {
     every member in @members { member.accepted == @current }
+  }
+  // The changes lead from the saved text to the current one, and each really changed something.
+  claim @current == (@changes.last()?.after else @saved)
+  claim every at, change in @changes {
+    change.before != change.after
+      and change.before == if at == 0 { @saved } else { @changes[at - 1].after }
+  }
+  // There's a quarrel exactly when earlier contents have come back, and it starts where they were.
+  claim every at, change in @changes {
+    (change.before == @current) == (@phase is :over(:quarrel(first)) and first == at)
+  }
+  claim if @phase is :over(:quarrel(first)) { first < @changes.size }
+  // No round goes on past a text that has come back.
+  claim every at, change in @changes {
+    every earlier in 0..at { @changes[earlier].before != change.before }
+  }
+  // A change is put down to the plugin whose turn it was, and is never rewritten.
+  claim every method {
+    @changes == old @changes
+      or ((old @phase) is :turn(seat)
+        and @changes == old @changes + [Change { seat, before: old @current, after: @current }])
   }
   // A round that has ended, as by a newer save, stays that way.
   claim every method {
@@ -47,11 +80,11 @@ pub fn Round.new(saved: Version) -> Round { Round { saved, current: saved } }
 
 pub fn Round.is_open(self) -> Bool { @phase is :between_turns | :turn(_) }
 
-pub fn Round.join(edit self, name: Str) -> Seat {
+pub fn Round.join(edit self, name: Str, max_changes: ChangeLimit) -> Seat {
   require @is_open()
-  claim @members == old @members + [Member { name }] and result == old @members.size
+  claim @members == old @members + [Member { name, max_changes }] and result == old @members.size
 
-  @members.push(Member { name })
+  @members.push(Member { name, max_changes })
   @members.size - 1
 }
 
@@ -100,9 +133,50 @@ pub fn Round.finish_turn(edit self, seat: Seat, text: Version) {
   claim @members[seat].accepted == if text == old @current { some(text) } else { none }
   claim (@phase is :agreed) == @members.all(member => member.accepted == text)
 
-  @members[seat].accepted = if text == @current { text } else { none }
+  if text == @current {
+    @members[seat].accepted = text
+    @phase = if @members.all(member => member.accepted == text) { :agreed } else { :between_turns }
+    return
+  }
+
+  @phase = if @changes.find_where(change => change.before == text) is some(first) {
+    :over(:quarrel(first))
+  } else if @changes.count(change => change.seat == seat) >= @members[seat].max_changes {
+    :over(:unsettled(seat))
+  } else {
+    :between_turns
+  }
+
+  @members[seat].accepted = none
+  @changes.push(Change { seat, before: @current, after: text })
   @current = text
-  @phase = if @members.all(member => member.accepted == text) { :agreed } else { :between_turns }
+}
+
+// The changes that led from a text back to itself. There are none unless the round is a quarrel.
+pub fn Round.cycle(self) -> [Change] {
+  if @phase is :over(:quarrel(first)) { @changes[first..] } else { [] }
+}
+
+// The quarreling plugins, in the order of their first change within the cycle.
+pub fn Round.blamed(self) -> List<Seat> {
+  // They're exactly those that have changed the text since it last was what it is now.
+  claim every seat: Seat {
+    result.has(seat) == any at, change in @changes {
+      change.seat == seat and any first in 0..=at { @changes[first].before == @current }
+    }
+  }
+
+  :over(:quarrel(start)) = @phase else return []
+  var seats = List<Seat>()
+  for next in start..@changes.size {
+    invariant every seat: Seat {
+      seats.has(seat) == any at in start..next { @changes[at].seat == seat }
+    }
+
+    seats.push_unique(@changes[next].seat)
+  }
+
+  seats
 }
 
 pub fn Round.mark_published(edit self) {
