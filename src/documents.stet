@@ -1,0 +1,118 @@
+// The author's file: telling one save from another, and replacing a save with a round's result.
+import bytes { Bytes }
+import file_details
+import io
+import system
+import ./versions { Version }
+
+// What stat says of one save. Saving the same text again gives the file a new stamp.
+pub data Stamp { inode: Int, size: Int, modified: system.FileTime }
+
+// The version tells apart two saves that came within one tick of the disk's clock.
+pub data Save { stamp: Stamp, version: Version }
+pub Save is Bytes
+
+// `full_name` is absolute and has no links in it, so all wrappers of one file agree on it.
+pub type Document { pub readonly full_name: Text }
+
+// Finds the file, which needn't exist yet, though its folder has to.
+pub fn Document.locate(path: Path) -> Document {
+  if io.stat(path) is not none { return Document { full_name: io.real_path(path) } }
+  target = file_details.resolve_link(path).display()
+  (folder, name) = split_path(target)
+  real_folder = io.real_path(system.any_path("{folder}."))
+  Document { full_name: "{real_folder.trim_suffix("/")}/{name}" }
+}
+
+// The folder keeps its last slash.
+fn split_path(path: Str) -> (Str, Str) {
+  at = if path.find_last('/') is some(slash) { slash + 1 } else { 0 }
+  (path[..at], path[at..])
+}
+
+pub fn Document.file_name(self) -> Str { split_path(@full_name).1 }
+
+// A short name that stands for this file and no other.
+pub fn Document.key(self) -> Text { Version.of(@full_name).hex() }
+
+fn Document.path(self) -> Path { system.any_path(@full_name) }
+
+// It's beside the file, since a rename can't cross disks.
+fn Document.draft_path(self) -> Path {
+  system.any_path("{split_path(@full_name).0}.turns-{@key()}")
+}
+
+fn stamp_of(stat: io.Stat) -> Stamp {
+  Stamp { inode: stat.inode, size: stat.size, modified: stat.modified }
+}
+
+// Returns none if the file is gone.
+pub fn Document.stamp(self) -> Stamp? { stamp_of(try io.stat(@path())) }
+
+pub fn Document.read(self) -> (Save, List<u8>) { read_save(@path()) }
+
+// Returns none if the file is gone.
+pub fn Document.latest_save(self) -> Save? {
+  (save, _) = @read() catch io.Error { reason: :missing, .. } { return none }
+  save
+}
+
+fn read_save(path: Path) -> (Save, List<u8>) {
+  file = file_details.open_regular_file(path)
+
+  // The stamp comes first, so that a write during the read counts as a newer save.
+  stamp = stamp_of(file.stat())
+  text = file.read_all()
+  (Save { stamp, version: Version.of(text) }, text)
+}
+
+// Replaces `save` with `text` in one step. Returns false if a newer save is there, which then
+// stays. The caller has to keep other wrappers out meanwhile.
+pub fn Document.publish(self, save: Save, text: [u8]) -> Bool {
+  if @stamp() != save.stamp { return false }
+
+  // A rename only needs the folder's permission, so this is what protects a read-only file.
+  _ = io.open_to_write(@path(), create: false)
+
+  draft = @draft_path()
+  io.remove(draft, durable: false)  // A wrapper that was killed may have left it.
+  io.stage(@path(), text, at: draft)
+  (staged, _) = read_save(draft)
+  is_published = @latest_save() == save and @swap_in(staged, save)
+  io.remove(draft)  // This syncs the folder, and so the swap too.
+  is_published
+}
+
+// An editor that writes the file itself takes no lock, so it may save just after our last look. A
+// rename would destroy that save. An exchange leaves it in the draft's place, to be put back.
+fn Document.swap_in(self, staged: Save, save: Save) -> Bool {
+  draft = @draft_path()
+  is_swapped = io.swap(draft, @path(), durable: false) catch io.Error { reason: :busy, .. } {
+    io.remove(draft, durable: false)
+    fail OpenElsewhere {}
+  }
+
+  if not is_swapped {
+    io.rename(draft, @path(), durable: false)  // This disk can't exchange names.
+    return true
+  }
+
+  // Putting a save back can displace a still newer one in the same way.
+  var expected = save, placed = staged, is_published = true
+  loop {
+    is_being_written = io.is_open_for_writing(draft) == true
+    (displaced, _) = read_save(draft)
+    if displaced == expected and not is_being_written { return is_published }
+    if not io.swap(draft, @path(), durable: false) { fail io.error(@path(), :unsupported) }
+    (expected, placed, is_published) = (placed, displaced, false)
+  }
+}
+
+// What that program wrote next would go to a file that had lost its name.
+pub data OpenElsewhere {}
+
+pub OpenElsewhere is Shown {
+  fn text(self) -> LogLine {
+    "another program has it open for writing, so it wasn't replaced"
+  }
+}
