@@ -1,0 +1,92 @@
+// Runs a plugin's command for one turn.
+import exec
+import io
+import system
+
+// In a plugin's arguments, this stands for the path of its private copy.
+const placeholder = "\{}"
+
+// How long the processes that a plugin started may outlive it.
+const leftover_grace = 1s
+
+pub data Plugin {
+  program: Text,
+  arguments: List<Text>,
+  is_filter: Bool,  // It reads standard input and prints the new text, and doesn't edit the copy.
+  timeout: Duration,
+}
+
+// A reason reads on from the plugin's name, as in "black exited with code 1".
+pub type TurnResult = made(List<u8>) | failed(reason: Text)
+
+// `command` has at least a program, and `file` is the author's file, as the command line spelled
+// it.
+pub fn Plugin.new(command: [Text], file: Str, is_filter: Bool, timeout: Duration) -> Plugin {
+  require command.size > 0
+
+  arguments = if is_filter { copy command[1..] } else { with_placeholder(command[1..], file) }
+  Plugin { program: command[0], arguments, is_filter, timeout }
+}
+
+// A command that was merely put behind the wrapper still names the author's file, and would edit
+// it.
+fn with_placeholder(arguments: [Text], file: Str) -> List<Text> {
+  if arguments.has(placeholder) { return copy arguments }
+  var marked =
+    arguments.map(argument => copy if argument == file { placeholder } else { argument[..] })
+  if not marked.has(placeholder) { marked.push(placeholder) }
+  marked
+}
+
+// Has the plugin rewrite `text`. Its copy is made anew in `folder`, under the file's own name,
+// since many tools choose a language by that.
+pub fn Plugin.run(self, text: [u8], folder: Path, file_name: Str) -> TurnResult {
+  private_copy: Path = "{folder}/{file_name}"
+  io.remove_tree(folder, durable: false)
+  io.make_private_folders(folder, durable: false)
+  io.save(private_copy, text, durable: false)
+
+  copy_name = exec.path_argument(private_copy)
+  arguments =
+    @arguments.map(argument => copy if argument == placeholder { copy_name } else { argument })
+  options = exec.Start {
+    output: if @is_filter { :pipe } else { :inherit },
+    error: :inherit,
+    // Nothing that the plugin started may go on editing once its turn is over.
+    group: :tree(leftover_grace),
+  }
+
+  command = exec.any_program(@program, arguments)
+  input = if @is_filter { some(text) } else { none }
+  ran = exec.run(command, options, timeout: @timeout, input: input) catch e { e.result }
+  if @failure_reason(ran) is some(reason) { return :failed(reason) }
+
+  if @is_filter {
+    // That's what a tool that edits in place prints, and agreeing on it would empty the file.
+    if ran.unchecked_output.is_empty() and not text.trim().is_empty() {
+      return :failed("printed nothing")
+    }
+
+    return :made(take ran.unchecked_output)
+  }
+
+  edited = io.Folder.open_to_read(folder).read(file_name) catch e {
+    return :failed("left no copy to read ({e.reason})")
+  }
+
+  :made(edited)
+}
+
+fn Plugin.failure_reason(self, ran: exec.RunResult) -> Text? {
+  match ran.status {
+    :exited(0) => if ran.complete { none } else { "left a process running" }
+    :exited(code) => "exited with code {code}"
+    :killed(signal) => "was killed by signal {signal}"
+    :timed_out => "took longer than {@timeout}"
+    :not_runnable => "isn't a program"
+    :failed(cause) => "couldn't be run ({cause})"
+    :needs_terminal => "tried to use the terminal"
+    :canceled => "was interrupted"
+    :too_large => panic("a plugin's output has no limit")
+  }
+}
