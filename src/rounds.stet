@@ -1,4 +1,5 @@
 // The rules of a round: whose turn it is, and how it ends. Nothing here touches the system.
+import bytes { Bytes }
 import ./versions { Version }
 
 // A plugin's place in the round, counted in order of arrival.
@@ -75,6 +76,8 @@ pub type Round {
           and @current == old @current)
     }
   }
+
+pub Round is Bytes
 
 pub fn Round.new(saved: Version) -> Round { Round { saved, current: saved } }
 

@@ -1,0 +1,132 @@
+// Where the wrappers of one file meet. There's no daemon and no leader, only this folder:
+//
+//     ROOT/KEY/               locked by whichever wrapper is reading or changing a round
+//       ROUND/state           the round, and the save that it began with
+//       ROUND/texts/VERSION   each text that the round has seen
+//       ROUND/seats/SEAT      locked by that member's wrapper for as long as it lives
+//       ROUND/copies/SEAT/    that member's private copy
+//
+// The kernel releases a lock however its process ends, so none is ever stale. Nothing here is
+// synced, since no round outlives its wrappers.
+import bytes { Bytes }
+import codec
+import file_watch
+import io
+import tasks
+import ./documents { Save }
+import ./rounds { Round, Seat }
+import ./versions { Version }
+
+// inotify wakes a wrapper when the state changes. This is for what it doesn't report.
+const recheck_interval = 100ms
+
+pub data State { save: Save, round: Round }
+State is Bytes
+
+// The rounds of one file. At most one is open, and the others' wrappers are on their way out.
+pub type Store { path: Path }
+
+pub type RoundFolder { path: Path }
+
+pub fn Store.open(root: Path, key: Str) -> Store {
+  io.make_private_folders(root, durable: false)  // This refuses one that another user has planted.
+  store = Store { path: "{root}/{key}" }
+  io.make_private_folders(store.path, durable: false)
+  store
+}
+
+// Runs `work` while no other wrapper of this file does. Once it has begun, a cancel lets it finish.
+pub fn Store.exclusively<T: Owned, E>(self, work: fn() -> T fails E) -> T {
+  _lock = io.lock("{@path}/")
+  as_cleanup(work)
+}
+
+// Removes the rounds that all their wrappers have left, and returns the others.
+pub fn Store.sweep(self) -> List<RoundFolder> {
+  var attended = List<RoundFolder>()
+  for name in io.list_names(@path) {
+    folder = RoundFolder { path: "{@path}/{name}" }
+    if folder.is_attended() {
+      attended.push(folder)
+    } else {
+      io.remove_tree(folder.path, durable: false)
+    }
+  }
+
+  attended
+}
+
+pub fn Store.new_folder(self) -> RoundFolder {
+  folder = RoundFolder { path: "{@path}/{codec.hex(Random.bytes(8))}" }
+  io.make_private_folders("{folder.path}/texts", durable: false)
+  io.make_private_folders("{folder.path}/seats", durable: false)
+  folder
+}
+
+pub fn RoundFolder.load(self) -> State {
+  path: Path = "{@path}/state"
+  bytes.try_decode<State>(io.read(path)) else fail io.error(path, :changed)
+}
+
+pub fn RoundFolder.save(self, state: State) {
+  io.save("{@path}/state", bytes.encode(state), durable: false)
+}
+
+pub fn RoundFolder.add_text(self, text: [u8]) -> Version {
+  claim if succeeds { result == Version.of(text) }
+
+  version = Version.of(text)
+  path = @text_path(version)
+  if not io.exists(path) { io.save(path, text, durable: false) }
+  version
+}
+
+pub fn RoundFolder.text(self, version: Version) -> List<u8> {
+  claim if succeeds { Version.of(result) == version }
+
+  text = io.read(@text_path(version))
+  if Version.of(text) != version { fail io.error(@text_path(version), :changed) }
+  text
+}
+
+fn RoundFolder.text_path(self, version: Version) -> Path { "{@path}/texts/{version.hex()}" }
+
+pub fn RoundFolder.private_folder(self, seat: Seat) -> Path { "{@path}/copies/{seat}" }
+
+pub fn RoundFolder.occupy(self, seat: Seat) -> io.Lock { io.lock("{@path}/seats/{seat}") }
+
+pub fn RoundFolder.is_occupied(self, seat: Seat) -> Bool { is_locked("{@path}/seats/{seat}") }
+
+fn RoundFolder.is_attended(self) -> Bool {
+  if not io.exists("{@path}/state") or not io.exists("{@path}/seats") { return false }
+  io.list_names("{@path}/seats").any(seat => is_locked("{@path}/seats/{seat}"))
+}
+
+// It's opened only to read, since closing a file that was open to write would wake every wrapper.
+fn is_locked(path: Path) -> Bool {
+  file = io.open(path)
+  file.lock(0s, shared: true) catch io.Error { reason: :busy, .. } { return true }
+  false
+}
+
+// `events` is none if the user has run out of inotify instances, as after a "save all".
+pub type Watcher { events: file_watch.TreeWatch? }
+
+pub fn RoundFolder.watch(self) -> Watcher {
+  events = file_watch.watch_tree(@path, [
+    "/texts", "/copies",
+  ]) catch io.Error { reason: :too_many, .. } {
+    return Watcher { events: none }
+  }
+
+  Watcher { events }
+}
+
+// Returns when the round may have changed.
+pub fn Watcher.wait(edit self) {
+  if edit @events is some(events) {
+    _ = tasks.limit_waits(recheck_interval, () => events.next())
+  } else {
+    _ = tasks.sleep(recheck_interval)
+  }
+}

@@ -1,0 +1,53 @@
+import clock { FakeRandom }
+import sim
+import system { Disks, FakeDisk, FileTime }
+import unix { FakeProcess, FakeWatch }
+import ./documents { Stamp }
+
+with Fs, Disk, Disks, FileInfo, FileControl = FakeDisk.new(),
+  Watch = FakeWatch.new(),
+  Random = FakeRandom.new(),
+  Process = FakeProcess.new()
+
+fn new_state() -> State {
+  version = Version.of("saved")
+  stamp = Stamp { inode: 1, size: 5, modified: FileTime.from_nanos(1) }
+  var round = Round.new(version)
+  _ = round.join("format", 5)
+  State { save: Save { stamp, version }, round }
+}
+
+test "a round lasts until its last wrapper has left" {
+  store = Store.open("root", "key")
+  folder = store.new_folder()
+  first = folder.occupy(0)
+  second = folder.occupy(1)
+  folder.save(new_state())
+
+  _ = take first
+  expect not folder.is_occupied(0) and folder.is_occupied(1)
+  expect store.sweep().map(found => found.load()) == [new_state()]
+
+  _ = take second
+  expect store.sweep().is_empty() and io.list_names("root/key").is_empty()
+}
+
+test "a text that was tampered with is refused" {
+  folder = Store.open("root", "key").new_folder()
+  version = folder.add_text("agreed")
+  expect folder.text(version) == "agreed"
+  io.save(folder.text_path(version), "other")
+  expect folder.text(version) fails io.Error { reason: :changed, .. }
+}
+
+test "a new state wakes a watcher at once, or without inotify, soon" {
+  sim.set_max_delay(0ms)
+  has_inotify = each(true, false)
+  if not has_inotify { Fs.max_watches = 0 }
+  folder = Store.open("root", "key").new_folder()
+  var watcher = folder.watch()
+  folder.save(new_state())
+  start = Clock.monotonic()
+  watcher.wait()
+  expect Clock.monotonic() - start == if has_inotify { 0s } else { recheck_interval }
+}
