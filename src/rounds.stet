@@ -51,6 +51,7 @@ pub type Round {
   }
   claim if @phase is :over(:quarrel(first)) { first < @changes.size }
   // No round goes on past a text that has come back.
+  // allow(slow-guard): A round has a few changes for each plugin, and each took a process to make.
   claim every at, change in @changes {
     every earlier in 0..at { @changes[earlier].before != change.before }
   }

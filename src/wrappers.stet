@@ -1,0 +1,177 @@
+// One wrapper's way through a round: join it, take each turn that comes, and report the end.
+import io
+import tasks
+import ./documents { Document }
+import ./plugins { Plugin, TurnResult }
+import ./reports
+import ./rounds { ChangeLimit, Outcome, Round, Seat }
+import ./store { RoundFolder, State, Store, Watcher }
+import ./versions { Version }
+
+// What a wrapper brings to a round. `gather` is how long it waits for others before any more turns.
+pub data Entrant { name: Text, plugin: Plugin, gather: Duration, max_changes: ChangeLimit }
+
+pub data Ending { outcome: Outcome, report: Text? }
+
+// The others see that this wrapper has left when `presence` is dropped, or its process dies.
+type Wrapper {
+  document: Document,
+  store: Store,
+  folder: RoundFolder,
+  seat: Seat,
+  presence: io.Lock,
+}
+
+pub fn take_part(document: Document, store: Store, entrant: Entrant) -> Ending {
+  ending = join(document, store, entrant).play(entrant) catch e {
+    tidy_up(store)
+    fail e
+  }
+
+  tidy_up(store)
+  ending
+}
+
+// The last wrapper to leave removes the round. If that fails, the next to arrive does it.
+fn tidy_up(store: Store) {
+  _ = as_cleanup(() => store.exclusively(() => store.sweep())) catch e {
+    Log.line("turns: the round's files weren't removed: {e}")
+  }
+}
+
+// Joins the open round for the file's latest save, or opens one.
+fn join(document: Document, store: Store, entrant: Entrant) -> Wrapper {
+  store.exclusively(() => {
+    folders = store.sweep()
+    for folder in folders {
+      _ = advance(document, folder, (edit _) => {})
+    }
+
+    (save, text) = document.read()
+    var found: RoundFolder? = none
+    for folder in folders {
+      state = folder.load()
+      if state.save != save { cancel(folder) } else if state.round.is_open() { found = folder }
+    }
+
+    var state = found?.load() else State { save, round: Round.new(save.version) }
+    folder = found else store.new_folder()
+    _ = folder.add_text(text)
+    seat = state.round.join(entrant.name, entrant.max_changes)
+    presence = folder.occupy(seat)
+    folder.save(state)
+    Wrapper { document, store, folder, seat, presence }
+  })
+}
+
+fn Wrapper.play(take self, entrant: Entrant) -> Ending {
+  var watcher = @folder.watch()
+  _ = @while_open(edit watcher, () => tasks.sleep(entrant.gather))
+  loop {
+    round = @update((edit open) => {
+      open.mark_ready(@seat)
+      if open.next_seat() == @seat { open.start_turn(@seat) }
+    })
+
+    match round.phase {
+      :over(outcome) => {
+        report = reports.describe(@document.file_name(), round, version => @folder.text(version))
+        return Ending { outcome, report }
+      }
+      :turn(seat) if seat == @seat => @take_turn(edit watcher, entrant.plugin, round.current)
+      else => watcher.wait()
+    }
+  }
+}
+
+fn Wrapper.take_turn(self, edit watcher: Watcher, plugin: Plugin, given: Version) {
+  text = @folder.text(given)
+  turn = @while_open(edit watcher, () => {
+    plugin.run(text, @folder.private_folder(@seat), @document.file_name())
+  }) catch io.Error { reason: :canceled, .. } {
+    TurnResult.failed("was interrupted")
+  }
+
+  match turn {
+    :made(edited) => {
+      version = @folder.add_text(edited)
+      _ = @update((edit open) => open.finish_turn(@seat, version))
+    }
+    :failed(reason) => _ = @update((edit open) => open.give_up(@seat, reason))
+  }
+}
+
+// Runs `work`, and cancels it if the round ends first.
+fn Wrapper.while_open<T: Owned, E>(self, edit watcher: Watcher, work: fn() -> T fails E) -> T {
+  tasks.cancel_when_with(edit watcher, work, (edit watching) => {
+    // Without the watch the work merely runs to its end, and the update after it sees what
+    // happened.
+    @wait_for_end(edit watching) catch _ { _ = tasks.sleep(forever) }
+  })
+}
+
+fn Wrapper.wait_for_end(self, edit watcher: Watcher) {
+  while @update((edit _) => {}).is_open() { watcher.wait() }
+}
+
+fn Wrapper.update(self, step: fn(edit Round)) -> Round {
+  if tasks.is_canceled() { fail Interrupted {} }
+  @store.exclusively(() => advance(@document, @folder, step))
+}
+
+pub data Interrupted {}
+
+pub Interrupted is Shown {
+  fn text(self) -> LogLine { "interrupted" }
+}
+
+// The functions below need the store's lock.
+
+// Ends the round if it has to end, and otherwise takes `step`. Returns the round as it then stands.
+fn advance(document: Document, folder: RoundFolder, step: fn(edit Round)) -> Round {
+  loaded = folder.load()
+  var state = copy loaded
+  if state.round.is_open() { notice_ending(document, folder, edit state) }
+  if state.round.is_open() { step(edit state.round) }
+  if state != loaded { folder.save(state) }
+
+  // The agreement was stored first, so that if this wrapper dies now, the next one finishes the
+  // job.
+  if state.round.phase is :agreed {
+    conclude(document, folder, edit state)
+    folder.save(state)
+  }
+
+  state.round
+}
+
+fn notice_ending(document: Document, folder: RoundFolder, edit state: State) {
+  if document.stamp() != state.save.stamp { state.round.supersede() }
+  for seat in 0..state.round.members.size {
+    if not folder.is_occupied(seat) { state.round.give_up(seat, "left before the round was over") }
+  }
+}
+
+fn conclude(document: Document, folder: RoundFolder, edit state: State) {
+  proved require state.round.phase is :agreed
+
+  // What's written is a text that every plugin accepted, and it's meant for this round's own save.
+  claim before Document.publish(_, replaced, text) {
+    replaced == old state.save
+      and every member in old state.round.members { member.accepted == Version.of(text) }
+  }
+
+  // It's there already if no plugin changed anything, or if a wrapper died just after publishing.
+  is_in_place = document.latest_save()?.version == state.round.current
+  if is_in_place or document.publish(state.save, folder.text(state.round.current)) {
+    state.round.mark_published()
+  } else {
+    state.round.supersede()
+  }
+}
+
+fn cancel(folder: RoundFolder) {
+  var state = folder.load()
+  state.round.supersede()
+  folder.save(state)
+}
