@@ -1,4 +1,5 @@
 // turns run [OPTIONS] FILE -- COMMAND...
+// turns save FILE
 import cli
 import io
 import settings
@@ -12,9 +13,15 @@ import ./rounds { ChangeLimit }
 import ./store { Store }
 import ./wrappers { Entrant }
 
+// The author's file is written in two places: with a result that all accepted, or with a newer
+// save.
+claim never uses Document.publish except [wrappers.conclude]
+claim never uses Document.write except [wrappers.save_newer]
+
 // Lets the plugins that fire on one save rewrite the file in turn, until all are content.
 type Turns =
   // take part in FILE's round, with the plugin that follows --
+  | save(file: cli.File)  // save standard input as FILE, and cancel its round
   | run(file: cli.File, command: Words, RunOptions)
 
 type Words = List<Text> where it.size > 0
@@ -52,9 +59,17 @@ fn run(file: cli.File, command: Words, options: RunOptions) -> u8 {
   reports.exit_code(ending.outcome)
 }
 
+fn save(file: cli.File) -> u8 {
+  text = io.read_stdin()
+  document = Document.locate(file.path())
+  wrappers.save_newer(document, open_store(document), text)
+  0
+}
+
 fn dispatch(turns: Turns) -> u8 {
   match turns {
     :run(file, command, options) => run(file, command, options)
+    :save(file) => save(file)
   }
 }
 

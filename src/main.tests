@@ -1,6 +1,7 @@
 // These tests run several wrappers, and their plugins, as processes on one simulated machine.
+import sim
 import tasks
-import server/scenarios { CommandResult, read_file, run_command }
+import server/scenarios { CommandResult, read_file, run_command, start_command, wait, write_file }
 
 fn with_file(text: Str, scene: fn()) {
   scenarios.run(
@@ -103,5 +104,64 @@ test "mistakes in the command line" with scenarios {
     ] {
       expect run_command(arguments).exit_code == 2
     }
+  })
+}
+
+test "save writes a file that has no round, or doesn't exist" with scenarios {
+  with_file("a\n", () => {
+    for file in ["a.txt", "b.txt"] {
+      expect run_command("save {file}", input: "new\n") == CommandResult {}
+      expect read_file(file) == "new\n"
+    }
+  })
+}
+
+test "a newer save cancels the round at once, even if it has the same text" with scenarios {
+  with_file("a\n", () => {
+    older = ["slow", "sort"].map(plugin => start_command("run a.txt {plugin}"))
+    wait(1s)
+    newer = each("newer\n", "a\n")
+    expect run_command("save a.txt", input: newer) == CommandResult {}
+    for wrapper in older {
+      expect wrapper.wait_for_exit(500ms) == 3
+      expect wrapper.stderr() == "turns: a.txt: a newer save canceled this round.\n"
+    }
+
+    expect read_file("a.txt") == newer
+  })
+}
+
+test "the plugins of an editor's newer save get a round of their own" with scenarios {
+  with_file("a\n", () => {
+    older = start_command("run a.txt slow")
+    wait(1s)
+    write_file("a.txt", "z\ny\n")
+    expect fire(["sort", "footer"]) == List.filled(2, CommandResult {})
+    expect older.wait_for_exit(1s) == 3 and read_file("a.txt") == "# end\ny\nz\n"
+  })
+}
+
+test "a newer save isn't lost, before whichever file operation it comes" with scenarios {
+  with_file("a\n", () => {
+    is_through_wrapper = each(true, false)
+    operation = each(1..=400)
+    (wrapper, saved) = sim.pause_at_file_operation(
+      operation,
+      1s,
+      () => run_command("run --gather 0s a.txt upper"),
+      _ => if is_through_wrapper {
+        expect run_command("save a.txt", input: "newer\n") == CommandResult {}
+      } else {
+        write_file("a.txt", "newer\n")
+      },
+    )
+
+    if operation == 400 { expect saved is none }  // So no operation was left out.
+    if saved is none { return }
+
+    // The save came before the round, during it, or after it.
+    expect (wrapper.exit_code, read_file("a.txt")) is (0, some("NEWER\n"))
+      | (3, some("newer\n"))
+      | (0, some("newer\n"))
   })
 }

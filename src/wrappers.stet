@@ -32,6 +32,15 @@ pub fn take_part(document: Document, store: Store, entrant: Entrant) -> Ending {
   ending
 }
 
+// Saves the author's newer text, and cancels the round for the older one. A round publishes under
+// the same lock, so it has either done so already or never will.
+pub fn save_newer(document: Document, store: Store, text: [u8]) {
+  store.exclusively(() => {
+    document.write(text)
+    for folder in store.sweep() { cancel(folder) }
+  })
+}
+
 // The last wrapper to leave removes the round. If that fails, the next to arrive does it.
 fn tidy_up(store: Store) {
   _ = as_cleanup(() => store.exclusively(() => store.sweep())) catch e {

@@ -27,6 +27,31 @@ expect_exit() {
 expect_log() { grep -qF -- "$2" "$1.log" || fail "$1 didn't say '$2', but: $(cat "$1.log")"; }
 expect_file() { printf "$2" | cmp -s - "$1" || fail "$1 doesn't hold '$2', but: $(cat "$1")"; }
 
+wait_for() {
+  for _ in $(seq 400); do
+    [ ! -s "$1" ] || return 0
+    sleep 0.05
+  done
+  fail "$1 never appeared"
+}
+
+# Starts a round that stays in the turn of the plugin `stuck`, which has started a process of its own.
+launch_stuck_round() {
+  printf 'old\n' > a.py
+  rm -f sleeper.pid
+  launch idle --gather 1s a.py -- true
+  launch stuck --gather 1s a.py -- sh -c 'echo stale > "$0"; sleep 25 & echo $! > sleeper.pid; wait'
+  wait_for sleeper.pid
+}
+
+expect_plugin_stopped() {
+  for _ in $(seq 200); do
+    [ -e "/proc/$(cat sleeper.pid)/exe" ] || return 0
+    sleep 0.05
+  done
+  fail "the plugin's process is still running"
+}
+
 echo "a formatter, a sorter and a header updater agree, by any path to the file"
 printf 'import b  \nimport a\n' > a.py
 chmod 750 a.py
@@ -53,6 +78,13 @@ expect_exit 1 header spaces tabs
 expect_log header 'a.py: tabs and spaces keep undoing each other'
 expect_log tabs '+→b'
 expect_file a.py 'if a:\n    b\n'
+
+echo "a newer save cancels the round, and stops the plugin"
+launch_stuck_round
+printf 'newer\n' | "$PROGRAM" save link.py
+expect_exit 3 idle stuck
+expect_plugin_stopped
+expect_file a.py 'newer\n'
 
 echo "nothing is left behind"
 for left in state/*/* .turns-*; do [ ! -e "$left" ] || fail "$left is still there"; done
