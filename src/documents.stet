@@ -68,6 +68,11 @@ fn read_save(path: Path) -> (Save, List<u8>) {
 
 pub fn Document.write(self, text: [u8]) { io.save(@path(), text) }
 
+pub fn Document.sync(self) {
+  io.sync(@path())
+  io.sync_parent(@path())
+}
+
 // Replaces `save` with `text` in one step. Returns false if a newer save is there, which then
 // stays. The caller has to keep other wrappers out meanwhile.
 pub fn Document.publish(self, save: Save, text: [u8]) -> Bool {

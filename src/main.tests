@@ -1,7 +1,11 @@
 // These tests run several wrappers, and their plugins, as processes on one simulated machine.
+import exec
 import sim
 import tasks
-import server/scenarios { CommandResult, read_file, run_command, start_command, wait, write_file }
+import server/scenarios {
+  CommandResult, check_all_or_nothing, check_concurrent, count_files_containing, read_file,
+  run_command, start_command, wait, write_file,
+}
 
 fn with_file(text: Str, scene: fn()) {
   scenarios.run(
@@ -142,6 +146,7 @@ test "the plugins of an editor's newer save get a round of their own" with scena
 }
 
 test "a newer save isn't lost, before whichever file operation it comes" with scenarios {
+  set_time_limit(120s)
   with_file("a\n", () => {
     is_through_wrapper = each(true, false)
     operation = each(1..=400)
@@ -164,4 +169,101 @@ test "a newer save isn't lost, before whichever file operation it comes" with sc
       | (3, some("newer\n"))
       | (0, some("newer\n"))
   })
+}
+
+test "a plugin that arrives during a round joins it" with scenarios {
+  with_file("a\n", () => {
+    early = start_command("run a.txt slow")
+    wait(3s)  // By now `slow` is in what would have been the last turn.
+    expect run_command("run a.txt footer") == CommandResult {}
+    expect early.wait_for_exit(1s) == 0 and read_file("a.txt") == "A\n# END\n"
+  })
+}
+
+test "a plugin that arrives after the end has a round of its own" with scenarios {
+  with_file("a\n", () => {
+    for plugin in ["upper", "footer"] {
+      expect run_command("run a.txt {plugin}") == CommandResult {}
+    }
+
+    expect read_file("a.txt") == "A\n# end\n"
+  })
+}
+
+test "two files have separate rounds" with scenarios {
+  with_file("a\n", () => {
+    write_file("b.txt", "B\n")
+    (upper, lower) =
+      tasks.all(() => run_command("run a.txt upper"), () => run_command("run b.txt lower"))
+    expect upper == CommandResult {} and read_file("a.txt") == "A\n"
+    expect lower == CommandResult {} and read_file("b.txt") == "b\n"
+  })
+}
+
+test "in whatever order the wrappers run, they publish the same text" with scenarios {
+  with_file("a\n", () => {
+    sim.set_max_delay(5ms)  // They have to arrive while the round gathers.
+    results = simulate(
+      only: [],
+      () => tasks.map(["upper", "footer"], plugin => run_command("run --gather 1s a.txt {plugin}")),
+    )
+    expect results == List.filled(2, CommandResult {}) and read_file("a.txt") == "A\n# END\n"
+    expect count_files_containing("# END") == 1
+  })
+}
+
+test "wherever one wrapper is killed, the other tells the truth about the file" with scenarios {
+  set_time_limit(120s)
+  with_file("a\n", () => {
+    survivor = start_command("run a.txt idle")
+    victim = start_command("run a.txt upper")
+    wait(150ms)  // Both have joined.
+    operation = each(1..=1500)
+    (exit_code, killed) = sim.pause_at_file_operation(
+      operation,
+      1s,
+      () => survivor.wait_for_exit(10s),
+      _ => victim.signal(:kill),
+    )
+    if operation == 1500 { expect killed is none }  // So no operation was left out.
+    expect (exit_code, read_file("a.txt")) is (some(0), some("A\n")) | (some(4), some("a\n"))
+  })
+}
+
+test "whatever fails, the file is the saved text or the agreed one, and the next round works"
+    with scenarios {
+  set_time_limit(120s)
+  with_file("a\n", () => {
+    results = simulate(() => fire(["upper", "footer"]))
+    (upper_code, footer_code) = (results[0].exit_code, results[1].exit_code)
+
+    // A wrapper that fails or stalls before it joins isn't in the round. The other plugin then has
+    // the first two turns, which never happens in a round that they share.
+    first_turns = Exec.calls.first_items(2).map(call => copy call[0])
+    match read_file("a.txt") {
+      some("a\n") => expect upper_code != 0 and footer_code != 0
+      some("a\n# end\n") => expect first_turns == ["footer", "footer"] and upper_code != 0
+      some("A\n") => expect first_turns == ["upper", "upper"] and footer_code != 0
+      some("A\n# end\n") => expect first_turns == ["upper", "upper"]
+      text => expect text == "A\n# END\n"
+    }
+
+    expect fire(["upper", "footer"]) == List.filled(2, CommandResult {})
+    expect read_file("a.txt") == "A\n# END\n"
+  })
+}
+
+test "a round or a save happens completely or not at all" with scenarios {
+  set_time_limit(120s)
+  with_file(
+    "a\n",
+    () => check_all_or_nothing(each("run --gather 0s a.txt upper", "save a.txt"), input: "newer\n"),
+  )
+}
+
+test "two saves at once act as if one came after the other" with scenarios {
+  with_file(
+    "a\n",
+    () => check_concurrent("save a.txt", "save a.txt", first_input: "b\n", second_input: "c\n"),
+  )
 }

@@ -171,8 +171,10 @@ fn conclude(document: Document, folder: RoundFolder, edit state: State) {
   }
 
   // It's there already if no plugin changed anything, or if a wrapper died just after publishing.
-  is_in_place = document.latest_save()?.version == state.round.current
-  if is_in_place or document.publish(state.save, folder.text(state.round.current)) {
+  if document.latest_save()?.version == state.round.current {
+    document.sync()
+    state.round.mark_published()
+  } else if document.publish(state.save, folder.text(state.round.current)) {
     state.round.mark_published()
   } else {
     state.round.supersede()

@@ -86,5 +86,39 @@ expect_exit 3 idle stuck
 expect_plugin_stopped
 expect_file a.py 'newer\n'
 
+echo "a wrapper that's killed takes its plugin along, and releases the others"
+for signal in 9 15; do
+  launch_stuck_round
+  kill -"$signal" "$(cat stuck.pid)"
+  expect_exit $((128 + signal)) stuck
+  expect_exit 4 idle
+  expect_log idle 'stuck left before the round was over'
+  expect_plugin_stopped
+  expect_file a.py 'old\n'
+done
+
+echo "a round whose wrappers were all killed doesn't hold up the next"
+launch_stuck_round
+kill -STOP "$(cat idle.pid)"
+kill -9 "$(cat stuck.pid)" "$(cat idle.pid)"
+expect_exit 137 idle stuck
+launch upper --filter a.py -- tr a-z A-Z
+expect_exit 0 upper
+expect_file a.py 'OLD\n'
+
+echo "a plugin that misbehaves fails its round"
+expect_failure() {
+  reason=$1
+  shift
+  launch bad --gather 0s a.py -- "$@"
+  expect_exit 4 bad
+  expect_log bad "$reason"
+  expect_file a.py 'OLD\n'
+}
+expect_failure "couldn't be run" ./no-such-plugin
+expect_failure 'left no copy to read' rm
+expect_failure 'left no copy to read' sh -c 'rm "$0"; mkfifo "$0"'
+expect_failure 'left a process running' sh -c 'sleep 25 &'
+
 echo "nothing is left behind"
 for left in state/*/* .turns-*; do [ ! -e "$left" ] || fail "$left is still there"; done
