@@ -120,6 +120,6 @@ pub data OpenElsewhere {}
 
 pub OpenElsewhere is Shown {
   fn text(self) -> LogLine {
-    "another program has it open for writing, so it wasn't replaced"
+    "another program has the file open for writing, so it wasn't replaced"
   }
 }

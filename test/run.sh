@@ -120,5 +120,11 @@ expect_failure 'left no copy to read' rm
 expect_failure 'left no copy to read' sh -c 'rm "$0"; mkfifo "$0"'
 expect_failure 'left a process running' sh -c 'sleep 25 &'
 
+echo "a file that's open for writing isn't replaced"
+launch lower --filter a.py -- tr A-Z a-z 3>> a.py
+expect_exit 2 lower
+expect_log lower 'another program has the file open for writing'
+expect_file a.py 'OLD\n'
+
 echo "nothing is left behind"
 for left in state/*/* .turns-*; do [ ! -e "$left" ] || fail "$left is still there"; done

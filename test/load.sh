@@ -1,0 +1,61 @@
+#!/bin/sh
+# Runs the built program, $PROGRAM, with many processes at once and with a large file.
+set -eu
+export TURNS_DIR="$PWD/state"
+
+fail() { echo "$*"; exit 1; }
+
+pids=""
+launch() {
+  "$PROGRAM" run "$@" &
+  pids="$pids $!"
+}
+
+# Waits for every wrapper, whose exit code has to match the pattern.
+expect_exits() {
+  for pid in $pids; do
+    code=0
+    wait "$pid" || code=$?
+    case $code in $1) ;; *) fail "exit code $code, not $1" ;; esac
+  done
+  pids=""
+}
+
+echo "30 plugins each add their line to one file"
+: > crowd
+for n in $(seq 30); do
+  launch --gather 2s crowd -- sh -c 'grep -qx "$0" "$1" || echo "$0" >> "$1"' "$n"
+done
+launch --gather 2s --filter crowd -- sort -n
+expect_exits 0
+seq 30 | cmp - crowd
+
+echo "a save of 75 files starts more wrappers than a user usually has inotify instances"
+for n in $(seq 75); do
+  printf 'b\na\n' > "file$n"
+  launch --gather 3s --filter "file$n" -- sort
+  launch --gather 3s --filter "file$n" -- tr a-z A-Z
+done
+expect_exits 0
+for n in $(seq 75); do printf 'A\nB\n' | cmp - "file$n"; done
+
+echo "saves that race with rounds are never replaced by an older text"
+echo "save 0" > raced
+for n in $(seq 60); do
+  launch --gather 0s --filter raced -- tr a-z A-Z 2>> raced.log
+  sleep "$(printf '0.%03d' $((n % 30)))"
+  echo "save $n" | "$PROGRAM" save raced
+  expect_exits '[03]'
+  grep -qix "save $n" raced || fail "save $n became: $(cat raced)"
+done
+
+echo "a quarrel and an agreement in a file of three million lines"
+seq 3000000 > large
+launch --gather 3s --name spell large -- sed -i 's/^2000000$/two million/' 2> large.log
+launch --gather 3s --name count --filter large -- sed 's/^two million$/2000000/' 2> /dev/null
+expect_exits 1
+grep -qx '+two million' large.log && [ "$(wc -l < large.log)" = 15 ] || fail "$(head -30 large.log)"
+seq 3000000 | cmp - large
+launch --filter large -- sed '/^1$/d'
+expect_exits 0
+seq 2 3000000 | cmp - large
