@@ -18,3 +18,26 @@
 4. A plugin is blamed only if it changed the text within the cycle, and all that did are named.
 5. Plugins take turns, each on a private copy, so my file is never half edited, whatever is killed.
 6. A plugin or wrapper that dies doesn't leave the others waiting, or spoil the next save.
+
+## Other rules
+- Plugins go round in order of name, however they were launched. One that joins late goes next.
+- A plugin that changed the text gets another turn, to accept its own output. So it can quarrel with itself.
+- The first text that comes back ends the round, even if a later plugin might have broken the cycle.
+- A plugin fails if it exits with any code but 0, removes its copy, or leaves a process running for over
+  a second. That process is killed, so start a formatter's daemon beforehand.
+- A filter that prints nothing fails, unless the text was blank. Otherwise a misplaced `--filter` would
+  empty the file.
+- Saving the same text again, or touching or removing the file, counts as a newer save.
+- A save that bypasses `turns save` in the instant of publishing is displaced and put straight back. It
+  can be lost only if the wrapper is killed or the disk fails just then, or on a disk that can't exchange
+  names, such as NFS.
+- Symbolic links are followed, and the file keeps its permissions. Its other hard links keep the old
+  text, and have rounds of their own, as do other users.
+- A file that nobody changed isn't rewritten. One that's read-only, or that another program has open for
+  writing, isn't replaced, and the wrappers exit with 2.
+- A wrapper that's suspended holds up its round. If it has the file's lock just then, it holds up
+  `turns save` too.
+- A round leaves only an empty folder where the wrappers meet. After a kill, the file's next round removes
+  the texts there, and its next publication removes any `.turns-…` draft beside the file.
+- Disputed lines show a tab as `→`, a trailing space as `·`, and other invisible characters as `<CR>`,
+  `<U+FEFF>` or, for a byte that isn't UTF-8, `<ff>`.
