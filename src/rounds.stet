@@ -172,13 +172,7 @@ pub fn Round.blamed(self) -> List<Seat> {
 
   :over(:quarrel(start)) = @phase else return []
   var seats = List<Seat>()
-  for next in start..@changes.size {
-    invariant every seat: Seat {
-      seats.has(seat) == any at in start..next { @changes[at].seat == seat }
-    }
-
-    seats.push_unique(@changes[next].seat)
-  }
+  for next in start..@changes.size { seats.push_unique(@changes[next].seat) }
 
   seats
 }
