@@ -90,12 +90,12 @@ publish. src/rounds.stet has the rules, and src/wrappers.stet the loop that foll
 Texts are compared by their SHA-256. These are proved:
 - A text is handed over for publishing only if every plugin in the round left it unchanged in a turn
   of its own.
-- A round never starts one turn during another, and once it's over, as by a newer save or a quarrel, it
-  stays over.
+- A round that's over, as by a newer save or a quarrel, stays over.
 - A round is a quarrel exactly when earlier contents have come back.
 - The blamed plugins are exactly those that changed the text within that cycle.
 
-Each stored text is checked against its SHA-256 whenever it's read.
+Two things are checked on every call: that a turn doesn't start during another, and that a stored text
+still has its SHA-256.
 
 The rest is only tested: that wrappers share one round, what a plugin is given and what's read back, the
 report's words and lines, that a newer save is noticed and never overwritten, and that the file stays
