@@ -10,6 +10,10 @@
   and the saved text stays. The other choice was to go on without it.
 - **What if the text never settles and never repeats,** as with a counter in a header? The spec gives no
   limit, but such a round would fill the disk. So it ends at `--max-changes`, and isn't called a quarrel.
+- **What if a plugin writes the real file by itself?** Arguments that lead to the file are pointed at the
+  copy. But a name inside a script, a folder, or a name that's given to a filter or beside `{}` is left
+  alone, and a write through it can't be told from an editor's. It counts as a newer save, and stays.
+  Ruling that out would take a sandbox around each plugin.
 
 ## Rules that must always hold
 1. My file only ever gets a result that every plugin in the round has seen and left unchanged.

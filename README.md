@@ -56,7 +56,8 @@ spaces changed:
 **`turns run [OPTIONS] FILE -- COMMAND...`** takes part in the round for FILE's latest save, and exits
 when that's over. COMMAND runs once for each turn, in the wrapper's own folder and environment, and
 edits a private copy. The copy's path replaces any argument that's `{}`. If there's none, it replaces
-any that's spelled like FILE, or else is added at the end.
+any that leads to FILE, by whatever path or link, alone or after a `=` as in `--file=./app.py`. If there's
+none of those either, it's added at the end.
 
 | Option | Meaning | Default |
 |-|-|-|
@@ -68,6 +69,10 @@ any that's spelled like FILE, or else is added at the end.
 
 The copy has the file's name, but is in another folder. So run a tool that finds its settings by the
 file's path as a filter, and pass that path by its option, such as Prettier's `--stdin-filepath`.
+
+A plugin isn't sandboxed. If it reaches FILE some other way, as by a name inside a shell script or by
+formatting a whole folder, it edits the real file, and that looks like a newer save. So give a script the
+copy, as in `sh -c 'fmt "$0"' {}`.
 
 **`turns save FILE`** saves its standard input as FILE, and cancels the round that's under way. An editor
 that writes the file itself cancels the round too.

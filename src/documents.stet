@@ -30,6 +30,18 @@ fn split_path(path: Str) -> (Str, Str) {
   (path[..at], path[at..])
 }
 
+// Whether a program that took `word` for a path would reach this file. `word` can be any text.
+pub fn Document.is_named_by(self, word: Str) -> Bool {
+  path = system.any_path(word)
+
+  // Only the inode shows a hard link, and only the name holds while an editor is replacing the
+  // file.
+  (io.is_same_file(path, @path()) or Document.locate(path).full_name == @full_name) catch e {
+    if e.reason is not :missing | :not_folder | :denied | :invalid | :not_utf8 { fail e }
+    false
+  }
+}
+
 pub fn Document.file_name(self) -> Str { split_path(@full_name).1 }
 
 // A short name that stands for this file and no other.

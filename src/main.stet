@@ -46,14 +46,14 @@ fn open_store(document: Document) -> Store {
 }
 
 fn run(file: cli.File, command: Words, options: RunOptions) -> u8 {
+  document = Document.locate(file.path())
   entrant = Entrant {
     name: options.name else command.join(" "),
-    plugin: Plugin.new(command, file.text(), options.filter, options.timeout),
+    plugin: Plugin.new(command, document, options.filter, options.timeout),
     gather: options.gather,
     max_changes: options.max_changes,
   }
 
-  document = Document.locate(file.path())
   ending = wrappers.take_part(document, open_store(document), entrant)
   if ending.report is some(report) { io.print_error("turns: {report}") }
   reports.exit_code(ending.outcome)

@@ -17,11 +17,11 @@ fn with_file(text: Str, scene: fn()) {
   )
 }
 
-// Each of the tests' plugins edits the file that its last argument names.
+// Each of the tests' plugins edits the file that its first argument names.
 fn play_plugin(name: Str) -> u8 {
   arguments = Env.args()
-  argument = arguments.last() else panic("a plugin is given its copy")
-  path: Path = "{argument}"
+  argument = arguments.first() else panic("a plugin is given its copy")
+  path = system.any_path(argument.trim_prefix("--file="))
   text = io.read_text(path) catch _ { return 9 }
   if name == "slow" { _ = tasks.sleep(2s) }
   io.save(path, rewrite(name, text), durable: false) catch _ { return 9 }
@@ -83,6 +83,17 @@ test "a plugin that fails ends the round for all" with scenarios {
   with_file("a\n", () => {
     failed = ended(4, "broken exited with code 7. Your saved text is kept.")
     expect fire(["upper", "broken"]) == [failed, failed] and read_file("a.txt") == "a\n"
+  })
+}
+
+test "a plugin edits only its copy, however its command spells the file" with scenarios {
+  with_file("a\n", () => {
+    spelling = each("./a.txt", "/here/a.txt", "--file=a.txt")
+    expect run_command("run --name broken a.txt -- broken {spelling}")
+      == ended(4, "broken exited with code 7. Your saved text is kept.")
+    expect read_file("a.txt") == "a\n"
+    expect run_command("run a.txt -- upper {spelling}") == CommandResult {}
+    expect read_file("a.txt") == "A\n"
   })
 }
 

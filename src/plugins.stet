@@ -2,6 +2,7 @@
 import exec
 import io
 import system
+import ./documents { Document }
 
 // In a plugin's arguments, this stands for the path of its private copy.
 const placeholder = "\{}"
@@ -9,9 +10,12 @@ const placeholder = "\{}"
 // How long the processes that a plugin started may outlive it.
 const leftover_grace = 1s
 
+// The path of the private copy goes after `prefix`, which is empty or an option such as "--file=".
+pub type Argument = literal(Text) | copy_path(prefix: Text)
+
 pub data Plugin {
   program: Text,
-  arguments: List<Text>,
+  arguments: List<Argument>,
   is_filter: Bool,  // It reads standard input and prints the new text, and doesn't edit the copy.
   timeout: Duration,
 }
@@ -19,23 +23,50 @@ pub data Plugin {
 // A reason reads on from the plugin's name, as in "black exited with code 1".
 pub type TurnResult = made(List<u8>) | failed(reason: Text)
 
-// `command` has at least a program, and `file` is the author's file, as the command line spelled
-// it.
-pub fn Plugin.new(command: [Text], file: Str, is_filter: Bool, timeout: Duration) -> Plugin {
+// `command` has at least a program.
+pub fn Plugin.new(
+  command: [Text],
+  document: Document,
+  is_filter: Bool,
+  timeout: Duration,
+) -> Plugin {
   require command.size > 0
 
-  arguments = if is_filter { copy command[1..] } else { with_placeholder(command[1..], file) }
+  words = command[1..]
+  arguments = if is_filter or words.has(placeholder) {
+    words.map(word => if word == placeholder { Argument.copy_path("") } else { :literal(word) })
+  } else {
+    redirected(words, document)
+  }
+
   Plugin { program: command[0], arguments, is_filter, timeout }
 }
 
 // A command that was merely put behind the wrapper still names the author's file, and would edit
 // it.
-fn with_placeholder(arguments: [Text], file: Str) -> List<Text> {
-  if arguments.has(placeholder) { return copy arguments }
-  var marked =
-    arguments.map(argument => copy if argument == file { placeholder } else { argument[..] })
-  if not marked.has(placeholder) { marked.push(placeholder) }
-  marked
+fn redirected(words: [Text], document: Document) -> List<Argument> {
+  // A word is passed on only if it was found not to lead to the author's file.
+  claim if succeeds {
+    every argument in result {
+      if argument is :literal(word) { Document.is_named_by(document, word) returned false }
+    }
+  }
+
+  claim if succeeds { result.any(argument => argument is :copy_path(_)) }
+
+  var arguments = List<Argument>()
+  for word in words { arguments.push(redirected_word(word, document)) }
+  if arguments.all(argument => argument is :literal(_)) { arguments.push(:copy_path("")) }
+  arguments
+}
+
+fn redirected_word(word: Str, document: Document) -> Argument {
+  if document.is_named_by(word) { return :copy_path("") }
+  if word.cut('=') is (option, some(value)) and document.is_named_by(value) {
+    return :copy_path("{option}=")
+  }
+
+  :literal(word)
 }
 
 // Has the plugin rewrite `text`. Its copy is made anew in `folder`, under the file's own name,
@@ -47,8 +78,11 @@ pub fn Plugin.run(self, text: [u8], folder: Path, file_name: Str) -> TurnResult 
   io.save(private_copy, text, durable: false)
 
   copy_name = exec.path_argument(private_copy)
-  arguments =
-    @arguments.map(argument => copy if argument == placeholder { copy_name } else { argument })
+  arguments = @arguments.map(argument => match argument {
+    :literal(word) => copy word
+    :copy_path(prefix) => "{prefix}{copy_name}"
+  })
+
   options = exec.Start {
     output: if @is_filter { :pipe } else { :inherit },
     error: :inherit,

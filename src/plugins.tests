@@ -1,5 +1,6 @@
 // Plugins that edit their copy are tested through the whole program.
 import exec { FakeExec, FakeStreams, Script, Scripts }
+import file_details
 import system { FakeDisk }
 import unix { FakeProcess }
 
@@ -8,13 +9,61 @@ with Fs, Disk, FileInfo, FileControl = FakeDisk.new(),
   Net = FakeStreams.new(),
   Process = FakeProcess.new()
 
-expect with_placeholder(["-w"], "a.go") == ["-w", "\{}"]
-expect with_placeholder(["a.go", "-w"], "a.go") == ["\{}", "-w"]
-expect with_placeholder(["--title", "a.go", "\{}"], "a.go") == ["--title", "a.go", "\{}"]
+const the_copy = Argument.copy_path("")
+
+// What a plugin for a.go gets, if these words follow its program.
+fn arguments_for(words: [Text]) -> List<Argument> {
+  Plugin.new(["tidy"] + words, Document.locate("a.go"), false, 5s).arguments
+}
+
+test "the copy goes in the placeholder's place, or else in the file's, or else at the end" {
+  expect arguments_for(["-w"]) == [:literal("-w"), the_copy]
+  expect arguments_for(["a.go", "-w"]) == [the_copy, :literal("-w")]
+  expect arguments_for(["--title", "a.go", "\{}"])
+    == [:literal("--title"), :literal("a.go"), the_copy]
+}
+
+test "the copy replaces the file however it's spelled, even while an editor has moved it away" {
+  io.make_folders("sub")
+  file_details.make_symlink("a.go", "link")
+  file_details.make_symlink(".", "same")
+  if each(true, false) { io.save("a.go", "") }
+  for word in ["a.go", "./a.go", "/here/a.go", "/here//a.go", "sub/../a.go", "link", "same/a.go"] {
+    expect arguments_for([word, "-w", word]) == [the_copy, :literal("-w"), the_copy]
+    expect arguments_for(["--file={word}"]) == [:copy_path("--file=")]
+  }
+}
+
+test "the copy replaces a hard link, since writing to that would change the file" {
+  io.save("a.go", "")
+  file_details.make_hard_link("a.go", "other")
+  expect arguments_for(["other"]) == [the_copy]
+}
+
+test "words that lead elsewhere, or nowhere, are left alone" {
+  io.make_folders("sub")
+  io.make_folders("closed")
+  for path in ["a.go", "sub/a.go"] { io.save(system.any_path(path), "") }
+  file_details.make_symlink("loop", "loop")
+  Fs.denied = ["closed/a.go"]
+  words: List<Text> = [
+    "", "=", ".", "sub/a.go", "closed/a.go", "s/a.go/b/", "a.go/x", "loop", "x=a.gox",
+  ]
+  for word in words + ["x".repeat(5000)] {
+    expect arguments_for([word]) == [:literal(word), the_copy]
+  }
+}
+
+test "a word isn't passed on if the disk can't say where it leads" {
+  document = Document.locate("a.go")
+  Fs.stat_path.answer_next(:failed(:other))
+  expect redirected(["./a.go"], document) fails io.Error { reason: :other, .. }
+}
 
 fn run_filter(script: Script, text: Str) -> TurnResult {
   Exec.register("tidy", script)
-  Plugin.new(["tidy", "--as", "a.py"], "a.py", true, 5s).run(text, "private", "a.py")
+  Plugin.new(["tidy", "--as", "a.py"], Document.locate("a.py"), true, 5s)
+    .run(text, "private", "a.py")
 }
 
 test "a filter's output is the new text, and its arguments are left alone" {

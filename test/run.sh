@@ -63,6 +63,31 @@ expect_exit 0 format sort header
 expect_file a.py '# header\nimport a\nimport b\n'
 [ -L link.py ] && [ "$(stat -c %a a.py)" = 750 ] || fail "the link or the mode was lost"
 
+echo "a plugin edits only its copy, however its command spells the file"
+ln -s o.txt soft.txt
+for spelling in ./o.txt "$PWD/o.txt" "../${PWD##*/}/o.txt" soft.txt hard.txt; do
+  printf 'a\n' > o.txt
+  ln -f o.txt hard.txt
+  launch bad --gather 0s o.txt -- sh -c 'echo half > "$0"; exit 1' "$spelling"
+  expect_exit 4 bad
+  launch bad --gather 0s o.txt -- sh -c 'echo half > "${0#--file=}"; exit 1' "--file=$spelling"
+  expect_exit 4 bad
+  expect_file o.txt 'a\n'
+  launch good --gather 0s o.txt -- sed -i s/a/b/ "$spelling"
+  expect_exit 0 good
+  expect_file o.txt 'b\n'
+done
+
+echo "a word that can't be the file's path reaches the plugin as it is"
+ln -s loop loop
+mkdir "$(printf 'odd\377')"
+ln -s "$(printf 'odd\377')" odd
+for word in '' - loop odd odd/o.txt o.txt/x /dev/stdin /proc/1/cwd/o.txt "$(seq 2000)"; do
+  launch say --gather 0s o.txt -- sh -c 'printf %s "$0" > "$1"' "$word"
+  expect_exit 0 say
+  printf %s "$word" | cmp - o.txt
+done
+
 echo "a file that nobody changes isn't touched"
 before=$(stat -c '%i %y' a.py)
 launch format a.py -- sed -i 's/ *$//'
