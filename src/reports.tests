@@ -47,6 +47,42 @@ expect headline(["a", "b", "c"], ["", "2", "3", ""])
 expect headline(["a"], ["1", "2", "3", "4"])
   == "a.py: the text hadn't settled when a used up its 2 changes. Your saved text is kept."
 
+test "a report has every change of a cycle, and every plugin in it once, however long it is" {
+  plugin_count = each(1..=5)
+  turn_count = each(2..=2 * plugin_count)
+  cycle_start = each(0..turn_count - 1)
+
+  // Turn n changes the text from n to n + 1, and the last turn takes it back to `cycle_start`.
+  names: List<Str> = ["a", "b", "c", "d", "e"]
+  texts =
+    List.filled_by(turn_count + 1, at => "{if at == turn_count { cycle_start } else { at }}\n")
+  var blamed = List<Str>(), changes = ""
+  for turn in cycle_start..turn_count {
+    name = names[turn % plugin_count]
+    blamed.push_unique(name)
+    changes.add("\n\n{name} changed:\n@@ -1 +1 @@\n-{texts[turn]}+{texts[turn + 1].trim()}")
+  }
+
+  report =
+    report_of(names[..plugin_count], texts.map(text => text[..])) else panic("there's no report")
+  (first_line, some(rest)) =
+    report.cut_text(" Your saved text is kept.") else panic("it's cut short")
+  expect rest == changes
+  expect first_line.replace(",", "").words().filter(word => names.has(word)) == blamed
+}
+
+test "a report has every place that a change touched, and shows a missing last newline" {
+  texts: [Str] = ["1\n\n3\n4\n5\n6\n", "one\n\n3\n4\n5\n6", "1\n\n3\n4\n5\n6\n"]
+  expect report_of(["a", "b"], texts)
+    == [
+      "a.py: a and b keep undoing each other. Your saved text is kept.\n",
+      "a changed:\n@@ -1,2 +1,2 @@\n-1\n+one\n ",
+      "@@ -5,2 +5,2 @@\n 5\n-6\n+6\n\\ No newline at end of file\n",
+      "b changed:\n@@ -1,2 +1,2 @@\n-one\n+1\n ",
+      "@@ -5,2 +5,2 @@\n 5\n-6\n\\ No newline at end of file\n+6",
+    ].join("\n")
+}
+
 expect visible("a b  ") == "a b··" and visible("  ") == "··" and visible("") == ""
 expect visible("\u{feff}é\u{1b}[2J\r") == "<U+FEFF>é<U+001B>[2J<CR>"
 expect visible([0x61, 0xff]) == "a<ff>"

@@ -158,6 +158,13 @@ pub fn Round.finish_turn(edit self, seat: Seat, text: Version) {
 
 // The changes that led from a text back to itself. There are none unless the round is a quarrel.
 pub fn Round.cycle(self) -> [Change] {
+  claim result.is_empty() == (@phase is not :over(:quarrel(_)))
+
+  // They're all the changes since the text last was what it is now.
+  claim every at, change in @changes {
+    if change.before == @current { result == @changes[at..] }
+  }
+
   if @phase is :over(:quarrel(first)) { @changes[first..] } else { [] }
 }
 
@@ -169,6 +176,9 @@ pub fn Round.blamed(self) -> List<Seat> {
       change.seat == seat and any first in 0..=at { @changes[first].before == @current }
     }
   }
+
+  // Nobody is named twice.
+  claim every at, seat in result { not result[..at].has(seat) }
 
   :over(:quarrel(start)) = @phase else return []
   var seats = List<Seat>()
