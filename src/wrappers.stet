@@ -35,6 +35,16 @@ pub fn take_part(document: Document, store: Store, entrant: Entrant) -> Ending {
 // Saves the author's newer text, and cancels the round for the older one. A round publishes under
 // the same lock, so it has either done so already or never will.
 pub fn save_newer(document: Document, store: Store, text: [u8]) {
+  claim if succeeds { Document.write(document, text) returned _ }
+
+  // No round that still has a wrapper is left to go on.
+  claim if succeeds {
+    Store.sweep(store) returned _
+      and after Store.sweep(_) returned folders {
+        every folder in folders { cancel(folder) returned _ }
+      }
+  }
+
   store.exclusively(() => {
     document.write(text)
     for folder in store.sweep() { cancel(folder) }
@@ -50,6 +60,13 @@ fn tidy_up(store: Store) {
 
 // Joins the open round for the file's latest save, or opens one.
 fn join(document: Document, store: Store, entrant: Entrant) -> Wrapper {
+  // The round is for the very save that the file held, by its text as well as its stamp.
+  claim if succeeds {
+    last RoundFolder.save(result.folder, stored) returned _
+      and last Document.read(document) returned (held, _)
+      and stored.save == held
+  }
+
   store.exclusively(() => {
     folders = store.sweep()
     for folder in folders {
@@ -57,14 +74,20 @@ fn join(document: Document, store: Store, entrant: Entrant) -> Wrapper {
     }
 
     (save, text) = document.read()
-    var found: RoundFolder? = none
+    var found: (RoundFolder, State)? = none
     for folder in folders {
+      invariant if found is some((_, open)) { open.save == save }
+
       state = folder.load()
-      if state.save != save { cancel(folder) } else if state.round.is_open() { found = folder }
+      if state.save != save {
+        cancel(folder)
+      } else if state.round.is_open() {
+        found = (folder, state)
+      }
     }
 
-    var state = found?.load() else State { save, round: Round.new(save.version) }
-    folder = found else store.new_folder()
+    var (folder, state) =
+      found else (store.new_folder(), State { save, round: Round.new(save.version) })
     _ = folder.add_text(text)
     seat = state.round.join(entrant.name, entrant.max_changes)
     presence = folder.occupy(seat)
@@ -138,6 +161,13 @@ pub Interrupted is Shown {
 
 // Ends the round if it has to end, and otherwise takes `step`. Returns the round as it then stands.
 fn advance(document: Document, folder: RoundFolder, step: fn(edit Round)) -> Round {
+  // A round that was stored as over, as by a newer save, publishes nothing.
+  claim before Document.publish(_, replaced, _) {
+    last RoundFolder.load(folder) returned stored
+      and stored.round.phase is not :over(_)
+      and replaced == stored.save
+  }
+
   loaded = folder.load()
   var state = copy loaded
   if state.round.is_open() { notice_ending(document, folder, edit state) }
@@ -182,6 +212,10 @@ fn conclude(document: Document, folder: RoundFolder, edit state: State) {
 }
 
 fn cancel(folder: RoundFolder) {
+  claim if succeeds {
+    last RoundFolder.save(folder, stored) returned _ and stored.round.phase is :over(_)
+  }
+
   var state = folder.load()
   state.round.supersede()
   folder.save(state)

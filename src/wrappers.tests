@@ -1,0 +1,89 @@
+// These tests take a wrapper's steps one at a time, to reach moments that whole runs seldom do.
+import clock { FakeRandom }
+import file_details
+import system { Disks, FakeDisk }
+import unix { FakeProcess }
+
+with Fs, Disk, Disks, FileInfo, FileControl = FakeDisk.new(),
+  Random = FakeRandom.new(),
+  Process = FakeProcess.new()
+
+fn saved_file() -> (Document, Store) {
+  io.save("a.py", "saved")
+  (Document.locate("a.py"), Store.open("root", "key"))
+}
+
+fn entrant_named(name: Str) -> Entrant {
+  plugin = Plugin { program: name, arguments: [], is_filter: true, timeout: 5s }
+  Entrant { name, plugin, gather: 0s, max_changes: 5 }
+}
+
+// The round as it's stored, without noticing anything new.
+fn Wrapper.stored_round(self) -> Round { @folder.load().round }
+
+// Stores the agreement of a lone wrapper on `text`, as if it were killed just before publishing.
+fn Wrapper.agree_on(self, text: Str) {
+  var state = @folder.load()
+  state.round.mark_ready(@seat)
+  while state.round.next_seat() == @seat {
+    state.round.start_turn(@seat)
+    state.round.finish_turn(@seat, @folder.add_text(text))
+  }
+
+  @folder.save(state)
+}
+
+test "wrappers of one save share a round" {
+  (document, store) = saved_file()
+  first = join(document, store, entrant_named("first"))
+  second = join(document, store, entrant_named("second"))
+  expect first.stored_round().members.map(member => copy member.name) == ["first", "second"]
+  expect (first.seat, second.seat) == (0, 1)
+}
+
+test "a newer save gets a round of its own, even if it has the same stamp" {
+  (document, store) = saved_file()
+  older = join(document, store, entrant_named("older"))
+  stamp = older.folder.load().save.stamp
+  io.open_to_write("a.py").write_at(0, "newer")
+  file_details.set_times("a.py", stamp.modified, stamp.modified)
+  expect document.stamp() == stamp
+
+  newer = join(document, store, entrant_named("newer"))
+  expect older.stored_round().phase is :over(:superseded)
+  expect newer.seat == 0 and newer.stored_round().saved == Version.of("newer")
+}
+
+test "a save through the wrapper cancels the round, even if the file shows no sign of it" {
+  (document, store) = saved_file()
+  older = join(document, store, entrant_named("older"))
+  if each(true, false) { older.agree_on("result") }
+
+  // Two quick saves can reuse an inode within one tick of the disk's clock. A link stands in for
+  // that.
+  file_details.make_hard_link("a.py", "first")
+  save_newer(document, store, "saved")
+  io.rename("first", "a.py")
+  expect document.latest_save() == older.folder.load().save
+
+  expect older.update((edit _) => {}).phase is :over(:superseded)
+  expect io.read_text("a.py") == "saved"
+}
+
+test "a wrapper that arrives after the agreement publishes it, and then has a round of its own" {
+  (document, store) = saved_file()
+  early = join(document, store, entrant_named("early"))
+  early.agree_on("result")
+  late = join(document, store, entrant_named("late"))
+  expect early.stored_round().phase is :over(:published) and io.read_text("a.py") == "result"
+  expect late.seat == 0 and late.stored_round().saved == Version.of("result")
+}
+
+test "a wrapper doesn't join a round that another has left" {
+  (document, store) = saved_file()
+  waiting = join(document, store, entrant_named("waiting"))
+  _ = join(document, store, entrant_named("gone"))
+  late = join(document, store, entrant_named("late"))
+  expect waiting.stored_round().phase is :over(:failed(1, _))
+  expect late.seat == 0 and late.stored_round().is_open()
+}
