@@ -32,9 +32,11 @@
 - A filter that prints nothing fails, unless the text was blank. Otherwise a misplaced `--filter` would
   empty the file.
 - Saving the same text again, or touching or removing the file, counts as a newer save.
-- A save that bypasses `turns save` in the instant of publishing is displaced and put straight back. It
+- A save that bypasses `turns save` in the instant of publishing is displaced and put back, once the
+  editor has closed it or after a second. If it can't be put back, as when the file stays open for
+  writing, it's kept beside the file as `turns-saved-…`, and that wrapper says so and exits with 2. It
   can be lost only if the wrapper is killed or the disk fails just then, or on a disk that can't exchange
-  names, such as NFS.
+  names or tell who's writing, such as NFS.
 - Symbolic links are followed, and the file keeps its permissions. Its other hard links keep the old
   text, and have rounds of their own, as do other users.
 - A file that nobody changed isn't rewritten. One that's read-only, or that another program has open for

@@ -3,7 +3,12 @@ import bytes { Bytes }
 import file_details
 import io
 import system
+import tasks
 import ./versions { Version }
+
+// An editor that's caught in the middle of a save gets about a second to finish it.
+const writer_poll_interval = 10ms
+const max_writer_polls = 100
 
 // What stat says of one save. Saving the same text again gives the file a new stamp.
 pub data Stamp { inode: Int, size: Int, modified: system.FileTime }
@@ -91,7 +96,9 @@ pub fn Document.publish(self, save: Save, text: [u8]) -> Bool {
   if @stamp() != save.stamp { return false }
 
   // A rename only needs the folder's permission, so this is what protects a read-only file.
-  _ = io.open_to_write(@path(), create: false)
+  _ = io.open_to_write(@path(), create: false) catch io.Error { reason: :missing, .. } {
+    return false
+  }
 
   draft = @draft_path()
   io.remove(draft, durable: false)  // A wrapper that was killed may have left it.
@@ -106,7 +113,9 @@ pub fn Document.publish(self, save: Save, text: [u8]) -> Bool {
 // rename would destroy that save. An exchange leaves it in the draft's place, to be put back.
 fn Document.swap_in(self, staged: Save, save: Save) -> Bool {
   draft = @draft_path()
-  is_swapped = io.swap(draft, @path(), durable: false) catch io.Error { reason: :busy, .. } {
+  is_swapped = io.swap(draft, @path(), durable: false) catch e {
+    if e.reason is :missing { return false }
+    if e.reason is not :busy { fail e }
     io.remove(draft, durable: false)
     fail OpenElsewhere {}
   }
@@ -119,11 +128,55 @@ fn Document.swap_in(self, staged: Save, save: Save) -> Bool {
   // Putting a save back can displace a still newer one in the same way.
   var expected = save, placed = staged, is_published = true
   loop {
-    is_being_written = io.is_open_for_writing(draft) == true
+    // A save that was read half written would later be mistaken for a newer one.
+    is_being_written = stays_open_for_writing(draft)
     (displaced, _) = read_save(draft)
     if displaced == expected and not is_being_written { return is_published }
-    if not io.swap(draft, @path(), durable: false) { fail io.error(@path(), :unsupported) }
+    is_back = @put_back() catch e { fail @set_aside(displaced, e) }
+    if not is_back { return false }
     (expected, placed, is_published) = (placed, displaced, false)
+  }
+}
+
+fn stays_open_for_writing(path: Path) -> Bool {
+  for _ in 0..max_writer_polls {
+    if io.is_open_for_writing(path) != true { return false }
+    _ = tasks.sleep(writer_poll_interval)
+  }
+
+  true
+}
+
+// Exchanges the draft with the file again. Returns false if the file has been removed since, which
+// is newer still.
+fn Document.put_back(self) -> Bool {
+  for _ in 0..max_writer_polls {
+    is_swapped = io.swap(@draft_path(), @path(), durable: false) catch e {
+      if e.reason is :missing { return false }
+      if e.reason is not :busy { fail e }
+      _ = tasks.sleep(writer_poll_interval)
+      continue
+    }
+
+    if not is_swapped { fail io.error(@path(), :unsupported) }
+    return true
+  }
+
+  fail io.error(@path(), :busy)
+}
+
+// The next publication would remove the draft, so a save that's stuck there gets a name of its own.
+fn Document.set_aside(self, displaced: Save, cause: io.Error) -> SetAside {
+  name = "{split_path(@full_name).0}turns-saved-{displaced.version.hex().first_bytes(16)}"
+  io.rename(@draft_path(), system.any_path(name))
+  SetAside { name, cause }
+}
+
+pub data SetAside { name: Text, cause: io.Error }
+
+pub SetAside is Shown {
+  fn text(self) -> LogLine {
+    "a newer save couldn't be put back ({@cause}), and is kept as {@name}"
   }
 }
 

@@ -1,4 +1,4 @@
-import system { FakeDisk }
+import system { FakeDisk, OpenFile }
 
 with Fs, Disk, FileInfo, FileControl = FakeDisk.new()
 
@@ -60,4 +60,185 @@ test "a file that's open for writing isn't replaced" {
   expect document.publish(save, "result") fails OpenElsewhere {}
   editor.write_at(0, "newer")
   expect io.read_text("a.py") == "newer" and io.list_names(".") == ["a.py"]
+}
+
+// An editor that takes no lock. It makes each move just before one of the publisher's exchanges or
+// looks for a writer, which are counted as moments from 0.
+type Move = replace(Text) | remove | open | write(Text) | close
+type Moves = List<(Int, Move)>
+
+type Editor { moves: Moves, moment: Int = 0, file: OpenFile? = none }
+
+fn Editor.next_moment(edit self) {
+  while @moves.first() is some((moment, move)) and moment <= @moment {
+    @make(move) catch e { panic("the editor failed: {e}") }
+    @moves.remove(0)
+  }
+
+  @moment += 1
+}
+
+// It uses the ports, since io's calls may wait and the operations that it comes before can't.
+fn Editor.make(edit self, move: Move) {
+  match move {
+    :replace(text) => {
+      open_now("new").write_at(0, text)
+      expect Fs.rename(:path("new"), :path("a.py")) is :done
+    }
+    :remove => _ = Fs.rename(:path("a.py"), :path("../removed"))
+    :open => @file = open_now("a.py")
+    :write(text) => if @file is some(file) {
+      file.resize(0)
+      file.write_at(0, text)
+    }
+    :close => @file = none
+  }
+}
+
+fn open_now(path: Path) -> OpenFile {
+  :ok(file) =
+    Disk.open(:path(path), :open_or_create, :default) else panic("the editor can't open its file")
+  file
+}
+
+Editor is FileInfo {
+  fn has_writer_in(edit self, folder: OpenFile, name: [u8]) -> FileInfo.has_writer_in {
+    @next_moment()
+    FileInfo.has_writer_in(folder, name)
+  }
+
+  forward stat,
+    stat_of,
+    id_of,
+    open_parent,
+    read_folder,
+    read_names,
+    read_link_in,
+    disk_space,
+    get_attribute,
+    read_attributes,
+    check_access,
+    real_path_of,
+    take_cause,
+    forget_causes,
+    are_new_files_private
+}
+
+Editor is FileControl {
+  fn swap_in(
+    edit self,
+    from_folder: OpenFile,
+    from: [u8],
+    to_folder: OpenFile,
+    to: [u8],
+  ) -> FileControl.swap_in {
+    @next_moment()
+    FileControl.swap_in(from_folder, from, to_folder, to)
+  }
+
+  forward reopen,
+    check_write_access_in,
+    open_append,
+    append,
+    set_crash_log,
+    set_crash_file,
+    make_pipe_in,
+    remove_in,
+    remove_folder_in,
+    rename_new_in,
+    link_in,
+    symlink_in,
+    any_link_in,
+    chmod_in,
+    chown_in,
+    set_times_in,
+    flock,
+    sync_filesystem,
+    send_to_drive,
+    set_attribute,
+    clone_file
+}
+
+type Publication = published | superseded | refused(Text)
+
+// Publishes "result" while the editor moves, and then lets the editor finish.
+fn publish_during(moves: Moves) -> Publication {
+  (document, save) = saved_document()
+  var editor = Editor { moves }
+  publication: Publication = with FileInfo, FileControl = edit editor {
+    (if document.publish(save, "result") { Publication.published } else { :superseded }) catch e {
+      :refused("{e}")
+    }
+  }
+
+  while not editor.moves.is_empty() { editor.next_moment() }
+  publication
+}
+
+// The publisher looks for a writer at 0, exchanges at 1, and looks at what it displaced at 2. To
+// put that back, it does the same again at 3, 4 and 5.
+const first_exchange = 1
+
+test "of three saves at any moments, the last stays" {
+  first = each(0..=3)
+  second = each(first..=9)
+  third = each(second..=12)
+  moves: Moves = [(first, :replace("one")), (second, :replace("two")), (third, :replace("three"))]
+  expect publish_during(moves) == if first <= first_exchange { :superseded } else { :published }
+  expect io.read_text("a.py") == "three" and io.list_names(".") == ["a.py"]
+}
+
+type Act = replaces | overwrites | removes | only_opens
+
+// Each of the act's moves comes at any moment after the one before.
+fn add_moves(edit moves: Moves, act: Act, text: Str) {
+  steps: List<List<Move>> = match act {
+    :replaces => [[:replace(text)]]
+    :overwrites => [[:open], [:write(text), :close]]
+    :removes => [[:remove]]
+    :only_opens => [[:open], [:close]]
+  }
+
+  for step in steps {
+    moment = each((moves.last()?.0 else 0)..=8)
+    for move in step { moves.push((moment, move)) }
+  }
+}
+
+test "whatever an editor does at whichever moments, the file has its last save" {
+  (first, second) = (each(Act.replaces, Act.overwrites, Act.removes), each(Act.all))
+  if first is :removes and second is :only_opens { return }  // There's nothing to open.
+  var moves = Moves()
+  add_moves(edit moves, first, "one")
+  add_moves(edit moves, second, "two")
+  publication = publish_during(moves)
+
+  if moves[0].0 > first_exchange {
+    expect publication == :published
+  } else {
+    expect publication == :superseded
+      or (moves.has((0, :open)) and publication == :refused("{OpenElsewhere {}}"))
+  }
+
+  if second is :removes {
+    expect io.list_names(".").is_empty()
+  } else {
+    expect io.read_text("a.py") == if second is :only_opens { "one" } else { "two" }
+    expect io.list_names(".") == ["a.py"]
+  }
+}
+
+test "a program that opens the file at the last moment, and keeps it open, still writes to it" {
+  expect publish_during([(first_exchange, :open), (1000, :write("late"))]) == :superseded
+  expect io.read_text("a.py") == "late" and io.list_names(".") == ["a.py"]
+}
+
+test "a save that can't be put back is kept beside the file, and outlasts later rounds" {
+  moves: Moves = [(first_exchange, :replace("newer")), (first_exchange + 1, :open), (1000, :close)]
+  :refused(message) = publish_during(moves) else panic("the file was open all along")
+  kept = "turns-saved-{Version.of("newer").hex().first_bytes(16)}"
+  expect message.starts_with("a newer save couldn't be put back") and message.contains(kept)
+
+  (document, save) = saved_document()
+  expect document.publish(save, "result") and io.read_text("./{kept}") == "newer"
 }

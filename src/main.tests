@@ -4,7 +4,7 @@ import sim
 import tasks
 import server/scenarios {
   CommandResult, check_all_or_nothing, check_concurrent, count_files_containing, read_file,
-  run_command, start_command, wait, write_file,
+  remove_file, run_command, start_command, wait, write_file,
 }
 
 fn with_file(text: Str, scene: fn()) {
@@ -179,6 +179,31 @@ test "a newer save isn't lost, before whichever file operation it comes" with sc
     expect (wrapper.exit_code, read_file("a.txt")) is (0, some("NEWER\n"))
       | (3, some("newer\n"))
       | (0, some("newer\n"))
+  })
+}
+
+test "a removed file isn't brought back, before whichever file operation it goes" with scenarios {
+  set_time_limit(120s)
+  with_file("a\n", () => {
+    operation = each(1..=400)
+    (wrapper, removed) = sim.pause_at_file_operation(
+      operation,
+      1s,
+      () => run_command("run --gather 0s a.txt upper"),
+      _ => remove_file("a.txt"),
+    )
+
+    if operation == 400 { expect removed is none }  // So no operation was left out.
+    if removed is none { return }
+
+    // It went before the round, during it, or after it.
+    if Exec.calls.is_empty() and wrapper.exit_code == 2 {
+      expect wrapper.stderr.ends_with("a.txt\": no such file or folder\n")
+    } else {
+      expect wrapper == ended(3, "a newer save canceled this round.") or wrapper == CommandResult {}
+    }
+
+    expect read_file("a.txt") is none and count_files_containing("A\n") == 0
   })
 }
 
