@@ -75,9 +75,16 @@ pub fn Document.latest_save(self) -> Save? {
 }
 
 fn read_save(path: Path) -> (Save, List<u8>) {
-  file = file_details.open_regular_file(path)
+  claim if succeeds {
+    last io.File.read_all returned contents
+      and result.1 == contents
+      and result.0.version == Version.of(contents)
+  }
 
   // The stamp comes first, so that a write during the read counts as a newer save.
+  claim before io.File.stat(_) { io.File.read_all never called }
+
+  file = file_details.open_regular_file(path)
   stamp = stamp_of(file.stat())
   text = file.read_all()
   (Save { stamp, version: Version.of(text) }, text)
@@ -93,6 +100,32 @@ pub fn Document.sync(self) {
 // Replaces `save` with `text` in one step. Returns false if a newer save is there, which then
 // stays. The caller has to keep other wrappers out meanwhile.
 pub fn Document.publish(self, save: Save, text: [u8]) -> Bool {
+  claim never uses files except [
+    files.read,
+    io.open_to_write,
+    io.stage,
+    io.remove,
+    Document.swap_in,
+  ]
+  claim before io.stage(_, staged_text, _, _) { staged_text == text }
+
+  // The file is only touched if the last look found this round's own save, by stamp and by text.
+  claim before Document.swap_in(_, _, _) { last Document.latest_save(self) returned some(save) }
+
+  // What the exchanges displace is compared with that save.
+  claim before Document.keep_newest(_, _, replaced) { replaced == save and io.swap returned true }
+
+  // It reports success exactly when the result went in and stayed.
+  claim if succeeds {
+    result == (Document.keep_newest returned true or io.rename returned _)
+  }
+
+  // Once the draft has been exchanged it may hold a newer save, so a failure never removes it.
+  claim before io.remove(_, _) { not io.swap returned true or Document.keep_newest returned _ }
+
+  // Only a disk that can't exchange names gets a rename over the file.
+  claim before io.rename(_, _, _) { last io.swap returned false or Document.put_back failed }
+
   if @stamp() != save.stamp { return false }
 
   // A rename only needs the folder's permission, so this is what protects a read-only file.
@@ -125,21 +158,103 @@ fn Document.swap_in(self, staged: Save, save: Save) -> Bool {
     return true
   }
 
-  // Putting a save back can displace a still newer one in the same way.
-  var expected = save, placed = staged, is_published = true
-  loop {
-    // A save that was read half written would later be mistaken for a newer one.
-    is_being_written = stays_open_for_writing(draft)
-    (displaced, _) = read_save(draft)
-    if displaced == expected and not is_being_written { return is_published }
-    is_back = @put_back() catch e { fail @set_aside(displaced, e) }
-    if not is_back { return false }
-    (expected, placed, is_published) = (placed, displaced, false)
+  @keep_newest(staged, save)
+}
+
+// What an exchange took out of the file.
+data Displaced { save: Save, is_being_written: Bool }
+
+// What the exchanges have left in the file once there have been `count` of them. Each one after the
+// first puts in what the one before took out.
+spec fn left_in_file(save: Save, staged: Save, found: [Displaced], count: Int) -> Save {
+  if count >= 2 and found.get(count - 2) is some(earlier) {
+    earlier.save
+  } else if count == 1 {
+    staged
+  } else {
+    save
   }
 }
 
+// An exchange has found a newer save if it took out anything but what was left there.
+spec fn is_newer(save: Save, staged: Save, found: [Displaced], at: Int) -> Bool {
+  found.get(at) is some(displaced)
+    and (displaced.is_being_written or displaced.save != left_in_file(save, staged, found, at))
+}
+
+spec fn all_displaced() -> [Displaced] { Document.displaced.calls.filter_map(call => call.result) }
+
+// Follows the first exchange, and puts back any newer save that it displaced. That can displace a
+// still newer one in the same way. Returns true if there was none, so that `staged` is published.
+fn Document.keep_newest(self, staged: Save, save: Save) -> Bool {
+  // Each exchange is followed by one look at what it displaced, the last exchange too.
+  claim before Document.displaced(_) {
+    Document.put_back.calls.size == Document.displaced.calls.size
+  }
+
+  claim before Document.put_back(_) {
+    Document.put_back.calls.size + 1 == Document.displaced.calls.size
+  }
+
+  claim if succeeds and Document.put_back never returned false {
+    Document.put_back.calls.size + 1 == all_displaced().size
+  }
+
+  // However many saves came, the file is left with the last of them, unless it was removed.
+  claim if succeeds and Document.put_back never returned false {
+    found = all_displaced()
+    every at, displaced in found {
+      if is_newer(save, staged, found, at)
+          and not any later in at + 1..found.size { is_newer(save, staged, found, later) } {
+        left_in_file(save, staged, found, Document.put_back.calls.size + 1) == displaced.save
+      }
+    }
+  }
+
+  // It counts as published exactly when no save came, and then the result stays in the file.
+  claim if succeeds {
+    found = all_displaced()
+    found.size > 0
+      and result == not is_newer(save, staged, found, 0)
+      and result == Document.put_back never called
+  }
+
+  claim after Document.put_back failed { Document.set_aside called }
+
+  var expected = save, placed = staged, is_published = true
+  loop {
+    invariant Document.displaced.calls.size == all_displaced().size == Document.put_back.calls.size
+    invariant expected == left_in_file(save, staged, all_displaced(), all_displaced().size)
+    invariant placed == left_in_file(save, staged, all_displaced(), all_displaced().size + 1)
+    invariant is_published == all_displaced().is_empty()
+    invariant every at in 0..all_displaced().size { is_newer(save, staged, all_displaced(), at) }
+
+    displaced = @displaced()
+    if displaced.save == expected and not displaced.is_being_written { return is_published }
+    is_back = @put_back() catch e { fail @set_aside(displaced.save, e) }
+    if not is_back { return false }
+    (expected, placed, is_published) = (placed, displaced.save, false)
+  }
+}
+
+fn Document.displaced(self) -> Displaced {
+  // It counts as finished only if no writer was seen, before it was read.
+  claim before read_save(_) { io.is_open_for_writing returned _ }
+  claim if succeeds {
+    last io.is_open_for_writing returned answer and result.is_being_written == (answer == true)
+  }
+
+  claim if succeeds { last read_save returned (save, _) and result.save == save }
+
+  // A save that was read half written would later be mistaken for a newer one.
+  is_being_written = stays_open_for_writing(@draft_path())
+  Displaced { save: read_save(@draft_path()).0, is_being_written }
+}
+
 fn stays_open_for_writing(path: Path) -> Bool {
-  for _ in 0..max_writer_polls {
+  for polls in 0..max_writer_polls {
+    invariant polls == 0 or last io.is_open_for_writing returned some(true)
+
     if io.is_open_for_writing(path) != true { return false }
     _ = tasks.sleep(writer_poll_interval)
   }
@@ -150,6 +265,10 @@ fn stays_open_for_writing(path: Path) -> Bool {
 // Exchanges the draft with the file again. Returns false if the file has been removed since, which
 // is newer still.
 fn Document.put_back(self) -> Bool {
+  claim before io.swap(_, _, _) { io.swap never returned _ }
+  claim if succeeds { result == io.swap returned true }
+  claim if succeeds and not result { io.swap failed io.Error { reason: :missing, .. } }
+
   for _ in 0..max_writer_polls {
     is_swapped = io.swap(@draft_path(), @path(), durable: false) catch e {
       if e.reason is :missing { return false }
