@@ -6,3 +6,6 @@ limits src/main.stet
   may edit anything
   may run anything
   only src/plugins may use programs
+  // This keeps other modules from writing the author's file behind Document's back.
+  only src/documents, src/plugins, src/store may use files
+  only src/documents, src/main may use system.any_path

@@ -18,6 +18,16 @@ import ./wrappers { Entrant }
 claim never uses Document.publish except [wrappers.conclude]
 claim never uses Document.write except [wrappers.save_newer]
 
+// Rounds are read and changed, and the file is written, only by a wrapper that has taken the lock.
+claim before store.RoundFolder.load(_) inside Store.exclusively { io.lock returned _ }
+claim before store.RoundFolder.save(_, _) inside Store.exclusively { io.lock returned _ }
+claim before Document.publish(_, _, _) inside Store.exclusively { io.lock returned _ }
+claim before Document.write(_, _) inside Store.exclusively { io.lock returned _ }
+
+// A turn is recorded, and a plugin is run, in one place.
+claim never uses rounds.Round.finish_turn except [wrappers.Wrapper.take_turn]
+claim never uses Plugin.run except [wrappers.Wrapper.take_turn]
+
 // Lets the plugins that fire on one save rewrite the file in turn, until all are content.
 type Turns =
   // take part in FILE's round, with the plugin that follows --

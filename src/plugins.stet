@@ -72,6 +72,13 @@ fn redirected_word(word: Str, document: Document) -> Argument {
 // Has the plugin rewrite `text`. Its copy is made anew in `folder`, under the file's own name,
 // since many tools choose a language by that.
 pub fn Plugin.run(self, text: [u8], folder: Path, file_name: Str) -> TurnResult {
+  // Only a plugin that exited with 0 and left nothing running has made a text.
+  claim if succeeds and result is :made(_) {
+    last exec.run returned finished and finished.status is :exited(0) and finished.complete
+  }
+
+  claim before io.save(_, contents, _) { contents == text }
+
   private_copy: Path = "{folder}/{file_name}"
   io.remove_tree(folder, durable: false)
   io.make_private_folders(folder, durable: false)

@@ -97,6 +97,11 @@ fn join(document: Document, store: Store, entrant: Entrant) -> Wrapper {
 }
 
 fn Wrapper.play(take self, entrant: Entrant) -> Ending {
+  // A plugin runs only when the round has given it the turn, and on the round's current text.
+  claim before Wrapper.take_turn(_, _, _, given) {
+    last Wrapper.update returned round and round.phase == :turn(@seat) and given == round.current
+  }
+
   var watcher = @folder.watch()
   _ = @while_open(edit watcher, () => tasks.sleep(entrant.gather))
   loop {
@@ -117,6 +122,19 @@ fn Wrapper.play(take self, entrant: Entrant) -> Ending {
 }
 
 fn Wrapper.take_turn(self, edit watcher: Watcher, plugin: Plugin, given: Version) {
+  // The plugin gets the text that it's being asked about, in its own folder.
+  claim before Plugin.run(_, text, folder, _) {
+    Version.of(text) == given and identical(folder, @folder.private_folder(@seat))
+  }
+
+  // What's recorded for it is what it made. So it accepts a text only by handing it back unchanged.
+  claim before Round.finish_turn(_, seat, version) {
+    seat == @seat
+      and any Plugin.run(_, _, _, _) returned turn {
+        turn is :made(text) and version == Version.of(text)
+      }
+  }
+
   text = @folder.text(given)
   turn = @while_open(edit watcher, () => {
     plugin.run(text, @folder.private_folder(@seat), @document.file_name())
@@ -198,6 +216,14 @@ fn conclude(document: Document, folder: RoundFolder, edit state: State) {
   claim before Document.publish(_, replaced, text) {
     replaced == old state.save
       and every member in old state.round.members { member.accepted == Version.of(text) }
+  }
+
+  // Success is only recorded once the file has held that text, and has been synced.
+  claim before Round.mark_published(_) {
+    Document.publish returned true
+      or (Document.sync returned _
+        and last Document.latest_save returned some(held)
+        and held.version == old state.round.current)
   }
 
   // It's there already if no plugin changed anything, or if a wrapper died just after publishing.
