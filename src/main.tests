@@ -107,6 +107,14 @@ test "a plugin that's never content ends the round" with scenarios {
   })
 }
 
+test "a plugin that takes too long ends the round for all" with scenarios {
+  with_file("a\n", () => {
+    results = tasks.map(["idle", "slow"], plugin => run_command("run --timeout 1s a.txt {plugin}"))
+    expect results == List.filled(2, ended(4, "slow took longer than 1s. Your saved text is kept."))
+    expect read_file("a.txt") == "a\n"
+  })
+}
+
 test "mistakes in the command line" with scenarios {
   with_file("a\n", () => {
     expect run_command("run b.txt upper")
@@ -226,13 +234,14 @@ test "a plugin that arrives after the end has a round of its own" with scenarios
   })
 }
 
-test "two files have separate rounds" with scenarios {
+test "two files have separate rounds, even if they have one name" with scenarios {
   with_file("a\n", () => {
-    write_file("b.txt", "B\n")
+    other = each("b.txt", "sub/a.txt")
+    write_file(other, "B\n")
     (upper, lower) =
-      tasks.all(() => run_command("run a.txt upper"), () => run_command("run b.txt lower"))
+      tasks.all(() => run_command("run a.txt upper"), () => run_command("run {other} lower"))
     expect upper == CommandResult {} and read_file("a.txt") == "A\n"
-    expect lower == CommandResult {} and read_file("b.txt") == "b\n"
+    expect lower == CommandResult {} and read_file(other) == "b\n"
   })
 }
 
@@ -263,6 +272,24 @@ test "wherever one wrapper is killed, the other tells the truth about the file" 
     )
     if operation == 1500 { expect killed is none }  // So no operation was left out.
     expect (exit_code, read_file("a.txt")) is (some(0), some("A\n")) | (some(4), some("a\n"))
+  })
+}
+
+test "wherever a wrapper is told to stop, it leaves a whole file and no other text" with scenarios {
+  set_time_limit(120s)
+  with_file("a\n", () => {
+    wrapper = start_command("run --gather 0s a.txt upper")
+    operation = each(1..=400)
+    (exit_code, stopped) = sim.pause_at_file_operation(
+      operation,
+      1s,
+      () => wrapper.wait_for_exit(20s),
+      _ => wrapper.signal(:term),
+    )
+    if operation == 400 { expect stopped is none }  // So no operation was left out.
+    expect exit_code is not none
+    expect (read_file("a.txt"), count_files_containing("A\n")) is (some("a\n"), 0)
+      | (some("A\n"), 1)
   })
 }
 

@@ -72,6 +72,11 @@ test "a filter's output is the new text, and its arguments are left alone" {
   expect Exec.calls == [["tidy", "--as", "a.py"]]
 }
 
+test "a filter gets the copy's path for a placeholder" {
+  plugin = Plugin.new(["tidy", "a.py", "\{}"], Document.locate("a.py"), true, 5s)
+  expect plugin.arguments == [:literal("a.py"), the_copy]
+}
+
 test "a filter may only empty a text that's blank" {
   expect run_filter(Script { steps: [:read_to_end] }, "old") == :failed("printed nothing")
   expect run_filter(Script { steps: [:read_to_end] }, " \n") == :made([])

@@ -47,6 +47,9 @@ expect headline(["a", "b", "c"], ["", "2", "3", ""])
 expect headline(["a"], ["1", "2", "3", "4"])
   == "a.py: the text hadn't settled when a used up its 2 changes. Your saved text is kept."
 
+expect headline(["a", "b"], ["1", "1", "2", "2", "3", "3", "4"])
+  == "a.py: the text hadn't settled when b used up its 2 changes. Your saved text is kept."
+
 test "a report has every change of a cycle, and every plugin in it once, however long it is" {
   plugin_count = each(1..=5)
   turn_count = each(2..=2 * plugin_count)

@@ -29,7 +29,8 @@ pub type Store { path: Path }
 pub type RoundFolder { path: Path }
 
 pub fn Store.open(root: Path, key: Str) -> Store {
-  io.make_private_folders(root, durable: false)  // This refuses one that another user has planted.
+  // This refuses one that another user has planted in a shared folder such as /tmp.
+  io.make_private_folders(root, durable: false)
   store = Store { path: "{root}/{key}" }
   io.make_private_folders(store.path, durable: false)
   store

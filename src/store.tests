@@ -1,4 +1,5 @@
 import clock { FakeRandom }
+import file_details
 import sim
 import system { Disks, FakeDisk, FileTime }
 import unix { FakeProcess, FakeWatch }
@@ -30,6 +31,24 @@ test "a round lasts until its last wrapper has left" {
 
   _ = take second
   expect store.sweep().is_empty() and io.list_names("root/key").is_empty()
+}
+
+test "any one wrapper keeps its round from being removed" {
+  store = Store.open("root", "key")
+  folder = store.new_folder()
+  folder.save(new_state())
+  for seat in 0..12 { _ = folder.occupy(seat) }
+  _presence = folder.occupy(each(0..12))
+  expect store.sweep().size == 1
+}
+
+test "wrappers meet in a private folder, and never in one that another user planted in /tmp" {
+  _ = Store.open("root", "key")
+  expect file_details.metadata("root", true)?.mode == 0o700
+
+  io.make_folders("/tmp/planted")
+  file_details.chown("/tmp/planted", 1000, none)
+  expect Store.open("/tmp/planted", "key") fails io.Error { reason: :denied, .. }
 }
 
 test "a text that was tampered with is refused" {

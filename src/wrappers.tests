@@ -54,6 +54,19 @@ test "a newer save gets a round of its own, even if it has the same stamp" {
   expect newer.seat == 0 and newer.stored_round().saved == Version.of("newer")
 }
 
+test "an editor's save, a touch or a removal ends the round at its next step" {
+  (document, store) = saved_file()
+  wrapper = join(document, store, entrant_named("older"))
+  later = system.FileTime.from_nanos(2_000_000_000_000_000_000)
+  match each("save", "touch", "remove") {
+    "save" => io.save("a.py", "saved")
+    "touch" => file_details.set_times("a.py", later, later)
+    else => io.remove("a.py")
+  }
+
+  expect wrapper.update((edit _) => {}).phase is :over(:superseded)
+}
+
 test "a save through the wrapper cancels the round, even if the file shows no sign of it" {
   (document, store) = saved_file()
   older = join(document, store, entrant_named("older"))

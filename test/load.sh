@@ -21,10 +21,13 @@ expect_exits() {
   pids=""
 }
 
-echo "30 plugins each add their line to one file"
+echo "30 plugins each add their line to one file, and never two at once"
 : > crowd
 for n in $(seq 30); do
-  launch --gather 2s crowd -- sh -c 'grep -qx "$0" "$1" || echo "$0" >> "$1"' "$n"
+  launch --gather 2s crowd -- sh -ec '
+    mkdir in-turn
+    grep -qx "$0" "$1" || echo "$0" >> "$1"
+    rmdir in-turn' "$n"
 done
 launch --gather 2s --filter crowd -- sort -n
 expect_exits 0
@@ -45,6 +48,16 @@ for n in $(seq 60); do
   launch --gather 0s --filter raced -- tr a-z A-Z 2>> raced.log
   sleep "$(printf '0.%03d' $((n % 30)))"
   echo "save $n" | "$PROGRAM" save raced
+  expect_exits '[03]'
+  grep -qix "save $n" raced || fail "save $n became: $(cat raced)"
+done
+
+echo "nor are those of an editor that renames its text into place"
+for n in $(seq 61 120); do
+  echo "save $n" > editor.tmp
+  launch --gather 0s --filter raced -- tr a-z A-Z 2>> raced.log
+  sleep "$(printf '0.%03d' $((n % 30)))"
+  mv editor.tmp raced
   expect_exits '[03]'
   grep -qix "save $n" raced || fail "save $n became: $(cat raced)"
 done

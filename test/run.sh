@@ -78,6 +78,15 @@ for spelling in ./o.txt "$PWD/o.txt" "../${PWD##*/}/o.txt" soft.txt hard.txt; do
   expect_file o.txt 'b\n'
 done
 
+echo "each plugin has a folder of its own, which holds just a new copy under the file's name"
+printf 'a\n' > o.txt
+for name in one two; do
+  launch "$name" --gather 1s o.txt -- sh -c 'echo "${0%/*}"; ls -A "${0%/*}" >&2; sed -i.bak s/a/b/ "$0"' {}
+done
+expect_exit 0 one two
+[ "$(cat one.log two.log | grep -v "^$TURNS_DIR/" | sort -u)" = o.txt ] || fail "$(cat one.log two.log)"
+[ "$(head -1 one.log)" != "$(head -1 two.log)" ] || fail "they shared a folder"
+
 echo "a word that can't be the file's path reaches the plugin as it is"
 ln -s loop loop
 mkdir "$(printf 'odd\377')"
