@@ -145,6 +145,8 @@ pub fn Document.publish(self, save: Save, text: [u8]) -> Bool {
 // An editor that writes the file itself takes no lock, so it may save just after our last look. A
 // rename would destroy that save. An exchange leaves it in the draft's place, to be put back.
 fn Document.swap_in(self, staged: Save, save: Save) -> Bool {
+  claim never uses files except [files.read, io.swap, io.rename, io.remove]
+
   draft = @draft_path()
   is_swapped = io.swap(draft, @path(), durable: false) catch e {
     if e.reason is :missing { return false }

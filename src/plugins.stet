@@ -32,6 +32,13 @@ pub fn Plugin.new(
 ) -> Plugin {
   require command.size > 0
 
+  // A word is passed on only if it was found not to lead to the author's file.
+  claim if succeeds and not is_filter and not command[1..].has(placeholder) {
+    every argument in result.arguments {
+      if argument is :literal(word) { Document.is_named_by(document, word) returned false }
+    }
+  }
+
   words = command[1..]
   arguments = if is_filter or words.has(placeholder) {
     words.map(word => if word == placeholder { Argument.copy_path("") } else { :literal(word) })
@@ -45,13 +52,6 @@ pub fn Plugin.new(
 // A command that was merely put behind the wrapper still names the author's file, and would edit
 // it.
 fn redirected(words: [Text], document: Document) -> List<Argument> {
-  // A word is passed on only if it was found not to lead to the author's file.
-  claim if succeeds {
-    every argument in result {
-      if argument is :literal(word) { Document.is_named_by(document, word) returned false }
-    }
-  }
-
   claim if succeeds { result.any(argument => argument is :copy_path(_)) }
 
   var arguments = List<Argument>()
@@ -77,7 +77,11 @@ pub fn Plugin.run(self, text: [u8], folder: Path, file_name: Str) -> TurnResult 
     last exec.run returned finished and finished.status is :exited(0) and finished.complete
   }
 
+  // It's given the text, in its copy and, if it's a filter, as its input.
   claim before io.save(_, contents, _) { contents == text }
+  claim before exec.run(input: given) {
+    io.save returned _ and (not @is_filter or given == some(text))
+  }
 
   private_copy: Path = "{folder}/{file_name}"
   io.remove_tree(folder, durable: false)
