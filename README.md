@@ -56,8 +56,8 @@ spaces changed:
 **`turns run [OPTIONS] FILE -- COMMAND...`** takes part in the round for FILE's latest save, and exits
 when that's over. COMMAND runs once for each turn, in the wrapper's own folder and environment, and
 edits a private copy. The copy's path replaces any argument that's `{}`. If there's none, it replaces
-any that leads to FILE, by whatever path or link, alone or after a `=` as in `--file=./app.py`. If there's
-none of those either, it's added at the end.
+any that leads to FILE, by whatever path or link, alone or after a `=` as in `--file=./app.py`. If
+there's none of those either, it's added at the end.
 
 | Option | Meaning | Default |
 |-|-|-|
@@ -92,17 +92,26 @@ publish. src/rounds.stet has the rules, and src/wrappers.stet the loop that foll
 
 ## What's proved, and what's tested
 
-Texts are compared by their SHA-256. These are proved:
-- A text is handed over for publishing only if every plugin in the round left it unchanged in a turn
-  of its own.
-- A round that's over, as by a newer save or a quarrel, stays over.
-- A round is a quarrel exactly when earlier contents have come back.
-- The blamed plugins are exactly those that changed the text within that cycle.
+Texts are compared by their SHA-256. The proofs are about one wrapper at a time, and take the system's
+answers as given. They don't cover a wrapper that's stopped by a signal. The numbers are those of the
+rules in NOTES.md.
 
-Two things are checked on every call: that a turn doesn't start during another, and that a stored text
-still has its SHA-256.
+| Rule | Proved | Only tested |
+|-|-|-|
+| 1. Only an agreed result | A text is handed over for publishing only if every plugin in the round left it unchanged in a turn of its own. A turn runs the plugin on the round's current text, and records what came back, only if the plugin exited with 0. | That wrappers find the same round, and that the copy or a filter's output is read back correctly. That an agreed text does get published. |
+| 2. A newer save, through `turns save` or a new wrapper | `turns save` writes its text, and ends every round that it finds. A round that's over stays over, and publishes nothing. A wrapper only joins a round for the save that it read, by both stamp and text. | Finding the rounds that still have wrappers. That an editor's save, a touch or a removal ends a round early. |
+| 2. A newer save, during publishing | The file is replaced only if the last look found the round's own save. If the exchanges then turn up newer saves, however many, the last of them is put back, unless the file has been removed or publishing fails. A file that's seen to be open for writing counts as a newer save. A publication that fails doesn't remove what it displaced. | That the exchanges and looks are made on the right files, and that a save that can't be put back is kept. NOTES.md says when a save can still be lost. |
+| 3. Quarrels | A round is a quarrel exactly when earlier contents have come back, and it then publishes nothing. | The exit code. |
+| 4. Blame | The cycle is every change since the text last was the same. The blamed plugins are exactly those that made one, each once. | That the report names them all and shows every change, in the right words and lines. |
+| 5. Turns on private copies | A lock is taken before a round is read or changed, or the file is written. Unless the plugin is a filter or has a `{}`, no argument is passed on before it's been found not to lead to the file. | That all of a file's wrappers take the same lock, and hold it throughout. Working out where an argument leads, and the part after a `=`. That each copy is private, and that the file stays whole through signals, kills, disk faults and power loss. |
+| 6. Deaths | Nothing. | That a plugin or wrapper that fails, hangs or dies releases the others, and that the next round works. |
 
-The rest is only tested: that wrappers share one round, what a plugin is given and what's read back, the
-report's words and lines, that a newer save is noticed and never overwritten, and that the file stays
-whole through kills, disk faults and power loss. Those tests run on a simulated machine, and the scripts
-in test/ use real processes.
+Three things are checked on every call: that a turn doesn't start during another, that a stored text
+still has its SHA-256, and that a stored round still keeps its rules.
+
+Nothing stops a plugin that reaches the file by itself, as the section on commands explains.
+
+The tests run on a simulated machine. They save, remove the file, stop a wrapper or kill it before each
+file operation in turn, and have an editor make up to three saves around the exchanges. The faults of a
+round with two wrappers are sampled, and those of one wrapper are all tried. The scripts in test/ use real
+processes.
