@@ -1,5 +1,6 @@
 // These tests run several wrappers, and their plugins, as processes on one simulated machine.
 import exec
+import file_details
 import sim
 import tasks
 import server/scenarios {
@@ -25,7 +26,19 @@ fn play_plugin(name: Str) -> u8 {
   text = io.read_text(path) catch _ { return 9 }
   if name == "slow" { _ = tasks.sleep(2s) }
   io.save(path, rewrite(name, text), durable: false) catch _ { return 9 }
+  if name == "litter" {
+    leave_locked_folder("{path}.cache") catch _ { return 9 }
+  }
+
   if name == "broken" { 7 } else { 0 }
+}
+
+// It's like the cache that a tool in a container leaves, which belongs to root.
+fn leave_locked_folder(folder: Path) {
+  if io.exists(folder) { return }
+  io.make_folders(folder)
+  io.save("{folder}/entry", "")
+  file_details.chmod(folder, 0o555)
 }
 
 fn rewrite(plugin: Str, text: Str) -> Text {
@@ -33,7 +46,7 @@ fn rewrite(plugin: Str, text: Str) -> Text {
     "upper" | "slow" => text.upper_ascii()
     "lower" => text.lower_ascii()
     "sort" => text.lines().sorted().join("\n") + "\n"
-    "footer" => if text.contains("#") { copy text } else { "{text}# end\n" }
+    "footer" | "litter" => if text.contains("#") { copy text } else { "{text}# end\n" }
     "grow" | "broken" => "{text}more\n"
     else => copy text
   }
@@ -329,4 +342,14 @@ test "two saves at once act as if one came after the other" with scenarios {
     "a\n",
     () => check_concurrent("save a.txt", "save a.txt", first_input: "b\n", second_input: "c\n"),
   )
+}
+
+test "a plugin's leftovers that can't be removed spoil no later turn, round or save"
+    with scenarios {
+  // The plugin has one turn if the text has its footer already, and otherwise two.
+  with_file(each("a\n# end\n", "a\n"), () => {
+    expect run_command("run a.txt litter").exit_code == 0 and read_file("a.txt") == "a\n# end\n"
+    expect run_command("run a.txt upper").exit_code == 0 and read_file("a.txt") == "A\n# END\n"
+    expect run_command("save a.txt", input: "b\n").exit_code == 0 and read_file("a.txt") == "b\n"
+  })
 }
