@@ -28,6 +28,9 @@ claim before Document.write(_, _) inside Store.exclusively { io.lock returned _ 
 claim never uses rounds.Round.finish_turn except [wrappers.Wrapper.take_turn]
 claim never uses Plugin.run except [wrappers.Wrapper.take_turn]
 
+// No round or save depends on removing what an earlier round left, which may be impossible.
+claim never uses io.remove_tree except [wrappers.tidy_up, Plugin.run]
+
 // Lets the plugins that fire on one save rewrite the file in turn, until all are content.
 type Turns =
   // take part in FILE's round, with the plugin that follows --

@@ -83,6 +83,9 @@ pub fn Plugin.run(self, text: [u8], folder: Path, file_name: Str) -> TurnResult 
     io.save returned _ and (not @is_filter or given == some(text))
   }
 
+  // Whatever an earlier turn left in the folder, this one gets as far as writing its copy.
+  claim after io.remove_tree failed { io.make_private_folders called }
+
   private_copy: Path = "{folder}/{file_name}"
   io.remove_tree(folder, durable: false)
   io.make_private_folders(folder, durable: false)

@@ -53,6 +53,8 @@ pub fn save_newer(document: Document, store: Store, text: [u8]) {
 
 // The last wrapper to leave removes the round. If that fails, the next to arrive does it.
 fn tidy_up(store: Store) {
+  claim succeeds
+
   _ = as_cleanup(() => store.exclusively(() => store.sweep())) catch e {
     Log.line("turns: the round's files weren't removed: {e}")
   }
