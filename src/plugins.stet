@@ -87,7 +87,7 @@ pub fn Plugin.run(self, text: [u8], folder: Path, file_name: Str) -> TurnResult 
   claim after io.remove_tree failed { io.make_private_folders called }
 
   private_copy: Path = "{folder}/{file_name}"
-  io.remove_tree(folder, durable: false)
+  io.remove_tree(folder, durable: false) catch _ {}  // A container's cache may belong to root.
   io.make_private_folders(folder, durable: false)
   io.save(private_copy, text, durable: false)
 

@@ -42,19 +42,18 @@ pub fn Store.exclusively<T: Owned, E>(self, work: fn() -> T fails E) -> T {
   as_cleanup(work)
 }
 
-// Removes the rounds that all their wrappers have left, and returns the others.
-pub fn Store.sweep(self) -> List<RoundFolder> {
-  var attended = List<RoundFolder>()
-  for name in io.list_names(@path) {
-    folder = RoundFolder { path: "{@path}/{name}" }
-    if folder.is_attended() {
-      attended.push(folder)
-    } else {
-      io.remove_tree(folder.path, durable: false)
-    }
-  }
+// The rounds that still have a wrapper.
+pub fn Store.attended(self) -> List<RoundFolder> {
+  @folders().filter(folder => folder.is_attended())
+}
 
-  attended
+// The rounds that all their wrappers have left.
+pub fn Store.abandoned(self) -> List<RoundFolder> {
+  @folders().filter(folder => not folder.is_attended())
+}
+
+fn Store.folders(self) -> List<RoundFolder> {
+  io.list_names(@path).map(name => RoundFolder { path: "{@path}/{name}" })
 }
 
 pub fn Store.new_folder(self) -> RoundFolder {
@@ -63,6 +62,8 @@ pub fn Store.new_folder(self) -> RoundFolder {
   io.make_private_folders("{folder.path}/seats", durable: false)
   folder
 }
+
+pub fn RoundFolder.remove(self) { io.remove_tree(@path, durable: false) }
 
 pub fn RoundFolder.load(self) -> State {
   path: Path = "{@path}/state"

@@ -27,10 +27,12 @@ test "a round lasts until its last wrapper has left" {
 
   _ = take first
   expect not folder.is_occupied(0) and folder.is_occupied(1)
-  expect store.sweep().map(found => found.load()) == [new_state()]
+  expect store.attended().map(found => found.load()) == [new_state()]
+  expect store.abandoned().is_empty()
 
   _ = take second
-  expect store.sweep().is_empty() and io.list_names("root/key").is_empty()
+  for left in store.abandoned() { left.remove() }
+  expect store.attended().is_empty() and io.list_names("root/key").is_empty()
 }
 
 test "any one wrapper keeps its round from being removed" {
@@ -39,7 +41,7 @@ test "any one wrapper keeps its round from being removed" {
   folder.save(new_state())
   for seat in 0..12 { _ = folder.occupy(seat) }
   _presence = folder.occupy(each(0..12))
-  expect store.sweep().size == 1
+  expect store.attended().size == 1 and store.abandoned().is_empty()
 }
 
 test "wrappers meet in a private folder, and never in one that another user planted in /tmp" {

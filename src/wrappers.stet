@@ -39,23 +39,29 @@ pub fn save_newer(document: Document, store: Store, text: [u8]) {
 
   // No round that still has a wrapper is left to go on.
   claim if succeeds {
-    Store.sweep(store) returned _
-      and after Store.sweep(_) returned folders {
+    Store.attended(store) returned _
+      and after Store.attended(_) returned folders {
         every folder in folders { cancel(folder) returned _ }
       }
   }
 
   store.exclusively(() => {
     document.write(text)
-    for folder in store.sweep() { cancel(folder) }
+    for folder in store.attended() { cancel(folder) }
   })
+
+  tidy_up(store)
 }
 
-// The last wrapper to leave removes the round. If that fails, the next to arrive does it.
+// The last wrapper to leave removes the round. If that fails, the next to leave tries again.
 fn tidy_up(store: Store) {
   claim succeeds
 
-  _ = as_cleanup(() => store.exclusively(() => store.sweep())) catch e {
+  as_cleanup(() => store.exclusively(() => {
+    for folder in store.abandoned() {
+      folder.remove() catch e { Log.line("turns: a round's files weren't removed: {e}") }
+    }
+  })) catch e {
     Log.line("turns: the round's files weren't removed: {e}")
   }
 }
@@ -70,7 +76,7 @@ fn join(document: Document, store: Store, entrant: Entrant) -> Wrapper {
   }
 
   store.exclusively(() => {
-    folders = store.sweep()
+    folders = store.attended()
     for folder in folders {
       _ = advance(document, folder, (edit _) => {})
     }
