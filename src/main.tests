@@ -353,3 +353,17 @@ test "a plugin's leftovers that can't be removed spoil no later turn, round or s
     expect run_command("save a.txt", input: "b\n").exit_code == 0 and read_file("a.txt") == "b\n"
   })
 }
+
+// Wrappers that meet in different folders, as those of two users do, share no lock. To each round,
+// the other's result is just a newer save.
+fn run_apart(plugin: Str) -> CommandResult {
+  run_command("TURNS_DIR=/tmp/{plugin} run --gather 0s a.txt {plugin}")
+}
+
+test "of two rounds that share no lock, one publishes and the other is canceled" with scenarios {
+  with_file("a\n", () => {
+    (upper, footer) = tasks.all(() => run_apart("upper"), () => run_apart("footer"))
+    expect (upper.exit_code, footer.exit_code, read_file("a.txt")) is (0, 3, some("A\n"))
+      | (3, 0, some("a\n# end\n"))
+  })
+}
