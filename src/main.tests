@@ -367,3 +367,22 @@ test "of two rounds that share no lock, one publishes and the other is canceled"
       | (3, 0, some("a\n# end\n"))
   })
 }
+
+test "a round that shares no lock does no harm, before whichever file operation it comes"
+    with scenarios {
+  set_time_limit(120s)
+  with_file("a\n", () => {
+    operation = each(1..=400)
+    (upper, other) =
+      sim.pause_at_file_operation(operation, 5s, () => run_apart("upper"), _ => run_apart("footer"))
+
+    if operation == 400 { expect other is none }  // So no operation was left out.
+    footer = other else return
+
+    // It came before the round, during it, or after it.
+    expect footer == CommandResult {}
+    expect (upper.exit_code, read_file("a.txt")) is (0, some("A\n# END\n"))
+      | (3, some("a\n# end\n"))
+      | (0, some("A\n# end\n"))
+  })
+}
