@@ -38,12 +38,16 @@
   can be lost only if the wrapper is killed or the disk fails just then, or on a disk that can't exchange
   names or tell who's writing, such as NFS.
 - Symbolic links are followed, and the file keeps its permissions. Its other hard links keep the old
-  text, and have rounds of their own, as do other users.
+  text, and have rounds of their own.
+- Other users, and wrappers with another `TURNS_DIR`, have rounds of their own too. The first to publish
+  cancels the others, as a newer save would.
 - A file that nobody changed isn't rewritten. One that's read-only, or that another program has open for
   writing, isn't replaced, and the wrappers exit with 2.
 - A wrapper that's suspended holds up its round. If it has the file's lock just then, it holds up
   `turns save` too.
-- A round leaves only an empty folder where the wrappers meet. After a kill, the file's next round removes
-  the texts there, and its next publication removes any `.turns-…` draft beside the file.
+- A round leaves only an empty folder where the wrappers meet. After a kill, the file's next round or
+  `turns save` removes the texts there, and any `.turns-…` draft beside the file. A draft stays if a
+  restart has wiped its round.
+- What a plugin leaves beside its copy and the user can't remove is reported, and stays. Later rounds go on.
 - Disputed lines show a tab as `→`, a trailing space as `·`, and other invisible characters as `<CR>`,
   `<U+FEFF>` or, for a byte that isn't UTF-8, `<ff>`.

@@ -54,9 +54,16 @@ pub fn Document.key(self) -> Text { Version.of(@full_name).hex() }
 
 fn Document.path(self) -> Path { system.any_path(@full_name) }
 
-// It's beside the file, since a rename can't cross disks.
-fn Document.draft_path(self) -> Path {
-  system.any_path("{split_path(@full_name).0}.turns-{@key()}")
+// It's beside the file, since a rename can't cross disks. Each round has its own, since another
+// user's round may publish at the same moment.
+fn Document.draft_path(self, round_id: Str) -> Path {
+  system.any_path("{split_path(@full_name).0}.turns-{round_id}")
+}
+
+// Removes the draft that a wrapper left if it was killed, or failed, while it was publishing.
+pub fn Document.clear_draft(self, round_id: Str) {
+  draft = @draft_path(round_id)
+  if io.exists(draft) { io.remove(draft) }
 }
 
 fn stamp_of(stat: io.Stat) -> Stamp {
@@ -98,8 +105,8 @@ pub fn Document.sync(self) {
 }
 
 // Replaces `save` with `text` in one step. Returns false if a newer save is there, which then
-// stays. The caller has to keep other wrappers out meanwhile.
-pub fn Document.publish(self, save: Save, text: [u8]) -> Bool {
+// stays. The caller has to clear the round's draft first, and keep its other wrappers out.
+pub fn Document.publish(self, save: Save, text: [u8], round_id: Str) -> Bool {
   claim never uses files except [
     files.read,
     io.open_to_write,
@@ -110,10 +117,12 @@ pub fn Document.publish(self, save: Save, text: [u8]) -> Bool {
   claim before io.stage(_, staged_text, _, _) { staged_text == text }
 
   // The file is only touched if the last look found this round's own save, by stamp and by text.
-  claim before Document.swap_in(_, _, _) { last Document.latest_save(self) returned some(save) }
+  claim before Document.swap_in(_, _, _, _) { last Document.latest_save(self) returned some(save) }
 
   // What the exchanges displace is compared with that save.
-  claim before Document.keep_newest(_, _, replaced) { replaced == save and io.swap returned true }
+  claim before Document.keep_newest(_, _, replaced, _) {
+    replaced == save and io.swap returned true
+  }
 
   // It reports success exactly when the result went in and stayed.
   claim if succeeds {
@@ -133,21 +142,19 @@ pub fn Document.publish(self, save: Save, text: [u8]) -> Bool {
     return false
   }
 
-  draft = @draft_path()
-  io.remove(draft, durable: false)  // A wrapper that was killed may have left it.
+  draft = @draft_path(round_id)
   io.stage(@path(), text, at: draft)
   (staged, _) = read_save(draft)
-  is_published = @latest_save() == save and @swap_in(staged, save)
+  is_published = @latest_save() == save and @swap_in(staged, save, draft)
   io.remove(draft)  // This syncs the folder, and so the swap too.
   is_published
 }
 
 // An editor that writes the file itself takes no lock, so it may save just after our last look. A
 // rename would destroy that save. An exchange leaves it in the draft's place, to be put back.
-fn Document.swap_in(self, staged: Save, save: Save) -> Bool {
+fn Document.swap_in(self, staged: Save, save: Save, draft: Path) -> Bool {
   claim never uses files except [files.read, io.swap, io.rename, io.remove]
 
-  draft = @draft_path()
   is_swapped = io.swap(draft, @path(), durable: false) catch e {
     if e.reason is :missing { return false }
     if e.reason is not :busy { fail e }
@@ -160,7 +167,7 @@ fn Document.swap_in(self, staged: Save, save: Save) -> Bool {
     return true
   }
 
-  @keep_newest(staged, save)
+  @keep_newest(staged, save, draft)
 }
 
 // What an exchange took out of the file.
@@ -184,18 +191,16 @@ spec fn is_newer(save: Save, staged: Save, found: [Displaced], at: Int) -> Bool 
     and (displaced.is_being_written or displaced.save != left_in_file(save, staged, found, at))
 }
 
-spec fn all_displaced() -> [Displaced] { Document.displaced.calls.filter_map(call => call.result) }
+spec fn all_displaced() -> [Displaced] { read_displaced.calls.filter_map(call => call.result) }
 
 // Follows the first exchange, and puts back any newer save that it displaced. That can displace a
 // still newer one in the same way. Returns true if there was none, so that `staged` is published.
-fn Document.keep_newest(self, staged: Save, save: Save) -> Bool {
+fn Document.keep_newest(self, staged: Save, save: Save, draft: Path) -> Bool {
   // Each exchange is followed by one look at what it displaced, the last exchange too.
-  claim before Document.displaced(_) {
-    Document.put_back.calls.size == Document.displaced.calls.size
-  }
+  claim before read_displaced(_) { Document.put_back.calls.size == read_displaced.calls.size }
 
-  claim before Document.put_back(_) {
-    Document.put_back.calls.size + 1 == Document.displaced.calls.size
+  claim before Document.put_back(_, _) {
+    Document.put_back.calls.size + 1 == read_displaced.calls.size
   }
 
   claim if succeeds and Document.put_back never returned false {
@@ -225,21 +230,21 @@ fn Document.keep_newest(self, staged: Save, save: Save) -> Bool {
 
   var expected = save, placed = staged, is_published = true
   loop {
-    invariant Document.displaced.calls.size == all_displaced().size == Document.put_back.calls.size
+    invariant read_displaced.calls.size == all_displaced().size == Document.put_back.calls.size
     invariant expected == left_in_file(save, staged, all_displaced(), all_displaced().size)
     invariant placed == left_in_file(save, staged, all_displaced(), all_displaced().size + 1)
     invariant is_published == all_displaced().is_empty()
     invariant every at in 0..all_displaced().size { is_newer(save, staged, all_displaced(), at) }
 
-    displaced = @displaced()
+    displaced = read_displaced(draft)
     if displaced.save == expected and not displaced.is_being_written { return is_published }
-    is_back = @put_back() catch e { fail @set_aside(displaced.save, e) }
+    is_back = @put_back(draft) catch e { fail @set_aside(draft, displaced.save, e) }
     if not is_back { return false }
     (expected, placed, is_published) = (placed, displaced.save, false)
   }
 }
 
-fn Document.displaced(self) -> Displaced {
+fn read_displaced(draft: Path) -> Displaced {
   // It counts as finished only if no writer was seen, before it was read.
   claim before read_save(_) { io.is_open_for_writing returned _ }
   claim if succeeds {
@@ -249,8 +254,8 @@ fn Document.displaced(self) -> Displaced {
   claim if succeeds { last read_save returned (save, _) and result.save == save }
 
   // A save that was read half written would later be mistaken for a newer one.
-  is_being_written = stays_open_for_writing(@draft_path())
-  Displaced { save: read_save(@draft_path()).0, is_being_written }
+  is_being_written = stays_open_for_writing(draft)
+  Displaced { save: read_save(draft).0, is_being_written }
 }
 
 fn stays_open_for_writing(path: Path) -> Bool {
@@ -266,13 +271,13 @@ fn stays_open_for_writing(path: Path) -> Bool {
 
 // Exchanges the draft with the file again. Returns false if the file has been removed since, which
 // is newer still.
-fn Document.put_back(self) -> Bool {
+fn Document.put_back(self, draft: Path) -> Bool {
   claim before io.swap(_, _, _) { io.swap never returned _ }
   claim if succeeds { result == io.swap returned true }
   claim if succeeds and not result { io.swap failed io.Error { reason: :missing, .. } }
 
   for _ in 0..max_writer_polls {
-    is_swapped = io.swap(@draft_path(), @path(), durable: false) catch e {
+    is_swapped = io.swap(draft, @path(), durable: false) catch e {
       if e.reason is :missing { return false }
       if e.reason is not :busy { fail e }
       _ = tasks.sleep(writer_poll_interval)
@@ -286,10 +291,10 @@ fn Document.put_back(self) -> Bool {
   fail io.error(@path(), :busy)
 }
 
-// The next publication would remove the draft, so a save that's stuck there gets a name of its own.
-fn Document.set_aside(self, displaced: Save, cause: io.Error) -> SetAside {
+// A draft is hidden, and goes with its round, so a save that's stuck there gets a name of its own.
+fn Document.set_aside(self, draft: Path, displaced: Save, cause: io.Error) -> SetAside {
   name = "{split_path(@full_name).0}turns-saved-{displaced.version.hex().first_bytes(16)}"
-  io.rename(@draft_path(), system.any_path(name))
+  io.rename(draft, system.any_path(name))
   SetAside { name, cause }
 }
 

@@ -21,7 +21,7 @@ test "publishing keeps the file's mode, and leaves no draft" {
   Fs.supports_swaps = each(true, false)
   (document, save) = saved_document()
   file_details.chmod("a.py", 0o750)
-  expect document.publish(save, "result")
+  expect document.publish(save, "result", "round")
   expect io.read_text("a.py") == "result" and io.list_names(".") == ["a.py"]
   expect file_details.metadata("a.py", true)?.mode == 0o750
 }
@@ -30,7 +30,7 @@ test "a newer save stays, even if it has the same text" {
   (document, save) = saved_document()
   newer = each("newer", "saved")
   io.save("a.py", newer)
-  expect not document.publish(save, "result")
+  expect not document.publish(save, "result", "round")
   expect io.read_text("a.py") == newer and io.list_names(".") == ["a.py"]
 }
 
@@ -38,26 +38,26 @@ test "a newer save stays, even if it has the same stamp" {
   (document, save) = saved_document()
   io.open_to_write("a.py").write_at(0, "newer")
   file_details.set_times("a.py", save.stamp.modified, save.stamp.modified)
-  expect document.stamp() == save.stamp and not document.publish(save, "result")
+  expect document.stamp() == save.stamp and not document.publish(save, "result", "round")
   expect io.read_text("a.py") == "newer" and io.list_names(".") == ["a.py"]
 }
 
 test "a file that was removed isn't brought back" {
   (document, save) = saved_document()
   io.remove("a.py")
-  expect not document.publish(save, "result") and io.list_names(".").is_empty()
+  expect not document.publish(save, "result", "round") and io.list_names(".").is_empty()
 }
 
 test "a read-only file isn't replaced" {
   (document, save) = saved_document()
   file_details.chmod("a.py", 0o444)
-  expect document.publish(save, "result") fails io.Error { reason: :denied, .. }
+  expect document.publish(save, "result", "round") fails io.Error { reason: :denied, .. }
 }
 
 test "a file that's open for writing isn't replaced" {
   (document, save) = saved_document()
   editor = io.open_to_write("a.py")
-  expect document.publish(save, "result") fails OpenElsewhere {}
+  expect document.publish(save, "result", "round") fails OpenElsewhere {}
   editor.write_at(0, "newer")
   expect io.read_text("a.py") == "newer" and io.list_names(".") == ["a.py"]
 }
@@ -166,7 +166,11 @@ fn publish_during(moves: Moves) -> Publication {
   (document, save) = saved_document()
   var editor = Editor { moves }
   publication: Publication = with FileInfo, FileControl = edit editor {
-    (if document.publish(save, "result") { Publication.published } else { :superseded }) catch e {
+    (if document.publish(save, "result", "round") {
+      Publication.published
+    } else {
+      :superseded
+    }) catch e {
       :refused("{e}")
     }
   }
@@ -240,5 +244,5 @@ test "a save that can't be put back is kept beside the file, and outlasts later 
   expect message.starts_with("a newer save couldn't be put back") and message.contains(kept)
 
   (document, save) = saved_document()
-  expect document.publish(save, "result") and io.read_text("./{kept}") == "newer"
+  expect document.publish(save, "result", "round") and io.read_text("./{kept}") == "newer"
 }

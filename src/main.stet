@@ -21,7 +21,7 @@ claim never uses Document.write except [wrappers.save_newer]
 // Rounds are read and changed, and the file is written, only by a wrapper that has taken the lock.
 claim before store.RoundFolder.load(_) inside Store.exclusively { io.lock returned _ }
 claim before store.RoundFolder.save(_, _) inside Store.exclusively { io.lock returned _ }
-claim before Document.publish(_, _, _) inside Store.exclusively { io.lock returned _ }
+claim before Document.publish(_, _, _, _) inside Store.exclusively { io.lock returned _ }
 claim before Document.write(_, _) inside Store.exclusively { io.lock returned _ }
 
 // A turn is recorded, and a plugin is run, in one place.

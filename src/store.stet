@@ -26,7 +26,8 @@ State is Bytes
 // The rounds of one file. At most one is open, and the others' wrappers are on their way out.
 pub type Store { path: Path }
 
-pub type RoundFolder { path: Path }
+// `id` is random, so that no other round has it, even one that meets elsewhere.
+pub type RoundFolder { path: Path, pub readonly id: Text }
 
 pub fn Store.open(root: Path, key: Str) -> Store {
   // This refuses one that another user has planted in a shared folder such as /tmp.
@@ -52,12 +53,12 @@ pub fn Store.abandoned(self) -> List<RoundFolder> {
   @folders().filter(folder => not folder.is_attended())
 }
 
-fn Store.folders(self) -> List<RoundFolder> {
-  io.list_names(@path).map(name => RoundFolder { path: "{@path}/{name}" })
-}
+fn Store.folders(self) -> List<RoundFolder> { io.list_names(@path).map(id => @folder(id)) }
+
+fn Store.folder(self, id: Str) -> RoundFolder { RoundFolder { path: "{@path}/{id}", id } }
 
 pub fn Store.new_folder(self) -> RoundFolder {
-  folder = RoundFolder { path: "{@path}/{codec.hex(Random.bytes(8))}" }
+  folder = @folder(codec.hex(Random.bytes(8)))
   io.make_private_folders("{folder.path}/texts", durable: false)
   io.make_private_folders("{folder.path}/seats", durable: false)
   folder

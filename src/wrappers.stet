@@ -24,11 +24,11 @@ type Wrapper {
 
 pub fn take_part(document: Document, store: Store, entrant: Entrant) -> Ending {
   ending = join(document, store, entrant).play(entrant) catch e {
-    tidy_up(store)
+    tidy_up(document, store)
     fail e
   }
 
-  tidy_up(store)
+  tidy_up(document, store)
   ending
 }
 
@@ -50,16 +50,18 @@ pub fn save_newer(document: Document, store: Store, text: [u8]) {
     for folder in store.attended() { cancel(folder) }
   })
 
-  tidy_up(store)
+  tidy_up(document, store)
 }
 
 // The last wrapper to leave removes the round. If that fails, the next to leave tries again.
-fn tidy_up(store: Store) {
+fn tidy_up(document: Document, store: Store) {
   claim succeeds
 
   as_cleanup(() => store.exclusively(() => {
     for folder in store.abandoned() {
-      folder.remove() catch e { Log.line("turns: a round's files weren't removed: {e}") }
+      remove_round(document, folder) catch e {
+        Log.line("turns: a round's files weren't removed: {e}")
+      }
     }
   })) catch e {
     Log.line("turns: the round's files weren't removed: {e}")
@@ -188,7 +190,7 @@ pub Interrupted is Shown {
 // Ends the round if it has to end, and otherwise takes `step`. Returns the round as it then stands.
 fn advance(document: Document, folder: RoundFolder, step: fn(edit Round)) -> Round {
   // A round that was stored as over, as by a newer save, publishes nothing.
-  claim before Document.publish(_, replaced, _) {
+  claim before Document.publish(_, replaced, _, _) {
     last RoundFolder.load(folder) returned stored
       and stored.round.phase is not :over(_)
       and replaced == stored.save
@@ -221,7 +223,7 @@ fn conclude(document: Document, folder: RoundFolder, edit state: State) {
   proved require state.round.phase is :agreed
 
   // What's written is a text that every plugin accepted, and it's meant for this round's own save.
-  claim before Document.publish(_, replaced, text) {
+  claim before Document.publish(_, replaced, text, _) {
     replaced == old state.save
       and every member in old state.round.members { member.accepted == Version.of(text) }
   }
@@ -234,11 +236,13 @@ fn conclude(document: Document, folder: RoundFolder, edit state: State) {
         and held.version == old state.round.current)
   }
 
+  document.clear_draft(folder.id)
+
   // It's there already if no plugin changed anything, or if a wrapper died just after publishing.
   if document.latest_save()?.version == state.round.current {
     document.sync()
     state.round.mark_published()
-  } else if document.publish(state.save, folder.text(state.round.current)) {
+  } else if document.publish(state.save, folder.text(state.round.current), folder.id) {
     state.round.mark_published()
   } else {
     state.round.supersede()
@@ -253,4 +257,10 @@ fn cancel(folder: RoundFolder) {
   var state = folder.load()
   state.round.supersede()
   folder.save(state)
+}
+
+// The draft goes first, since only the folder says what it's called.
+fn remove_round(document: Document, folder: RoundFolder) {
+  document.clear_draft(folder.id)
+  folder.remove()
 }
