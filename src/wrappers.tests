@@ -100,3 +100,20 @@ test "a wrapper doesn't join a round that another has left" {
   expect waiting.stored_round().phase is :over(:failed(1, _))
   expect late.seat == 0 and late.stored_round().is_open()
 }
+
+// Leaves the files as a wrapper does that's killed just after its exchange has displaced "newer".
+fn Wrapper.die_with_save_displaced(take self) {
+  @agree_on("result")
+  io.save("./.turns-{@folder.id}", "newer")
+  io.save("a.py", "result")
+}
+
+test "a save that a killed wrapper had displaced is kept beside the file" {
+  (document, store) = saved_file()
+  join(document, store, entrant_named("killed")).die_with_save_displaced()
+  tidy_up(document, store)
+
+  kept = "turns-saved-{Version.of("newer").hex().first_bytes(16)}"
+  expect io.list_names(".") == ["a.py", "root", kept] and io.read_text("./{kept}") == "newer"
+  expect io.list_names("root/key").is_empty()
+}
