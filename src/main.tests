@@ -4,8 +4,8 @@ import file_details
 import sim
 import tasks
 import server/scenarios {
-  CommandResult, check_all_or_nothing, check_concurrent, count_files_containing, read_file,
-  remove_file, run_command, start_command, wait, write_file,
+  CommandResult, check_all_or_nothing, check_concurrent, count_files_containing, main_host,
+  read_file, remove_file, run_command, start_command, wait, write_file,
 }
 
 fn with_file(text: Str, scene: fn()) {
@@ -384,5 +384,45 @@ test "a round that shares no lock does no harm, before whichever file operation 
     expect (upper.exit_code, read_file("a.txt")) is (0, some("A\n# END\n"))
       | (3, some("a\n# end\n"))
       | (0, some("A\n# end\n"))
+  })
+}
+
+// The texts of the files in a.txt's folder whose names begin with `prefix`.
+fn texts_named(prefix: Str) -> List<List<u8>> {
+  main_host().edit_disk(disk => {
+    disk.files.filter_map((path, text) => if path.trim_prefix("/here/").starts_with(prefix) {
+      some(copy text)
+    } else {
+      none
+    })
+  })
+}
+
+test "an editor's save during publishing isn't lost, wherever the disk then fails" with scenarios {
+  set_time_limit(120s)
+  with_file("a\n", () => {
+    operation = each(1..=400)
+    (_, is_saved) = sim.pause_at_file_operation(
+      operation,
+      1s,
+      () => run_command("run --gather 0s a.txt upper"),
+      _ => {
+        if texts_named(".turns-").is_empty() { return false }
+        write_file("a.txt", "newer\n")
+
+        // Either one call fails, or all from there on do, which leaves what a kill would.
+        failures: List<Int> = [each(0..30)] + List.filled(each(0, 1000), 0)
+        main_host().edit_disk(disk => { disk.failing_calls = failures })
+        true
+      },
+    )
+
+    if operation == 400 { expect is_saved is none }  // So no operation was left out.
+    if is_saved != true { return }
+
+    main_host().edit_disk(disk => { disk.failing_calls = [] })
+    expect run_command("run --gather 0s a.txt idle").exit_code == 0
+    expect read_file("a.txt") == "newer\n" or texts_named("turns-saved-").has(copy "newer\n".bytes)
+    expect texts_named(".turns-").is_empty()
   })
 }
