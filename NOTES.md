@@ -34,9 +34,9 @@
 - Saving the same text again, or touching or removing the file, counts as a newer save.
 - A save that bypasses `turns save` in the instant of publishing is displaced and put back, once the
   editor has closed it or after a second. If it can't be put back, as when the file stays open for
-  writing, it's kept beside the file as `turns-saved-…`, and that wrapper says so and exits with 2. It
-  can be lost only if the wrapper is killed or the disk fails just then, or on a disk that can't exchange
-  names or tell who's writing, such as NFS.
+  writing, it's kept beside the file as `turns-saved-…`, and that wrapper says so and exits with 2. If the
+  wrapper is killed or the disk fails just then, the next wrapper to look keeps it in the same way. It can
+  be lost on a disk that can't exchange names or tell who's writing, such as NFS.
 - Symbolic links are followed, and the file keeps its permissions. Its other hard links keep the old
   text, and have rounds of their own.
 - Other users, and wrappers with another `TURNS_DIR`, have rounds of their own too. The first to publish
@@ -46,8 +46,8 @@
 - A wrapper that's suspended holds up its round. If it has the file's lock just then, it holds up
   `turns save` too.
 - A round leaves only an empty folder where the wrappers meet. After a kill, the file's next round or
-  `turns save` removes the texts there, and any `.turns-…` draft beside the file. A draft stays if a
-  restart has wiped its round.
+  `turns save` removes the texts there, and any `.turns-…` draft beside the file. A draft that may be a
+  newer save becomes `turns-saved-…`, and one stays as it is if a restart has wiped or damaged its round.
 - What a plugin leaves beside its copy and the user can't remove is reported, and stays. Later rounds go on.
 - Disputed lines show a tab as `→`, a trailing space as `·`, and other invisible characters as `<CR>`,
   `<U+FEFF>` or, for a byte that isn't UTF-8, `<ff>`.

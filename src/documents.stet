@@ -60,12 +60,6 @@ fn Document.draft_path(self, round_id: Str) -> Path {
   system.any_path("{split_path(@full_name).0}.turns-{round_id}")
 }
 
-// Removes the draft that a wrapper left if it was killed, or failed, while it was publishing.
-pub fn Document.clear_draft(self, round_id: Str) {
-  draft = @draft_path(round_id)
-  if io.exists(draft) { io.remove(draft) }
-}
-
 fn stamp_of(stat: io.Stat) -> Stamp {
   Stamp { inode: stat.inode, size: stat.size, modified: stat.modified }
 }
@@ -291,18 +285,61 @@ fn Document.put_back(self, draft: Path) -> Bool {
   fail io.error(@path(), :busy)
 }
 
-// A draft is hidden, and goes with its round, so a save that's stuck there gets a name of its own.
-fn Document.set_aside(self, draft: Path, displaced: Save, cause: io.Error) -> SetAside {
+// Whether a wrapper was killed, or failed, while it was publishing for that round.
+pub fn Document.has_draft(self, round_id: Str) -> Bool { io.exists(@draft_path(round_id)) }
+
+// Removes the draft of a round that was replacing `save` with `agreed`. If it may hold a newer save
+// that was displaced, it's kept under another name, and this fails with SetAside.
+pub fn Document.clear_draft(self, round_id: Str, save: Save, agreed: [u8]) {
+  // Only the round's own texts are thrown away, and not while an editor is writing over them.
+  claim before io.remove(_, _) {
+    last read_displaced returned found
+      and not found.is_being_written
+      and (found.save == save
+        or any size in 0..=agreed.size { found.save.version == Version.of(agreed[..size]) })
+  }
+
+  draft = @draft_path(round_id)
+  found = read_displaced(draft)
+  if found.is_being_written or not (found.save == save or @is_staged(found.save, save, agreed)) {
+    fail @set_aside(draft, found.save, none)
+  }
+
+  io.remove(draft)
+}
+
+// A draft can only be half written before the exchange, while the file still holds `save`.
+fn Document.is_staged(self, found: Save, save: Save, agreed: [u8]) -> Bool {
+  claim if succeeds and result {
+    any size in 0..=agreed.size { found.version == Version.of(agreed[..size]) }
+  }
+
+  written = if @latest_save() == save {
+    found.stamp.size.clamp(0, agreed.size)
+  } else {
+    agreed.size
+  }
+
+  found.version == Version.of(agreed[..written])
+}
+
+// A draft is hidden, so a save that's stuck there gets a name that its author will see.
+fn Document.set_aside(self, draft: Path, displaced: Save, cause: io.Error?) -> SetAside {
   name = "{split_path(@full_name).0}turns-saved-{displaced.version.hex().first_bytes(16)}"
   io.rename(draft, system.any_path(name))
   SetAside { name, cause }
 }
 
-pub data SetAside { name: Text, cause: io.Error }
+// `cause` is why it couldn't be put back, or none if it was found afterward.
+pub data SetAside { name: Text, cause: io.Error? }
 
 pub SetAside is Shown {
   fn text(self) -> LogLine {
-    "a newer save couldn't be put back ({@cause}), and is kept as {@name}"
+    if @cause is some(cause) {
+      "a newer save couldn't be put back ({cause}), and is kept as {@name}"
+    } else {
+      "publishing was cut short, and what may be a newer save is kept as {@name}"
+    }
   }
 }
 

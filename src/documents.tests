@@ -246,3 +246,31 @@ test "a save that can't be put back is kept beside the file, and outlasts later 
   (document, save) = saved_document()
   expect document.publish(save, "result", "round") and io.read_text("./{kept}") == "newer"
 }
+
+test "a draft that was left is removed if it's the result, whole or in part, or the replaced save" {
+  (document, save) = saved_document()
+  text = each("", "res", "result")
+  io.save(".turns-round", text)
+  if text == "result" and each(true, false) { expect io.swap(".turns-round", "a.py") }
+  document.clear_draft("round", save, "result")
+  expect io.list_names(".") == ["a.py"]
+}
+
+test "a displaced save is kept, even if it's the start of the result, or has the same text" {
+  (document, save) = saved_document()
+  newer = each("", "res", "saved", "result and more")
+  io.save(".turns-round", newer)
+  io.save("a.py", "result")
+  expect document.clear_draft("round", save, "result") fails SetAside { .. }
+  expect io.read_text("./turns-saved-{Version.of(newer).hex().first_bytes(16)}") == newer
+}
+
+test "a draft is kept if an editor is still to write to it" {
+  (document, save) = saved_document()
+  io.save(".turns-round", "result")
+  expect io.swap(".turns-round", "a.py")
+  editor = io.open_to_write(".turns-round")
+  expect document.clear_draft("round", save, "result") fails SetAside { .. }
+  editor.write_at(0, "newer")
+  expect io.read_text("./turns-saved-{save.version.hex().first_bytes(16)}") == "newer"
+}

@@ -1,7 +1,7 @@
 // One wrapper's way through a round: join it, take each turn that comes, and report the end.
 import io
 import tasks
-import ./documents { Document }
+import ./documents { Document, SetAside }
 import ./plugins { Plugin, TurnResult }
 import ./reports
 import ./rounds { ChangeLimit, Outcome, Round, Seat }
@@ -236,7 +236,7 @@ fn conclude(document: Document, folder: RoundFolder, edit state: State) {
         and held.version == old state.round.current)
   }
 
-  document.clear_draft(folder.id)
+  if document.has_draft(folder.id) { clear_draft(document, folder, state) }
 
   // It's there already if no plugin changed anything, or if a wrapper died just after publishing.
   if document.latest_save()?.version == state.round.current {
@@ -259,8 +259,21 @@ fn cancel(folder: RoundFolder) {
   folder.save(state)
 }
 
-// The draft goes first, since only the folder says what it's called.
+// The draft goes first, since only the folder says what it's called and what it may hold.
 fn remove_round(document: Document, folder: RoundFolder) {
-  document.clear_draft(folder.id)
+  if document.has_draft(folder.id) {
+    clear_draft(document, folder, folder.load()) catch e {
+      match e {
+        SetAside(kept) => Log.line("turns: {kept}")
+        // If a power cut has damaged the round, its draft stays.
+        io.Error(cause) => if cause.reason is not :missing | :changed { fail cause }
+      }
+    }
+  }
+
   folder.remove()
+}
+
+fn clear_draft(document: Document, folder: RoundFolder, state: State) {
+  document.clear_draft(folder.id, state.save, folder.text(state.round.current))
 }

@@ -102,7 +102,7 @@ test "a wrapper doesn't join a round that another has left" {
 }
 
 // Leaves the files as a wrapper does that's killed just after its exchange has displaced "newer".
-fn Wrapper.die_with_save_displaced(take self) {
+fn Wrapper.displace_save(self) {
   @agree_on("result")
   io.save("./.turns-{@folder.id}", "newer")
   io.save("a.py", "result")
@@ -110,10 +110,28 @@ fn Wrapper.die_with_save_displaced(take self) {
 
 test "a save that a killed wrapper had displaced is kept beside the file" {
   (document, store) = saved_file()
-  join(document, store, entrant_named("killed")).die_with_save_displaced()
+  join(document, store, entrant_named("killed")).displace_save()
   tidy_up(document, store)
 
   kept = "turns-saved-{Version.of("newer").hex().first_bytes(16)}"
   expect io.list_names(".") == ["a.py", "root", kept] and io.read_text("./{kept}") == "newer"
   expect io.list_names("root/key").is_empty()
+}
+
+test "a wrapper that outlives the one that displaced a save doesn't report success" {
+  (document, store) = saved_file()
+  survivor = join(document, store, entrant_named("survivor"))
+  survivor.displace_save()
+  expect survivor.update((edit _) => {}) fails SetAside { .. }
+}
+
+test "a round that a power cut has damaged is removed, and its draft stays" {
+  (document, store) = saved_file()
+  wrapper = join(document, store, entrant_named("killed"))
+  wrapper.displace_save()
+  draft = ".turns-{wrapper.folder.id}"
+  io.save("root/key/{wrapper.folder.id}/state", "")
+  _ = take wrapper
+  tidy_up(document, store)
+  expect io.read_text("./{draft}") == "newer" and io.list_names("root/key").is_empty()
 }
