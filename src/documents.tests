@@ -64,7 +64,7 @@ test "a file that's open for writing isn't replaced" {
 
 // An editor that takes no lock. It makes each move just before one of the publisher's exchanges or
 // looks for a writer, which are counted as moments from 0.
-type Move = replace(Text) | remove | open | write(Text) | close
+type Move = replace(Text) | remove | open | write(Text) | close | touch
 type Moves = List<(Int, Move)>
 
 type Editor { moves: Moves, moment: Int = 0, file: OpenFile? = none }
@@ -92,6 +92,10 @@ fn Editor.make(edit self, move: Move) {
       file.write_at(0, text)
     }
     :close => @file = none
+    :touch => {
+      later = system.FileTime.from_nanos(2_000_000_000_000_000_000)
+      file_details.set_times("a.py", later, later)
+    }
   }
 }
 
@@ -165,6 +169,8 @@ type Publication = published | superseded | refused(Text)
 fn publish_during(moves: Moves) -> Publication {
   (document, save) = saved_document()
   var editor = Editor { moves }
+
+  // allow(unused-provider): The editor's own touch isn't one of the publisher's moments.
   publication: Publication = with FileInfo, FileControl = edit editor {
     (if document.publish(save, "result", "round") {
       Publication.published
@@ -190,6 +196,12 @@ test "of three saves at any moments, the last stays" {
   moves: Moves = [(first, :replace("one")), (second, :replace("two")), (third, :replace("three"))]
   expect publish_during(moves) == if first <= first_exchange { :superseded } else { :published }
   expect io.read_text("a.py") == "three" and io.list_names(".") == ["a.py"]
+}
+
+test "a touch doesn't make the round's result win over a newer save" {
+  moves: Moves = [(first_exchange, :replace("newer")), (first_exchange + 1, :touch)]
+  expect publish_during(moves) == :superseded
+  expect io.read_text("a.py") == "newer" and io.list_names(".") == ["a.py"]
 }
 
 type Act = replaces | overwrites | removes | only_opens
