@@ -198,13 +198,21 @@ test "of three saves at any moments, the last stays" {
   expect io.read_text("a.py") == "three" and io.list_names(".") == ["a.py"]
 }
 
+test "of two saves and a touch at any moments, the last save stays" {
+  first = each(0..=3)
+  second = each(first..=9)
+  third = each(second..=12)
+  _ = publish_during([(first, :replace("one")), (second, :replace("two")), (third, :touch)])
+  expect io.read_text("a.py") == "two" and io.list_names(".") == ["a.py"]
+}
+
 test "a touch doesn't make the round's result win over a newer save" {
   moves: Moves = [(first_exchange, :replace("newer")), (first_exchange + 1, :touch)]
   expect publish_during(moves) == :superseded
   expect io.read_text("a.py") == "newer" and io.list_names(".") == ["a.py"]
 }
 
-type Act = replaces | overwrites | removes | only_opens
+type Act = replaces | overwrites | removes | only_opens | touches
 
 // Each of the act's moves comes at any moment after the one before.
 fn add_moves(edit moves: Moves, act: Act, text: Str) {
@@ -213,6 +221,7 @@ fn add_moves(edit moves: Moves, act: Act, text: Str) {
     :overwrites => [[:open], [:write(text), :close]]
     :removes => [[:remove]]
     :only_opens => [[:open], [:close]]
+    :touches => [[:touch]]
   }
 
   for step in steps {
@@ -223,7 +232,7 @@ fn add_moves(edit moves: Moves, act: Act, text: Str) {
 
 test "whatever an editor does at whichever moments, the file has its last save" {
   (first, second) = (each(Act.replaces, Act.overwrites, Act.removes), each(Act.all))
-  if first is :removes and second is :only_opens { return }  // There's nothing to open.
+  if first is :removes and second is :only_opens | :touches { return }  // The file is gone.
   var moves = Moves()
   add_moves(edit moves, first, "one")
   add_moves(edit moves, second, "two")
@@ -239,7 +248,7 @@ test "whatever an editor does at whichever moments, the file has its last save" 
   if second is :removes {
     expect io.list_names(".").is_empty()
   } else {
-    expect io.read_text("a.py") == if second is :only_opens { "one" } else { "two" }
+    expect io.read_text("a.py") == if second is :only_opens | :touches { "one" } else { "two" }
     expect io.list_names(".") == ["a.py"]
   }
 }
