@@ -31,7 +31,8 @@
   a second. That process is killed, so start a formatter's daemon beforehand.
 - A filter that prints nothing fails, unless the text was blank. Otherwise a misplaced `--filter` would
   empty the file.
-- Saving the same text again, or touching or removing the file, counts as a newer save.
+- Saving the same text again, or touching or removing the file, counts as a newer save. But while a
+  displaced save is being put back, a new time on the same text and file doesn't.
 - A save that bypasses `turns save` in the instant of publishing is displaced and put back, once the
   editor has closed it or after a second. If it can't be put back, as when the file stays open for
   writing, it's kept beside the file as `turns-saved-…`, and that wrapper says so and exits with 2. If the

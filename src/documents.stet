@@ -17,6 +17,10 @@ pub data Stamp { inode: Int, size: Int, modified: system.FileTime }
 pub data Save { stamp: Stamp, version: Version }
 pub Save is Bytes
 
+fn Save.is_same_but_for_time(self, other: Save) -> Bool {
+  @version == other.version and @stamp.inode == other.stamp.inode
+}
+
 // `full_name` is absolute and has no links in it, so all wrappers of one file agree on it.
 pub type Document { pub readonly full_name: Text }
 
@@ -179,10 +183,15 @@ spec fn left_in_file(save: Save, staged: Save, found: [Displaced], count: Int) -
   }
 }
 
-// An exchange has found a newer save if it took out anything but what was left there.
+// An exchange has found a newer save if it took out anything but what was left there. After the
+// first, a new time alone doesn't count, or a touch would put an older text over the author's last.
 spec fn is_newer(save: Save, staged: Save, found: [Displaced], at: Int) -> Bool {
+  left = left_in_file(save, staged, found, at)
   found.get(at) is some(displaced)
-    and (displaced.is_being_written or displaced.save != left_in_file(save, staged, found, at))
+    and (displaced.is_being_written
+      or displaced.save.version != left.version
+      or displaced.save.stamp.inode != left.stamp.inode
+      or (at == 0 and displaced.save != left))
 }
 
 spec fn all_displaced() -> [Displaced] { read_displaced.calls.filter_map(call => call.result) }
@@ -231,7 +240,13 @@ fn Document.keep_newest(self, staged: Save, save: Save, draft: Path) -> Bool {
     invariant every at in 0..all_displaced().size { is_newer(save, staged, all_displaced(), at) }
 
     displaced = read_displaced(draft)
-    if displaced.save == expected and not displaced.is_being_written { return is_published }
+    is_expected = if is_published {
+      displaced.save == save
+    } else {
+      displaced.save.is_same_but_for_time(expected)
+    }
+
+    if is_expected and not displaced.is_being_written { return is_published }
     is_back = @put_back(draft) catch e { fail @set_aside(draft, displaced.save, e) }
     if not is_back { return false }
     (expected, placed, is_published) = (placed, displaced.save, false)
