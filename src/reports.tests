@@ -89,6 +89,8 @@ test "a report has every place that a change touched, and shows a missing last n
 expect visible("a b  ") == "a b··" and visible("  ") == "··" and visible("") == ""
 expect visible("\u{feff}é\u{1b}[2J\r") == "<U+FEFF>é<U+001B>[2J<CR>"
 expect visible([0x61, 0xff]) == "a<ff>"
+expect visible("a\u{200b}b\u{ad}c\u{202f}!") == "a<U+200B>b<U+00AD>c<U+202F>!"
+expect visible("a b  \r") == "a b··<CR>"
 
 test "no line can control the terminal" (line: List<u8>) {
   expect not visible(line).char_list().any(char => char.is_unsafe_to_print())
