@@ -1,3 +1,5 @@
+import unicode
+
 // Describes a round in which the plugins, in turn, make each of the texts after the first.
 fn report_of(names: [Str], texts: [Str]) -> Text? {
   var round = Round.new(Version.of(texts[0]))
@@ -94,4 +96,33 @@ expect visible("a b  \r") == "a b··<CR>"
 
 test "no line can control the terminal" (line: List<u8>) {
   expect not visible(line).char_list().any(char => char.is_unsafe_to_print())
+}
+
+// The blank and invisible characters, from Unicode's own lists.
+fn unseen_chars() -> List<Char> {
+  var chars = List<Char>()
+  for property in ["White_Space", "Default_Ignorable_Code_Point"] {
+    bounds = unicode.property_ranges(property) else panic("Unicode has that property")
+    for range in bounds.chunks(2) {
+      for code in range[0]..=range[1] {
+        chars.push(Char.of(u32(code)) else panic("it's no surrogate"))
+      }
+    }
+  }
+
+  chars
+}
+
+test "every blank or invisible character at the end of a line leaves a mark" {
+  for char in unseen_chars() {
+    for ending in ["", "\r"] {
+      shown = visible("a{char}{ending}")
+      expect not shown.contains("{char}") and shown != visible("a{ending}")
+    }
+  }
+}
+
+test "what can be seen is shown as it is" {
+  line = "naïve e\u{301} Ωж 日本語 😀 ½ “x”"
+  expect visible(line) == line
 }
