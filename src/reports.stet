@@ -1,5 +1,6 @@
 // What a wrapper tells its user when the round is over.
 import diff
+import unicode
 import ./rounds { Outcome, Round }
 import ./versions { Version }
 
@@ -55,11 +56,11 @@ fn disputed_lines<E>(round: Round, text_of: fn(Version) -> List<u8> fails E) -> 
 // Most quarrels are over what a terminal wouldn't show: tabs, line endings, trailing spaces and
 // byte-order marks.
 fn visible(line: [u8]) -> Text {
-  end = if line.find_last_where(byte => byte != ' ') is some(last) { last + 1 } else { 0 }
+  last_seen = line.find_last_where(byte => byte is not ' ' | '\r') else -1
   var shown = "", at = 0
-  while at < end {
+  while at < line.size {
     if line.decode_char(at) is some((char, size)) {
-      add_visible(edit shown, char)
+      add_visible(edit shown, char, is_trailing: at > last_seen)
       at += size
     } else {
       shown.add("<{line[at].hex(2)}>")
@@ -67,14 +68,15 @@ fn visible(line: [u8]) -> Text {
     }
   }
 
-  shown + "·".repeat(line.size - end)
+  shown
 }
 
-fn add_visible(edit shown: Text, char: Char) {
+fn add_visible(edit shown: Text, char: Char, is_trailing: Bool) {
   match char {
+    ' ' if is_trailing => shown.add("·")
     '\t' => shown.add("→")
     '\r' => shown.add("<CR>")
-    _ if char.is_unsafe_to_print() or char is '\u{a0}' | '\u{feff}' =>
+    _ if not unicode.is_printable(char) or unicode.is_default_ignorable(char) =>
       shown.add("<U+{Int(char).hex(4).upper_ascii()}>")
     else => shown.push_char(char)
   }
