@@ -143,6 +143,13 @@ test "mistakes in the command line" with scenarios {
   })
 }
 
+test "the help says what each command does" with scenarios {
+  with_file("a\n", () => {
+    help = run_command("--help").stdout
+    expect help.contains("take part in FILE's round") and help.contains("save standard input")
+  })
+}
+
 test "save writes a file that has no round, or doesn't exist" with scenarios {
   with_file("a\n", () => {
     for file in ["a.txt", "b.txt"] {
