@@ -36,9 +36,8 @@ claim never uses io.remove_tree except [wrappers.tidy_up, Plugin.run]
 
 // Lets the plugins that fire on one save rewrite the file in turn, until all are content.
 type Turns =
-  // take part in FILE's round, with the plugin that follows --
+  | run(file: cli.File, command: Words, RunOptions)  // take part in FILE's round, with this plugin
   | save(file: cli.File)  // save standard input as FILE, and cancel its round
-  | run(file: cli.File, command: Words, RunOptions)
 
 type Words = List<Text> where it.size > 0
 type Timeout = Duration where it > 0s, "has to be more than 0s"
