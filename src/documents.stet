@@ -95,7 +95,11 @@ fn read_save(path: Path) -> (Save, List<u8>) {
   (Save { stamp, version: Version.of(text) }, text)
 }
 
-pub fn Document.write(self, text: [u8]) { io.save(@path(), text) }
+pub fn Document.write(self, text: [u8]) {
+  claim if succeeds { io.save(_, text) returned _ }
+
+  io.save(@path(), text)
+}
 
 pub fn Document.sync(self) {
   io.sync(@path())

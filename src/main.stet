@@ -75,6 +75,11 @@ fn run(file: cli.File, command: Words, options: RunOptions) -> u8 {
 }
 
 fn save(file: cli.File) -> u8 {
+  // Success means that all of standard input was saved, byte for byte.
+  claim if succeeds {
+    last io.read_stdin returned input and wrappers.save_newer(_, _, input) returned _
+  }
+
   text = io.read_stdin()
   document = Document.locate(file.path())
   wrappers.save_newer(document, open_store(document), text)

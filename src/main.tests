@@ -5,7 +5,7 @@ import sim
 import tasks
 import server/scenarios {
   CommandResult, check_all_or_nothing, check_concurrent, count_files_containing, main_host,
-  read_file, remove_file, run_command, start_command, wait, write_file,
+  read_file, read_file_bytes, remove_file, run_command, start_command, wait, write_file,
 }
 
 fn with_file(text: Str, scene: fn()) {
@@ -156,6 +156,20 @@ test "save writes a file that has no round, or doesn't exist" with scenarios {
       expect run_command("save {file}", input: "new\n") == CommandResult {}
       expect read_file(file) == "new\n"
     }
+  })
+}
+
+test "a save keeps every byte" (text: List<u8>) with scenarios {
+  with_file("a\n", () => {
+    expect run_command("save a.txt", input: text) == CommandResult {}
+    expect read_file_bytes("a.txt") == text
+  })
+}
+
+test "each user's wrappers meet in a folder of their own" with scenarios {
+  with_file("a\n", () => {
+    expect run_command("run a.txt idle") == CommandResult {}
+    expect main_host().edit_disk(disk => disk.is_folder("/tmp/turns-{disk.user}"))
   })
 }
 

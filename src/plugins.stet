@@ -77,6 +77,15 @@ pub fn Plugin.run(self, text: [u8], folder: Path, file_name: Str) -> TurnResult 
     last exec.run returned finished and finished.status is :exited(0) and finished.complete
   }
 
+  // The text is just what a filter printed, or what was read back from the copy.
+  claim if succeeds and result is :made(made) {
+    if @is_filter {
+      last exec.run returned finished and made == finished.unchecked_output
+    } else {
+      last io.Folder.read(_, file_name) returned made
+    }
+  }
+
   // It's given the text, in its copy and, if it's a filter, as its input.
   claim before io.save(_, contents, _) { contents == text }
   claim before exec.run(input: given) {

@@ -97,6 +97,19 @@ for word in '' - loop odd odd/o.txt o.txt/x /dev/stdin /proc/1/cwd/o.txt "$(seq 
   printf %s "$word" | cmp - o.txt
 done
 
+echo "a change to nothing but blanks, line endings or bytes that aren't text is published exactly"
+for text in ' \ta\n' 'a\r\n' 'a' 'a\n\n' '\357\273\277a\n' '\000\377a\n'; do
+  printf "$text" > wanted
+  printf 'a\n' > o.txt
+  launch in-place --gather 0s o.txt -- cp wanted
+  expect_exit 0 in-place
+  cmp wanted o.txt
+  printf 'a\n' > o.txt
+  launch filter --gather 0s --filter o.txt -- cat wanted
+  expect_exit 0 filter
+  cmp wanted o.txt
+done
+
 echo "a file that nobody changes isn't touched"
 before=$(stat -c '%i %y' a.py)
 launch format a.py -- sed -i 's/ *$//'
