@@ -5,7 +5,8 @@
   file and fires its wrapped plugins again, or it hands the text to `turns save`.
 - **Who takes part in a round?** Nothing lists the plugins, so it's those whose wrappers arrive before
   the round ends. Each wrapper holds the round open for `--gather`. One that comes after the end opens
-  a new round, in which the earlier plugins have no say.
+  a new round, in which the earlier plugins have no say. So if an editor runs its hooks one after another,
+  no quarrel is ever seen, and the last hook wins. The other choice is a list of the plugins to wait for.
 - **What if a plugin fails, hangs or is killed?** It hasn't accepted the result, so the whole round ends
   and the saved text stays. The other choice was to go on without it.
 - **What if the text never settles and never repeats,** as with a counter in a header? The spec gives no
@@ -14,6 +15,20 @@
   copy. But a name inside a script, a folder, or a name that's given to a filter or beside `{}` is left
   alone, and a write through it can't be told from an editor's. It counts as a newer save, and stays.
   Ruling that out would take a sandbox around each plugin.
+- **Should a filter's argument that names the file be pointed at the copy?** It isn't, since it can't be told
+  from a label such as `--stdin-filepath FILE`. So `--filter f -- sort f` keeps reading the saved text,
+  undoes the other plugins' changes and is blamed for a quarrel. The other choice is an option for labels.
+- **Should `turns save` go ahead if it can't have the lock?** It doesn't. It waits while a suspended wrapper
+  holds it, and exits with 2, saving nothing, if the folder where wrappers meet can't be made. Going ahead
+  would make it only as safe as an editor's own save.
+- **Should a suspended wrapper be timed out?** It isn't, even by `--timeout`, so its round waits for it or
+  for a newer save. Timing it out would need a limit for slow machines.
+- **Is an exchange protection enough for saves that bypass `turns save`?** Such a save can be lost in the
+  instant of publishing if the disk can't exchange names or tell who's writing, as on NFS. It can also be
+  lost if a second write lands on the round's result and builds on it, as with two quick appends. The
+  other choices are to refuse such disks, and to keep every displaced save as `turns-saved-…`.
+- **Should a plugin's output have a limit?** It has none, so a filter that prints without end fills memory,
+  at about a gigabyte a second, until its `--timeout`. A limit would also refuse some large files.
 
 ## Rules that must always hold
 1. My file only ever gets a result that every plugin in the round has seen and left unchanged.
@@ -36,19 +51,16 @@
 - A save that bypasses `turns save` in the instant of publishing is displaced and put back, once the
   editor has closed it or after a second. If it can't be put back, as when the file stays open for
   writing, it's kept beside the file as `turns-saved-…`, and that wrapper says so and exits with 2. If the
-  wrapper is killed or the disk fails just then, the next wrapper to look keeps it in the same way. It can
-  be lost on a disk that can't exchange names or tell who's writing, such as NFS.
+  wrapper is killed or the disk fails just then, the next wrapper to look keeps it in the same way.
 - Symbolic links are followed, and the file keeps its permissions. Its other hard links keep the old
-  text, and have rounds of their own.
+  text, and have rounds of their own. A round stays with the file that a link led to when it began.
 - Other users, and wrappers with another `TURNS_DIR`, have rounds of their own too. The first to publish
   cancels the others, as a newer save would.
 - A file that nobody changed isn't rewritten. One that's read-only, or that another program has open for
   writing, isn't replaced, and the wrappers exit with 2.
-- A wrapper that's suspended holds up its round. If it has the file's lock just then, it holds up
-  `turns save` too.
 - A round leaves only an empty folder where the wrappers meet. After a kill, the file's next round or
   `turns save` removes the texts there, and any `.turns-…` draft beside the file. A draft that may be a
   newer save becomes `turns-saved-…`, and one stays as it is if a restart has wiped or damaged its round.
-- What a plugin leaves beside its copy and the user can't remove is reported, and stays. Later rounds go on.
+- What a plugin leaves beside its copy and the user can't remove is reported, and stays.
 - Disputed lines show a tab as `→`, a trailing space as `·`, and other invisible characters as `<CR>`,
   `<U+FEFF>` or, for a byte that isn't UTF-8, `<ff>`.

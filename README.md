@@ -69,6 +69,7 @@ there's none of those either, it's added at the end.
 
 The copy has the file's name, but is in another folder. So run a tool that finds its settings by the
 file's path as a filter, and pass that path by its option, such as Prettier's `--stdin-filepath`.
+A filter has to take the text from its input or from `{}`, since FILE still holds what was saved.
 
 A plugin isn't sandboxed. If it reaches FILE some other way, as by a name inside a shell script or by
 formatting a whole folder, it edits the real file, and that looks like a newer save. So give a script the
@@ -86,9 +87,10 @@ that writes the file itself cancels the round too.
 | 4 | A plugin failed, or its wrapper left early |
 | 5 | The text never settled, though it never repeated |
 
-Wrappers meet in the private folder /tmp/turns-UID, or in `$TURNS_DIR` if they all set that. They use
-flock to take turns and to see who is alive, inotify to wake each other, and an exchanging rename to
-publish. src/rounds.stet has the rules, and src/wrappers.stet the loop that follows them.
+Wrappers meet in the private folder /tmp/turns-UID, or in `$TURNS_DIR` if they all set that to one
+absolute path. They use flock to take turns and to see who is alive, inotify to wake each other, and an
+exchanging rename to publish. src/rounds.stet has the rules, and src/wrappers.stet the loop that
+follows them.
 
 ## What's proved, and what's tested
 
@@ -98,20 +100,20 @@ rules in NOTES.md.
 
 | Rule | Proved | Only tested |
 |-|-|-|
-| 1. Only an agreed result | A text is handed over for publishing only if every plugin in the round left it unchanged in a turn of its own. A turn runs the plugin on the round's current text, and records what came back, only if the plugin exited with 0. | That wrappers find the same round, and that the copy or a filter's output is read back correctly. That an agreed text does get published. |
-| 2. A newer save, through `turns save` or a new wrapper | `turns save` writes its text, and ends every round that it finds. A round that's over stays over, and publishes nothing. A wrapper only joins a round for the save that it read, by both stamp and text. | Finding the rounds that still have wrappers. That an editor's save, a touch or a removal ends a round early. |
-| 2. A newer save, during publishing | The file is replaced only if the last look found the round's own save. If the exchanges then turn up newer saves, however many, the last of them is put back, unless the file has been removed or publishing fails. A file that's seen to be open for writing counts as a newer save. A publication that fails doesn't remove what it displaced. | That the exchanges and looks are made on the right files, and that a save that can't be put back is kept. NOTES.md says when a save can still be lost. |
+| 1. Only an agreed result | A text is handed over for publishing only if every plugin in the round left it unchanged in a turn of its own. A turn runs the plugin on the round's current text, and records the very bytes that were printed or read back, only if the plugin exited with 0. | That wrappers find the same round, that the copy is read from the right folder, and that different texts get different SHA-256s. That an agreed text does get published. |
+| 2. A newer save, through `turns save` or a new wrapper | `turns save` succeeds only if it has written all of its input, byte for byte, and it ends every round that it finds. A round that's over stays over, and publishes nothing. A wrapper only joins a round for the save that it read, by both stamp and text. | That it writes to the right file. Finding the rounds that still have wrappers. That an editor's save, a touch or a removal ends a round early. |
+| 2. A newer save, during publishing | The file is replaced only if the last look found the round's own save. If the exchanges then turn up newer saves, however many, the last of them is put back, unless the file has been removed or publishing fails. A file that's seen to be open for writing counts as a newer save. A publication that fails doesn't remove what it displaced. A draft that's found later is removed only if no writer is seen, and it holds the replaced save, or the result or its start. | That the exchanges and looks are made on the right files, and a draft is compared with its own round's texts. That a save that can't be put back is kept. That rounds which share no lock don't harm each other. NOTES.md says when a save can still be lost. |
 | 3. Quarrels | A round is a quarrel exactly when earlier contents have come back, and it then publishes nothing. | The exit code. |
 | 4. Blame | The cycle is every change since the text last was the same. The blamed plugins are exactly those that made one, each once. | That the report names them all and shows every change, in the right words and lines. |
 | 5. Turns on private copies | A lock is taken before a round is read or changed, or the file is written. Unless the plugin is a filter or has a `{}`, no argument is passed on before it's been found not to lead to the file. | That all of a file's wrappers take the same lock, and hold it throughout. Working out where an argument leads, and the part after a `=`. That each copy is private, and that the file stays whole through signals, kills, disk faults and power loss. |
-| 6. Deaths | Nothing. | That a plugin or wrapper that fails, hangs or dies releases the others, and that the next round works. |
+| 6. Deaths | Old rounds are removed only on a wrapper's way out, in a step that can't fail. | That a plugin or wrapper that fails, hangs or dies releases the others, and that the next round works. |
 
 Three things are checked on every call: that a turn doesn't start during another, that a stored text
 still has its SHA-256, and that a stored round still keeps its rules.
 
 Nothing stops a plugin that reaches the file by itself, as the section on commands explains.
 
-The tests run on a simulated machine. They save, remove the file, stop a wrapper or kill it before each
-file operation in turn, and have an editor make up to three saves around the exchanges. The faults of a
-round with two wrappers are sampled, and those of one wrapper are all tried. The scripts in test/ use real
-processes.
+The tests run on a simulated machine. They save, remove the file, run another round, stop a wrapper or kill
+it before each file operation in turn. An editor makes up to three saves around the exchanges, or one that's
+followed by a failing disk. The faults of a round with two wrappers are sampled, and those of one wrapper
+are all tried. The scripts in test/ use real processes.
