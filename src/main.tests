@@ -447,3 +447,24 @@ test "an editor's save during publishing isn't lost, wherever the disk then fail
     expect texts_named(".turns-").is_empty()
   })
 }
+
+test "wherever a wrapper is killed, the next save's round leaves nothing beside the file"
+    with scenarios {
+  set_time_limit(120s)
+  with_file("a\n", () => {
+    wrapper = start_command("run --gather 0s a.txt upper")
+    operation = each(1..=400)
+    (_, killed) = sim.pause_at_file_operation(
+      operation,
+      1s,
+      () => wrapper.wait_for_exit(20s),
+      _ => wrapper.signal(:kill),
+    )
+    if operation == 400 { expect killed is none }  // So no operation was left out.
+
+    write_file("a.txt", "b\n")
+    expect run_command("run --gather 0s a.txt upper") == CommandResult {}
+    expect read_file("a.txt") == "B\n"
+    expect texts_named(".turns-").is_empty() and texts_named("turns-saved-").is_empty()
+  })
+}
