@@ -102,7 +102,7 @@ rules in NOTES.md.
 |-|-|-|
 | 1. Only an agreed result | A text is handed over for publishing only if every plugin in the round left it unchanged in a turn of its own. A turn runs the plugin on the round's current text, and records the very bytes that were printed or read back, only if the plugin exited with 0. | That wrappers find the same round, that the copy is read from the right folder, and that different texts get different SHA-256s. That an agreed text does get published. |
 | 2. A newer save, through `turns save` or a new wrapper | `turns save` succeeds only if it has written all of its input, byte for byte, and it ends every round that it finds. A round that's over stays over, and publishes nothing. A wrapper only joins a round for the save that it read, by both stamp and text. | That it writes to the right file. Finding the rounds that still have wrappers. That an editor's save, a touch or a removal ends a round early. |
-| 2. A newer save, during publishing | The file is replaced only if the last look found the round's own save. If the exchanges then turn up newer saves, however many, the last of them is put back, unless the file has been removed or publishing fails. A file that's seen to be open for writing counts as a newer save. A publication that fails doesn't remove what it displaced. A draft that's found later is removed only if no writer is seen, and it holds the replaced save, or the result or its start. | That the exchanges and looks are made on the right files, and a draft is compared with its own round's texts. That a save that can't be put back is kept. That rounds which share no lock don't harm each other. NOTES.md says when a save can still be lost. |
+| 2. A newer save, during publishing | The file is replaced only if the last look found the round's own save. If the exchanges then turn up newer saves, however many, the last of them is put back, unless the file has been removed or publishing fails. A file that's seen to be open for writing counts as a newer save. A publication that fails doesn't remove what it displaced. A finished draft that's found later is removed only if no writer is seen, and it holds the replaced save or the result. | That the exchanges and looks are made on the right files, and a draft is compared with its own round's texts. That a save that can't be put back is kept. That rounds which share no lock don't harm each other. NOTES.md says when a save can still be lost. |
 | 3. Quarrels | A round is a quarrel exactly when earlier contents have come back, and it then publishes nothing. | The exit code. |
 | 4. Blame | The cycle is every change since the text last was the same. The blamed plugins are exactly those that made one, each once. | That the report names them all and shows every change, in the right words and lines. |
 | 5. Turns on private copies | A lock is taken before a round is read or changed, or the file is written. Unless the plugin is a filter or has a `{}`, no argument is passed on before it's been found not to lead to the file. | That all of a file's wrappers take the same lock, and hold it throughout. Working out where an argument leads, and the part after a `=`. That each copy is private, and that the file stays whole through signals, kills, disk faults and power loss. |

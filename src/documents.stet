@@ -64,6 +64,8 @@ fn Document.draft_path(self, round_id: Str) -> Path {
   system.any_path("{split_path(@full_name).0}.turns-{round_id}")
 }
 
+fn Document.unfinished_draft_path(self, round_id: Str) -> Path { "{@draft_path(round_id)}.part" }
+
 fn stamp_of(stat: io.Stat) -> Stamp {
   Stamp { inode: stat.inode, size: stat.size, modified: stat.modified }
 }
@@ -113,6 +115,7 @@ pub fn Document.publish(self, save: Save, text: [u8], round_id: Str) -> Bool {
     files.read,
     io.open_to_write,
     io.stage,
+    io.rename_new,
     io.remove,
     Document.swap_in,
   ]
@@ -145,7 +148,9 @@ pub fn Document.publish(self, save: Save, text: [u8], round_id: Str) -> Bool {
   }
 
   draft = @draft_path(round_id)
-  io.stage(@path(), text, at: draft)
+  unfinished = @unfinished_draft_path(round_id)
+  io.stage(@path(), text, at: unfinished)
+  io.rename_new(unfinished, draft, durable: false)
   (staged, _) = read_save(draft)
   is_published = @latest_save() == save and @swap_in(staged, save, draft)
   io.remove(draft)  // This syncs the folder, and so the swap too.
@@ -304,42 +309,31 @@ fn Document.put_back(self, draft: Path) -> Bool {
   fail io.error(@path(), :busy)
 }
 
-// Whether a wrapper was killed, or failed, while it was publishing for that round.
-pub fn Document.has_draft(self, round_id: Str) -> Bool { io.exists(@draft_path(round_id)) }
-
-// Removes the draft of a round that was replacing `save` with `agreed`. If it may hold a newer save
-// that was displaced, it's kept under another name, and this fails with SetAside.
-pub fn Document.clear_draft(self, round_id: Str, save: Save, agreed: [u8]) {
+// Removes any draft that a wrapper left when it was killed, or failed, while replacing `save` with
+// `agreed`. One that may hold a displaced newer save gets another name, and this fails with
+// SetAside.
+pub fn Document.clear_draft(self, round_id: Str, save: Save, agreed: Version) {
   // Only the round's own texts are thrown away, and not while an editor is writing over them.
   claim before io.remove(_, _) {
     last read_displaced returned found
       and not found.is_being_written
-      and (found.save == save
-        or any size in 0..=agreed.size { found.save.version == Version.of(agreed[..size]) })
+      and (found.save == save or found.save.version == agreed)
   }
 
   draft = @draft_path(round_id)
+  if not io.exists(draft) { return }
   found = read_displaced(draft)
-  if found.is_being_written or not (found.save == save or @is_staged(found.save, save, agreed)) {
+  if found.is_being_written or (found.save != save and found.save.version != agreed) {
     fail @set_aside(draft, found.save, none)
   }
 
   io.remove(draft)
 }
 
-// A draft can only be half written before the exchange, while the file still holds `save`.
-fn Document.is_staged(self, found: Save, save: Save, agreed: [u8]) -> Bool {
-  claim if succeeds and result {
-    any size in 0..=agreed.size { found.version == Version.of(agreed[..size]) }
-  }
-
-  written = if @latest_save() == save {
-    found.stamp.size.clamp(0, agreed.size)
-  } else {
-    agreed.size
-  }
-
-  found.version == Version.of(agreed[..written])
+// A draft that was still being written has never been exchanged, so it can't hold a save.
+pub fn Document.clear_unfinished_draft(self, round_id: Str) {
+  unfinished = @unfinished_draft_path(round_id)
+  if io.exists(unfinished) { io.remove(unfinished) }
 }
 
 // A draft is hidden, so a save that's stuck there gets a name that its author will see.

@@ -268,12 +268,18 @@ test "a save that can't be put back is kept beside the file, and outlasts later 
   expect document.publish(save, "result", "round") and io.read_text("./{kept}") == "newer"
 }
 
-test "a draft that was left is removed if it's the result, whole or in part, or the replaced save" {
+test "a draft that was left is removed if it's the result or the replaced save" {
   (document, save) = saved_document()
-  text = each("", "res", "result")
-  io.save(".turns-round", text)
-  if text == "result" and each(true, false) { expect io.swap(".turns-round", "a.py") }
-  document.clear_draft("round", save, "result")
+  io.save(".turns-round", "result")
+  if each(true, false) { expect io.swap(".turns-round", "a.py") }
+  document.clear_draft("round", save, Version.of("result"))
+  expect io.list_names(".") == ["a.py"]
+}
+
+test "an unfinished draft is removed, however much of it was written" {
+  (document, _) = saved_document()
+  io.save(".turns-round.part", each("", "res", "result"))
+  document.clear_unfinished_draft("round")
   expect io.list_names(".") == ["a.py"]
 }
 
@@ -282,7 +288,7 @@ test "a displaced save is kept, even if it's the start of the result, or has the
   newer = each("", "res", "saved", "result and more")
   io.save(".turns-round", newer)
   io.save("a.py", "result")
-  expect document.clear_draft("round", save, "result") fails SetAside { .. }
+  expect document.clear_draft("round", save, Version.of("result")) fails SetAside { .. }
   expect io.read_text("./turns-saved-{Version.of(newer).hex().first_bytes(16)}") == newer
 }
 
@@ -291,7 +297,7 @@ test "a draft is kept if an editor is still to write to it" {
   io.save(".turns-round", "result")
   expect io.swap(".turns-round", "a.py")
   editor = io.open_to_write(".turns-round")
-  expect document.clear_draft("round", save, "result") fails SetAside { .. }
+  expect document.clear_draft("round", save, Version.of("result")) fails SetAside { .. }
   editor.write_at(0, "newer")
   expect io.read_text("./turns-saved-{save.version.hex().first_bytes(16)}") == "newer"
 }

@@ -19,7 +19,11 @@ claim never uses Document.publish except [wrappers.conclude]
 claim never uses Document.write except [wrappers.save_newer]
 
 // A draft may hold a newer save, so it's removed only where that has been ruled out.
-claim never uses io.remove except [Document.publish, Document.clear_draft]
+claim never uses io.remove except [
+  Document.publish,
+  Document.clear_draft,
+  Document.clear_unfinished_draft,
+]
 
 // Rounds are read and changed, and the file is written, only by a wrapper that has taken the lock.
 claim before store.RoundFolder.load(_) inside Store.exclusively { io.lock returned _ }

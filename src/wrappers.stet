@@ -236,7 +236,8 @@ fn conclude(document: Document, folder: RoundFolder, edit state: State) {
         and held.version == old state.round.current)
   }
 
-  if document.has_draft(folder.id) { clear_draft(document, folder, state) }
+  document.clear_unfinished_draft(folder.id)
+  document.clear_draft(folder.id, state.save, state.round.current)
 
   // It's there already if no plugin changed anything, or if a wrapper died just after publishing.
   if document.latest_save()?.version == state.round.current {
@@ -261,19 +262,17 @@ fn cancel(folder: RoundFolder) {
 
 // The draft goes first, since only the folder says what it's called and what it may hold.
 fn remove_round(document: Document, folder: RoundFolder) {
-  if document.has_draft(folder.id) {
-    clear_draft(document, folder, folder.load()) catch e {
-      match e {
-        SetAside(kept) => Log.line("turns: {kept}")
-        // If a power cut has damaged the round, its draft stays.
-        io.Error(cause) => if cause.reason is not :missing | :changed { fail cause }
-      }
+  document.clear_unfinished_draft(folder.id)
+  {
+    state = folder.load()
+    document.clear_draft(folder.id, state.save, state.round.current)
+  } catch e {
+    match e {
+      SetAside(kept) => Log.line("turns: {kept}")
+      // The round was never stored, or a power cut has damaged it. Any draft stays.
+      io.Error(cause) => if cause.reason is not :missing | :changed { fail cause }
     }
   }
 
   folder.remove()
-}
-
-fn clear_draft(document: Document, folder: RoundFolder, state: State) {
-  document.clear_draft(folder.id, state.save, folder.text(state.round.current))
 }
