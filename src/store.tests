@@ -61,6 +61,23 @@ test "a text that was tampered with is refused" {
   expect folder.text(version) fails io.Error { reason: :changed, .. }
 }
 
+test "a state that's damaged in any bit, or cut short, is refused" {
+  folder = Store.open("root", "key").new_folder()
+  folder.save(new_state())
+  path: Path = "{folder.path}/state"
+  whole = io.read(path)
+  for at in 0..whole.size {
+    io.save(path, whole[..at])
+    expect folder.load() fails io.Error { reason: :changed, .. }
+    for bit in 0..8 {
+      var damaged = copy whole
+      damaged[at] = damaged[at] ^ u8(1 << bit)
+      io.save(path, damaged)
+      expect folder.load() fails io.Error { reason: :changed, .. }
+    }
+  }
+}
+
 test "a new state wakes a watcher at once, or without inotify, soon" {
   sim.set_max_delay(0ms)
   has_inotify = each(true, false)
