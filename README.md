@@ -108,8 +108,8 @@ rules in NOTES.md.
 | 5. Turns on private copies | A lock is taken before a round is read or changed, or the file is written. Unless the plugin is a filter or has a `{}`, no argument is passed on before it's been found not to lead to the file. | That all of a file's wrappers take the same lock, and hold it throughout. Working out where an argument leads, and the part after a `=`. That each copy is private, and that the file stays whole through signals, kills, disk faults and power loss. |
 | 6. Deaths | Old rounds are removed only on a wrapper's way out, in a step that can't fail. | That a plugin or wrapper that fails, hangs or dies releases the others, and that the next round works. |
 
-Three things are checked on every call: that a turn doesn't start during another, that a stored text
-still has its SHA-256, and that a stored round still keeps its rules.
+Three things are checked on every call: that a turn doesn't start during another, that a stored text or
+round still has its SHA-256, and that a stored round still keeps its rules.
 
 Nothing stops a plugin that reaches the file by itself, as the section on commands explains.
 

@@ -1,7 +1,7 @@
 // Where the wrappers of one file meet. There's no daemon and no leader, only this folder:
 //
 //     ROOT/KEY/               locked by whichever wrapper is reading or changing a round
-//       ROUND/state           the round, and the save that it began with
+//       ROUND/state           the round and the save that it began with, after their SHA-256
 //       ROUND/texts/VERSION   each text that the round has seen
 //       ROUND/seats/SEAT      locked by that member's wrapper for as long as it lives
 //       ROUND/copies/SEAT/    that member's private copy
@@ -19,6 +19,8 @@ import ./versions { Version }
 
 // inotify wakes a wrapper when the state changes. This is for what it doesn't report.
 const recheck_interval = 100ms
+
+const digest_size = 32
 
 pub data State { save: Save, round: Round }
 State is Bytes
@@ -68,11 +70,15 @@ pub fn RoundFolder.remove(self) { io.remove_tree(@path, durable: false) }
 
 pub fn RoundFolder.load(self) -> State {
   path: Path = "{@path}/state"
-  bytes.try_decode<State>(io.read(path)) else fail io.error(path, :changed)
+  stored = io.read(path)
+  encoded = stored.slice(digest_size, stored.size) else fail io.error(path, :changed)
+  if not stored.starts_with(Version.of(encoded).digest) { fail io.error(path, :changed) }
+  bytes.try_decode<State>(encoded) else fail io.error(path, :changed)
 }
 
 pub fn RoundFolder.save(self, state: State) {
-  io.save("{@path}/state", bytes.encode(state), durable: false)
+  encoded = bytes.encode(state)
+  io.save("{@path}/state", concat([Version.of(encoded).digest, encoded]), durable: false)
 }
 
 pub fn RoundFolder.add_text(self, text: [u8]) -> Version {
