@@ -9,3 +9,10 @@ limits src/main.stet
   // This keeps other modules from writing the author's file behind Document's back.
   only src/documents, src/plugins, src/store may use files
   only src/documents, src/main may use system.any_path
+
+// This test script stands in for an editor, in an empty folder of its own.
+limits test/moved.stet
+  may edit .
+  may run anything
+  only test/moved may use programs
+  only test/moved may use files
