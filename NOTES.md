@@ -54,8 +54,8 @@
   wrapper is killed or the disk fails just then, the next wrapper to look keeps it in the same way.
 - Symbolic links are followed, and the file keeps its permissions. Its other hard links keep the old
   text, and have rounds of their own. A round stays with the file that a link led to when it began.
-- Other users, and wrappers with another `TURNS_DIR`, have rounds of their own too. The first to publish
-  cancels the others, as a newer save would.
+- Other users, and wrappers with another `TURNS_DIR`, have rounds of their own too, as does a name in another
+  case on a disk that ignores case. The first to publish cancels the others, as a newer save would.
 - A file that nobody changed isn't rewritten. One that's read-only, or that another program has open for
   writing, isn't replaced, and the wrappers exit with 2.
 - A round leaves only an empty folder where the wrappers meet. After a kill, the file's next round or

@@ -26,9 +26,16 @@ pub type Document { pub readonly full_name: Text }
 
 // Finds the file, which needn't exist yet, though its folder has to.
 pub fn Document.locate(path: Path) -> Document {
-  if io.stat(path) is not none { return Document { full_name: io.real_path(path) } }
-  target = file_details.resolve_link(path).display()
-  (folder, name) = split_path(target)
+  target = file_details.resolve_link(path)
+
+  // A link in /dev, such as /dev/stdin, hasn't been followed yet.
+  if file_details.metadata(target, false)?.kind == :link {
+    return Document { full_name: io.real_path(target) }
+  }
+
+  // The file's own real path would be a draft's or a backup's, if it were renamed just then.
+  target_name = target.display()
+  (folder, name) = split_path(target_name)
   real_folder = io.real_path(system.any_path("{folder}."))
   Document { full_name: "{real_folder.trim_suffix("/")}/{name}" }
 }

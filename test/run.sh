@@ -110,6 +110,14 @@ for text in ' \ta\n' 'a\r\n' 'a' 'a\n\n' '\357\273\277a\n' '\000\377a\n'; do
   cmp wanted o.txt
 done
 
+echo "a chain of links, or one in /dev, leads to the file"
+ln -s soft.txt softer.txt
+for spelling in softer.txt /dev/stdin /dev/fd/0; do
+  printf 'a\n' > o.txt
+  "$PROGRAM" run --gather 0s "$spelling" -- sed -i s/a/b/ < o.txt
+  expect_file o.txt 'b\n'
+done
+
 echo "a file that nobody changes isn't touched"
 before=$(stat -c '%i %y' a.py)
 launch format a.py -- sed -i 's/ *$//'
