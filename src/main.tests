@@ -48,6 +48,7 @@ fn rewrite(plugin: Str, text: Str) -> Text {
     "sort" => text.lines().sorted().join("\n") + "\n"
     "footer" | "litter" => if text.contains("#") { copy text } else { "{text}# end\n" }
     "grow" | "broken" => "{text}more\n"
+    "wipe" => ""
     else => copy text
   }
 }
@@ -96,6 +97,19 @@ test "a plugin that fails ends the round for all" with scenarios {
   with_file("a\n", () => {
     failed = ended(4, "broken exited with code 7. Your saved text is kept.")
     expect fire(["upper", "broken"]) == [failed, failed] and read_file("a.txt") == "a\n"
+  })
+}
+
+test "a plugin that empties its copy ends the round for all" with scenarios {
+  with_file("b\na\n", () => {
+    failed = ended(4, "wipe emptied its copy. Your saved text is kept.")
+    expect fire(["upper", "wipe"]) == [failed, failed] and read_file("a.txt") == "b\na\n"
+  })
+}
+
+test "a plugin may empty a text that's blank" with scenarios {
+  with_file(each("", " \t\r\n"), () => {
+    expect run_command("run a.txt wipe") == CommandResult {} and read_file("a.txt") == ""
   })
 }
 

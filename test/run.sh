@@ -174,6 +174,7 @@ expect_failure "couldn't be run" ./no-such-plugin
 expect_failure 'left no copy to read' rm
 expect_failure 'left no copy to read' sh -c 'rm "$0"; mkfifo "$0"'
 expect_failure 'left a process running' sh -c 'sleep 25 &'
+expect_failure 'emptied its copy' sh -c 'sort "$0" > "$0"' {}
 
 echo "a file that's open for writing isn't replaced"
 launch lower --filter a.py -- tr A-Z a-z 3>> a.py
