@@ -86,6 +86,11 @@ pub fn Plugin.run(self, text: [u8], folder: Path, file_name: Str) -> TurnResult 
     }
   }
 
+  // No turn, of any kind of plugin, empties a text that had more than white space in it.
+  claim if succeeds and result is :made(made) and made.size == 0 {
+    every byte in text { byte.is_space() }
+  }
+
   // It's given the text, in its copy and, if it's a filter, as its input.
   claim before io.save(_, contents, _) { contents == text }
   claim before exec.run(input: given) {
