@@ -37,6 +37,7 @@
 4. A plugin is blamed only if it changed the text within the cycle, and all that did are named.
 5. Plugins take turns, each on a private copy, so my file is never half edited, whatever is killed.
 6. A plugin or wrapper that dies doesn't leave the others waiting, or spoil the next save.
+7. No plugin's turn can empty a text that wasn't blank.
 
 ## Other rules
 - Plugins go round in order of name, however they were launched. One that joins late goes next.
@@ -44,8 +45,8 @@
 - The first text that comes back ends the round, even if a later plugin might have broken the cycle.
 - A plugin fails if it exits with any code but 0, removes its copy, or leaves a process running for over
   a second. That process is killed, so start a formatter's daemon beforehand.
-- A filter that prints nothing fails, unless the text was blank. Otherwise a misplaced `--filter` would
-  empty the file.
+- A filter that prints nothing fails, and so does any other plugin that leaves its copy with no bytes,
+  unless the text that it was given was blank: nothing but ASCII white space.
 - Saving the same text again, or touching or removing the file, counts as a newer save. But while a
   displaced save is being put back, a new time on the same text and file doesn't.
 - A save that bypasses `turns save` in the instant of publishing is displaced and put back, once the

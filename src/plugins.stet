@@ -123,17 +123,17 @@ pub fn Plugin.run(self, text: [u8], folder: Path, file_name: Str) -> TurnResult 
   ran = exec.run(command, options, timeout: @timeout, input: input) catch e { e.result }
   if @failure_reason(ran) is some(reason) { return :failed(reason) }
 
-  if @is_filter {
-    // That's what a tool that edits in place prints, and agreeing on it would empty the file.
-    if ran.unchecked_output.is_empty() and not text.trim().is_empty() {
-      return :failed("printed nothing")
+  edited = if @is_filter {
+    take ran.unchecked_output
+  } else {
+    io.Folder.open_to_read(folder).read(file_name) catch e {
+      return :failed("left no copy to read ({e.reason})")
     }
-
-    return :made(take ran.unchecked_output)
   }
 
-  edited = io.Folder.open_to_read(folder).read(file_name) catch e {
-    return :failed("left no copy to read ({e.reason})")
+  // A misplaced --filter gives this, and so does `sort f > f`. Agreeing on it would wipe the file.
+  if edited.is_empty() and not text.trim().is_empty() {
+    return :failed(if @is_filter { "printed nothing" } else { "emptied its copy" })
   }
 
   :made(edited)

@@ -92,9 +92,9 @@ ln -s loop loop
 mkdir "$(printf 'odd\377')"
 ln -s "$(printf 'odd\377')" odd
 for word in '' - loop odd odd/o.txt o.txt/x /dev/stdin /proc/1/cwd/o.txt "$(seq 2000)"; do
-  launch say --gather 0s o.txt -- sh -c 'printf %s "$0" > "$1"' "$word"
+  launch say --gather 0s o.txt -- sh -c 'printf "[%s]" "$0" > "$1"' "$word"
   expect_exit 0 say
-  printf %s "$word" | cmp - o.txt
+  printf '[%s]' "$word" | cmp - o.txt
 done
 
 echo "a change to nothing but blanks, line endings or bytes that aren't text is published exactly"
