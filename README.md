@@ -67,9 +67,10 @@ there's none of those either, it's added at the end.
 | `--timeout TIME` | How long each of the plugin's turns may take | 30s |
 | `--max-changes N` | How often the plugin may change the text in one round | 20 |
 
-The copy has the file's name, but is in another folder. So run a tool that finds its settings by the
-file's path as a filter, and pass that path by its option, such as Prettier's `--stdin-filepath`.
-A filter has to take the text from its input or from `{}`, since FILE still holds what was saved.
+The copy has the file's name, but is in another folder. So if a tool finds its settings by the file's
+path, give it `{file}` as a label: `turns run --filter app.js -- prettier --stdin-filepath {file}`.
+Alone or after an argument's first `=`, that becomes FILE exactly as you typed it, for any plugin. It
+doesn't count as a `{}`. A plugin that opens it reaches the real file, which still holds what was saved.
 
 A plugin isn't sandboxed. If it reaches FILE some other way, as by a name inside a shell script or by
 formatting a whole folder, it edits the real file, and that looks like a newer save. So give a script the

@@ -68,7 +68,7 @@ fn run(file: cli.File, command: Words, options: RunOptions) -> u8 {
   document = Document.locate(file.path())
   entrant = Entrant {
     name: options.name else command.join(" "),
-    plugin: Plugin.new(command, document, options.filter, options.timeout),
+    plugin: Plugin.new(command, document, file.text(), options.filter, options.timeout),
     gather: options.gather,
     max_changes: options.max_changes,
   }

@@ -4,14 +4,18 @@ import io
 import system
 import ./documents { Document }
 
-// In a plugin's arguments, this stands for the path of its private copy.
-const placeholder = "\{}"
+// In a plugin's arguments, these stand for the path of its private copy, and for FILE as typed.
+const copy_placeholder = "\{}"
+const name_placeholder = "\{file}"
 
 // How long the processes that a plugin started may outlive it.
 const leftover_grace = 1s
 
-// The path of the private copy goes after `prefix`, which is empty or an option such as "--file=".
-pub type Argument = literal(Text) | copy_path(prefix: Text)
+// A prefix is empty, or an option such as "--file=".
+pub type Argument =
+  | literal(Text)
+  | copy_path(prefix: Text)
+  | label(prefix: Text, typed_name: Text)  // The user asked for the file's name, by {file}.
 
 pub data Plugin {
   program: Text,
@@ -23,50 +27,68 @@ pub data Plugin {
 // A reason reads on from the plugin's name, as in "black exited with code 1".
 pub type TurnResult = made(List<u8>) | failed(reason: Text)
 
-// `command` has at least a program.
+// `command` has at least a program. `typed_name` is the document's name on the command line.
 pub fn Plugin.new(
   command: [Text],
   document: Document,
+  typed_name: Str,
   is_filter: Bool,
   timeout: Duration,
 ) -> Plugin {
   require command.size > 0
 
   // A word is passed on only if it was found not to lead to the author's file.
-  claim if succeeds and not is_filter and not command[1..].has(placeholder) {
+  claim if succeeds and not is_filter and not command[1..].has(copy_placeholder) {
     every argument in result.arguments {
       if argument is :literal(word) { Document.is_named_by(document, word) returned false }
     }
   }
 
+  // A plugin that doesn't read standard input is told where its copy is.
+  claim if succeeds and not is_filter {
+    result.arguments.any(argument => argument is :copy_path(_))
+  }
+
   words = command[1..]
-  arguments = if is_filter or words.has(placeholder) {
-    words.map(word => if word == placeholder { Argument.copy_path("") } else { :literal(word) })
-  } else {
-    redirected(words, document)
+
+  // A command that was merely put behind the wrapper still names the author's file, and would edit
+  // it.
+  is_redirected = not is_filter and not words.has(copy_placeholder)
+  var arguments = List<Argument>()
+  for word in words {
+    (prefix, value) = split_option(word)
+    arguments.push(
+      if word == copy_placeholder {
+        :copy_path("")
+      } else if value == name_placeholder {
+        :label(prefix, typed_name)
+      } else if is_redirected and prefix_before_file(word, document) is some(option) {
+        :copy_path(option)
+      } else {
+        :literal(word)
+      }
+    )
+  }
+
+  if not is_filter and not arguments.any(argument => argument is :copy_path(_)) {
+    arguments.push(:copy_path(""))
   }
 
   Plugin { program: command[0], arguments, is_filter, timeout }
 }
 
-// A command that was merely put behind the wrapper still names the author's file, and would edit
-// it.
-fn redirected(words: [Text], document: Document) -> List<Argument> {
-  claim if succeeds { result.any(argument => argument is :copy_path(_)) }
-
-  var arguments = List<Argument>()
-  for word in words { arguments.push(redirected_word(word, document)) }
-  if arguments.all(argument => argument is :literal(_)) { arguments.push(:copy_path("")) }
-  arguments
+// Splits a word after its first "=". A word that has none is all value.
+fn split_option(word: Str) -> (Str, Str) {
+  at = if word.find('=') is some(sign) { sign + 1 } else { 0 }
+  (word[..at], word[at..])
 }
 
-fn redirected_word(word: Str, document: Document) -> Argument {
-  if document.is_named_by(word) { return :copy_path("") }
-  if word.cut('=') is (option, some(value)) and document.is_named_by(value) {
-    return :copy_path("{option}=")
-  }
-
-  :literal(word)
+// Returns none unless the word leads to the file, alone or after its first "=".
+fn prefix_before_file(word: Str, document: Document) -> Text? {
+  if document.is_named_by(word) { return "" }
+  (prefix, value) = split_option(word)
+  if not prefix.is_empty() and document.is_named_by(value) { return copy prefix }
+  none
 }
 
 // Has the plugin rewrite `text`. Its copy is made anew in `folder`, under the file's own name,
@@ -109,6 +131,7 @@ pub fn Plugin.run(self, text: [u8], folder: Path, file_name: Str) -> TurnResult 
   arguments = @arguments.map(argument => match argument {
     :literal(word) => copy word
     :copy_path(prefix) => "{prefix}{copy_name}"
+    :label(prefix, typed_name) => "{prefix}{typed_name}"
   })
 
   options = exec.Start {

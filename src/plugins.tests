@@ -13,7 +13,7 @@ const the_copy = Argument.copy_path("")
 
 // What a plugin for a.go gets, if these words follow its program.
 fn arguments_for(words: [Text]) -> List<Argument> {
-  Plugin.new(["tidy"] + words, Document.locate("a.go"), false, 5s).arguments
+  Plugin.new(["tidy"] + words, Document.locate("a.go"), "./a.go", false, 5s).arguments
 }
 
 test "the copy goes in the placeholder's place, or else in the file's, or else at the end" {
@@ -21,6 +21,12 @@ test "the copy goes in the placeholder's place, or else in the file's, or else a
   expect arguments_for(["a.go", "-w"]) == [the_copy, :literal("-w")]
   expect arguments_for(["--title", "a.go", "\{}"])
     == [:literal("--title"), :literal("a.go"), the_copy]
+}
+
+test "\{file} is the name as it was typed, and doesn't stand in for the copy" {
+  expect arguments_for(["\{file}", "--as=\{file}"])
+    == [:label("", "./a.go"), :label("--as=", "./a.go"), the_copy]
+  expect arguments_for(["\{file}", "a.go"]) == [:label("", "./a.go"), the_copy]
 }
 
 test "the copy replaces the file however it's spelled, even while an editor has moved it away" {
@@ -57,12 +63,15 @@ test "words that lead elsewhere, or nowhere, are left alone" {
 test "a word isn't passed on if the disk can't say where it leads" {
   document = Document.locate("a.go")
   Fs.stat_path.answer_next(:failed(:other))
-  expect redirected(["./a.go"], document) fails io.Error { reason: :other, .. }
+  expect Plugin.new(["tidy", "./a.go"], document, "a.go", false, 5s) fails io.Error {
+    reason: :other,
+    ..,
+  }
 }
 
 fn run_filter(script: Script, text: Str) -> TurnResult {
   Exec.register("tidy", script)
-  Plugin.new(["tidy", "--as", "a.py"], Document.locate("a.py"), true, 5s)
+  Plugin.new(["tidy", "--as", "a.py"], Document.locate("a.py"), "a.py", true, 5s)
     .run(text, "private", "a.py")
 }
 
@@ -73,7 +82,7 @@ test "a filter's output is the new text, and its arguments are left alone" {
 }
 
 test "a filter gets the copy's path for a placeholder" {
-  plugin = Plugin.new(["tidy", "a.py", "\{}"], Document.locate("a.py"), true, 5s)
+  plugin = Plugin.new(["tidy", "a.py", "\{}"], Document.locate("a.py"), "a.py", true, 5s)
   expect plugin.arguments == [:literal("a.py"), the_copy]
 }
 

@@ -97,6 +97,17 @@ for word in '' - loop odd odd/o.txt o.txt/x /dev/stdin /proc/1/cwd/o.txt "$(seq 
   printf '[%s]' "$word" | cmp - o.txt
 done
 
+echo "{file} is the file's name as it was typed, for any plugin"
+printf 'b\na\n' > o.txt
+for spelling in ./o.txt soft.txt "$PWD//./o.txt" odd/../o.txt "$(printf 'odd\377')/../o.txt"; do
+  launch say --gather 0s "$spelling" -- sh -c 'echo "$0 $1 $2"; cat "$3"' {file} --label={file} x{}y
+  expect_exit 0 say
+  printf '%s --label=%s x{}y\nb\na\n' "$spelling" "$spelling" | cmp - say.log
+  launch say --gather 0s --filter "$spelling" -- sh -c 'echo "$0 $*" >&2; cat' {file} x{file} a=b={file}
+  expect_exit 0 say
+  printf '%s x{file} a=b={file}\n' "$spelling" | cmp - say.log
+done
+
 echo "a change to nothing but blanks, line endings or bytes that aren't text is published exactly"
 for text in ' \ta\n' 'a\r\n' 'a' 'a\n\n' '\357\273\277a\n' '\000\377a\n'; do
   printf "$text" > wanted
