@@ -124,6 +124,24 @@ test "a plugin edits only its copy, however its command spells the file" with sc
   })
 }
 
+test "a filter or a command with \{} is refused if it names the file, and spoils no round"
+    with scenarios {
+  with_file("a\n", () => {
+    other = start_command("run --gather 1s a.txt footer")
+    wait(100ms)
+    word = each("a.txt", "./a.txt", "--file=/here/a.txt")
+    command = each("--filter a.txt -- upper {word}", "a.txt -- upper {word} \{}")
+    advice = "Write \{} for the text, or \{file} for just the name."
+    expect run_command("run {command}") == CommandResult {
+      exit_code: 2,
+      stderr: "turns: the argument \"{word}\" leads to the file itself. {advice}\n",
+    }
+
+    expect Exec.calls.is_empty()
+    expect other.wait_for_exit(5s) == 0 and read_file("a.txt") == "a\n# end\n"
+  })
+}
+
 test "a plugin that's never content ends the round" with scenarios {
   with_file("a\n", () => {
     expect run_command("run --max-changes 2 --name counter a.txt grow") == ended(

@@ -78,6 +78,18 @@ for spelling in ./o.txt "$PWD/o.txt" "../${PWD##*/}/o.txt" soft.txt hard.txt; do
   expect_file o.txt 'b\n'
 done
 
+echo "a filter or a command with {} is refused, however it spells the file"
+printf 'b\na\n' > o.txt
+ln -f o.txt hard.txt
+for spelling in o.txt ./o.txt "$PWD/o.txt" soft.txt hard.txt --file=o.txt; do
+  launch filter --filter o.txt -- sort "$spelling"
+  launch in-place o.txt -- sed -i s/a/b/ {} "$spelling"
+  expect_exit 2 filter in-place
+  expect_log filter "\"$spelling\""
+  expect_log in-place '{} for the text, or {file} for just the name'
+  expect_file o.txt 'b\na\n'
+done
+
 echo "each plugin has a folder of its own, which holds just a new copy under the file's name"
 printf 'a\n' > o.txt
 for name in one two; do
