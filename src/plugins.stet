@@ -37,10 +37,25 @@ pub fn Plugin.new(
 ) -> Plugin {
   require command.size > 0
 
-  // A word is passed on only if it was found not to lead to the author's file.
-  claim if succeeds and not is_filter and not command[1..].has(copy_placeholder) {
+  // Whatever the kind of plugin, a word is passed on only if it was found not to lead to the
+  // author's file, alone or after its first "=".
+  claim if succeeds {
     every argument in result.arguments {
-      if argument is :literal(word) { Document.is_named_by(document, word) returned false }
+      if argument is :literal(word) {
+        Document.is_named_by(document, word) returned false
+          and if word.cut('=') is (_, some(value)) {
+            Document.is_named_by(document, value) returned false
+          }
+      }
+    }
+  }
+
+  // The file's name is passed on only where the user wrote {file}.
+  claim if succeeds {
+    every at, argument in result.arguments {
+      if argument is :label(prefix, name) {
+        name == typed_name and command.get(at + 1) is some(word) and word == prefix + "\{file}"
+      }
     }
   }
 
