@@ -11,13 +11,9 @@
   and the saved text stays. The other choice was to go on without it.
 - **What if the text never settles and never repeats,** as with a counter in a header? The spec gives no
   limit, but such a round would fill the disk. So it ends at `--max-changes`, and isn't called a quarrel.
-- **What if a plugin writes the real file by itself?** Arguments that lead to the file are pointed at the
-  copy. But a name inside a script, a folder, or a name that's given to a filter or beside `{}` is left
+- **What if a plugin writes the real file by itself?** A name inside a script, or a folder, is left
   alone, and a write through it can't be told from an editor's. It counts as a newer save, and stays.
   Ruling that out would take a sandbox around each plugin.
-- **Should a filter's argument that names the file be pointed at the copy?** It isn't, since it can't be told
-  from a label such as `--stdin-filepath FILE`. So `--filter f -- sort f` keeps reading the saved text,
-  undoes the other plugins' changes and is blamed for a quarrel. The other choice is an option for labels.
 - **Should `turns save` go ahead if it can't have the lock?** It doesn't. It waits while a suspended wrapper
   holds it, and exits with 2, saving nothing, if the folder where wrappers meet can't be made. Going ahead
   would make it only as safe as an editor's own save.
@@ -38,6 +34,7 @@
 5. Plugins take turns, each on a private copy, so my file is never half edited, whatever is killed.
 6. A plugin or wrapper that dies doesn't leave the others waiting, or spoil the next save.
 7. No plugin's turn can empty a text that wasn't blank.
+8. Whatever kind of plugin it is, no argument that leads to my file reaches it, unless I wrote `{file}`.
 
 ## Other rules
 - Plugins go round in order of name, however they were launched. One that joins late goes next.

@@ -67,6 +67,9 @@ there's none of those either, it's added at the end.
 | `--timeout TIME` | How long each of the plugin's turns may take | 30s |
 | `--max-changes N` | How often the plugin may change the text in one round | 20 |
 
+A filter, or a command with `{}`, is refused if any of its arguments leads to FILE, since that could be
+either a label or the text. The wrapper exits with 2 before it joins a round, and the plugin never runs.
+
 The copy has the file's name, but is in another folder. So if a tool finds its settings by the file's
 path, give it `{file}` as a label: `turns run --filter app.js -- prettier --stdin-filepath {file}`.
 Alone or after an argument's first `=`, that becomes FILE exactly as you typed it, for any plugin. It

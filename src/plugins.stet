@@ -66,23 +66,22 @@ pub fn Plugin.new(
 
   words = command[1..]
 
-  // A command that was merely put behind the wrapper still names the author's file, and would edit
-  // it.
-  is_redirected = not is_filter and not words.has(copy_placeholder)
+  // A command that was merely put behind the wrapper names the author's file to edit it. One that
+  // gets its text another way may mean the name as a label, and nothing tells which.
+  is_name_ambiguous = is_filter or words.has(copy_placeholder)
   var arguments = List<Argument>()
   for word in words {
     (prefix, value) = split_option(word)
-    arguments.push(
-      if word == copy_placeholder {
-        :copy_path("")
-      } else if value == name_placeholder {
-        :label(prefix, typed_name)
-      } else if is_redirected and prefix_before_file(word, document) is some(option) {
-        :copy_path(option)
-      } else {
-        :literal(word)
-      }
-    )
+    if word == copy_placeholder {
+      arguments.push(:copy_path(""))
+    } else if value == name_placeholder {
+      arguments.push(:label(prefix, typed_name))
+    } else if prefix_before_file(word, document) is some(option) {
+      if is_name_ambiguous { fail LeadsToFile { word } }
+      arguments.push(:copy_path(option))
+    } else {
+      arguments.push(:literal(word))
+    }
   }
 
   if not is_filter and not arguments.any(argument => argument is :copy_path(_)) {
@@ -90,6 +89,15 @@ pub fn Plugin.new(
   }
 
   Plugin { program: command[0], arguments, is_filter, timeout }
+}
+
+pub data LeadsToFile { word: Text }
+
+pub LeadsToFile is Shown {
+  fn text(self) -> LogLine {
+    advice: LogLine = "Write \{} for the text, or \{file} for just the name."
+    "the argument {quoted_line(@word)} leads to the file itself. {advice}"
+  }
 }
 
 // Splits a word after its first "=". A word that has none is all value.

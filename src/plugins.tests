@@ -19,8 +19,8 @@ fn arguments_for(words: [Text]) -> List<Argument> {
 test "the copy goes in the placeholder's place, or else in the file's, or else at the end" {
   expect arguments_for(["-w"]) == [:literal("-w"), the_copy]
   expect arguments_for(["a.go", "-w"]) == [the_copy, :literal("-w")]
-  expect arguments_for(["--title", "a.go", "\{}"])
-    == [:literal("--title"), :literal("a.go"), the_copy]
+  expect arguments_for(["\{}", "--title", "\{file}"])
+    == [the_copy, :literal("--title"), :label("", "./a.go")]
 }
 
 test "\{file} is the name as it was typed, and doesn't stand in for the copy" {
@@ -29,7 +29,20 @@ test "\{file} is the name as it was typed, and doesn't stand in for the copy" {
   expect arguments_for(["\{file}", "a.go"]) == [:label("", "./a.go"), the_copy]
 }
 
-test "the copy replaces the file however it's spelled, even while an editor has moved it away" {
+// A filter, and a command with {}, are refused for this word.
+fn expect_refused(word: Str) {
+  for (is_filter, other) in [(true, "-w"), (true, "\{}"), (false, "\{}")] {
+    expect Plugin.new(
+      ["tidy", word, other],
+      Document.locate("a.go"),
+      "a.go",
+      is_filter,
+      5s,
+    ) fails LeadsToFile { word }
+  }
+}
+
+test "the file is recognized however it's spelled, even while an editor has moved it away" {
   io.make_folders("sub")
   file_details.make_symlink("a.go", "link")
   file_details.make_symlink(".", "same")
@@ -37,13 +50,16 @@ test "the copy replaces the file however it's spelled, even while an editor has 
   for word in ["a.go", "./a.go", "/here/a.go", "/here//a.go", "sub/../a.go", "link", "same/a.go"] {
     expect arguments_for([word, "-w", word]) == [the_copy, :literal("-w"), the_copy]
     expect arguments_for(["--file={word}"]) == [:copy_path("--file=")]
+    expect_refused(word)
+    expect_refused("--file={word}")
   }
 }
 
-test "the copy replaces a hard link, since writing to that would change the file" {
+test "a hard link counts as the file, since writing to that would change the file" {
   io.save("a.go", "")
   file_details.make_hard_link("a.go", "other")
   expect arguments_for(["other"]) == [the_copy]
+  expect_refused("other")
 }
 
 test "words that lead elsewhere, or nowhere, are left alone" {
@@ -57,6 +73,7 @@ test "words that lead elsewhere, or nowhere, are left alone" {
   ]
   for word in words + ["x".repeat(5000)] {
     expect arguments_for([word]) == [:literal(word), the_copy]
+    expect arguments_for([word, "\{}"]) == [:literal(word), the_copy]
   }
 }
 
@@ -71,19 +88,19 @@ test "a word isn't passed on if the disk can't say where it leads" {
 
 fn run_filter(script: Script, text: Str) -> TurnResult {
   Exec.register("tidy", script)
-  Plugin.new(["tidy", "--as", "a.py"], Document.locate("a.py"), "a.py", true, 5s)
+  Plugin.new(["tidy", "--as", "\{file}"], Document.locate("a.py"), "a.py", true, 5s)
     .run(text, "private", "a.py")
 }
 
-test "a filter's output is the new text, and its arguments are left alone" {
+test "a filter's output is the new text, and it gets no path that it didn't ask for" {
   expect run_filter(Script { steps: [:read_to_end, :stdout("new")] }, "old")
     == :made(copy "new".bytes)
   expect Exec.calls == [["tidy", "--as", "a.py"]]
 }
 
 test "a filter gets the copy's path for a placeholder" {
-  plugin = Plugin.new(["tidy", "a.py", "\{}"], Document.locate("a.py"), "a.py", true, 5s)
-  expect plugin.arguments == [:literal("a.py"), the_copy]
+  plugin = Plugin.new(["tidy", "b.py", "\{}"], Document.locate("a.py"), "a.py", true, 5s)
+  expect plugin.arguments == [:literal("b.py"), the_copy]
 }
 
 test "a filter may only empty a text that's blank" {

@@ -89,6 +89,7 @@ for spelling in o.txt ./o.txt "$PWD/o.txt" soft.txt hard.txt --file=o.txt; do
   expect_log in-place '{} for the text, or {file} for just the name'
   expect_file o.txt 'b\na\n'
 done
+rm hard.txt
 
 echo "each plugin has a folder of its own, which holds just a new copy under the file's name"
 printf 'a\n' > o.txt
