@@ -124,6 +124,13 @@ test "a plugin edits only its copy, however its command spells the file" with sc
   })
 }
 
+test "\{} after an option's = is the copy" with scenarios {
+  with_file("a\n", () => {
+    expect run_command("run a.txt -- upper --file=\{}") == CommandResult {}
+    expect read_file("a.txt") == "A\n" and read_file("\{}") is none
+  })
+}
+
 test "a filter or a command with \{} is refused if it names the file, and spoils no round"
     with scenarios {
   with_file("a\n", () => {

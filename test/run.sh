@@ -91,6 +91,12 @@ for spelling in o.txt ./o.txt "$PWD/o.txt" soft.txt hard.txt --file=o.txt; do
 done
 rm hard.txt
 
+echo "{} is filled in after an option's ="
+launch sort --gather 0s o.txt -- sort --output={} {}
+expect_exit 0 sort
+expect_file o.txt 'a\nb\n'
+[ ! -e {} ] || fail "a file called {} was made"
+
 echo "each plugin has a folder of its own, which holds just a new copy under the file's name"
 printf 'a\n' > o.txt
 for name in one two; do
