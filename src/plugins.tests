@@ -118,3 +118,52 @@ test "a plugin that hangs is stopped" {
   expect run_filter(script, "old") == :failed("took longer than 5s")
   expect Exec.signals.has(:kill)
 }
+
+// A word is one of these after each of `word_starts`. The file is a.go, and was typed as ./a.go.
+const word_ends: List<Text> = ["\{}", "\{file}", "a.go", "b.go", "\{}x", "\{file}x"]
+const word_starts: List<Text> = ["", "=", "--out=", "x", "x=y="]
+
+// What README.md says the plugin gets, or none if it's refused.
+fn expected_words(words: [(Text, Text)], is_filter: Bool) -> List<Text>? {
+  whole = words.filter_map(((start, end)) => if start is "" | "=" | "--out=" {
+    some(copy end)
+  } else {
+    none
+  })
+
+  if whole.has("a.go") and (is_filter or whole.has("\{}")) { return none }
+  filled = words.map(((start, end)) => match (start[..], end[..]) {
+    ("" | "=" | "--out=", "\{}" | "a.go") => "{start}private/a.go"
+    ("" | "=" | "--out=", "\{file}") => "{start}./a.go"
+    else => start + end
+  })
+
+  if is_filter or whole.has("\{}") or whole.has("a.go") {
+    filled
+  } else {
+    filled + ["private/a.go"]
+  }
+}
+
+test "every command of two words reaches its plugin as README.md says, or is refused" {
+  io.save("a.go", "old")
+  Exec.register("tidy", Script { steps: [:read_to_end, :stdout("old")] })
+  is_filter = each(true, false)
+  var words = List<(Text, Text)>()
+  for _ in 0..2 { words.push((each(word_starts), each(word_ends))) }
+
+  command: List<Text> = ["tidy"] + words.map(((start, end)) => start + end)
+  plugin = Plugin.new(
+    command,
+    Document.locate("a.go"),
+    "./a.go",
+    is_filter,
+    5s,
+  ) catch LeadsToFile(_) {
+    expect expected_words(words, is_filter) is none
+    return
+  }
+
+  expect plugin.run("old", "private", "a.go") == :made(copy "old".bytes)
+  expect expected_words(words, is_filter) == copy Exec.calls[0][1..]
+}
