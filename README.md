@@ -55,9 +55,10 @@ spaces changed:
 
 **`turns run [OPTIONS] FILE -- COMMAND...`** takes part in the round for FILE's latest save, and exits
 when that's over. COMMAND runs once for each turn, in the wrapper's own folder and environment, and
-edits a private copy. The copy's path replaces any argument that's `{}`. If there's none, it replaces
-any that leads to FILE, by whatever path or link, alone or after a `=` as in `--file=./app.py`. If
-there's none of those either, it's added at the end.
+edits a private copy. The copy's path replaces `{}`, alone or after an argument's first `=`, as in
+`--output={}`. If there's no `{}`, it replaces any argument that leads to FILE, by whatever path or link,
+alone or after its first `=`. If there's none of those either, it's added at the end. Anywhere else inside
+an argument, `{}` and `{file}` stay as they are.
 
 | Option | Meaning | Default |
 |-|-|-|

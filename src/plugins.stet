@@ -68,12 +68,12 @@ pub fn Plugin.new(
 
   // A command that was merely put behind the wrapper names the author's file to edit it. One that
   // gets its text another way may mean the name as a label, and nothing tells which.
-  is_name_ambiguous = is_filter or words.has(copy_placeholder)
+  is_name_ambiguous = is_filter or words.any(word => split_option(word).1 == copy_placeholder)
   var arguments = List<Argument>()
   for word in words {
     (prefix, value) = split_option(word)
-    if word == copy_placeholder {
-      arguments.push(:copy_path(""))
+    if value == copy_placeholder {
+      arguments.push(:copy_path(prefix))
     } else if value == name_placeholder {
       arguments.push(:label(prefix, typed_name))
     } else if prefix_before_file(word, document) is some(option) {
