@@ -167,3 +167,10 @@ test "every command of two words reaches its plugin as README.md says, or is ref
   expect plugin.run("old", "private", "a.go") == :made(copy "old".bytes)
   expect expected_words(words, is_filter) == copy Exec.calls[0][1..]
 }
+
+test "a filter that prints too much is stopped at once" {
+  script = Script { steps: [:read_to_end, :stdout("y".repeat(3 + 67_108_865)), :sleep(1h)] }
+  started = Clock.monotonic()
+  expect run_filter(script, "old") == :failed("made too much text")
+  expect Clock.monotonic() - started < 1s
+}
