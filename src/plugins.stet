@@ -136,6 +136,11 @@ pub fn Plugin.run(self, text: [u8], folder: Path, file_name: Str) -> TurnResult 
     every byte in text { byte.is_space() }
   }
 
+  // No turn adds more than 64 MiB, and no more than that is taken into memory to find out.
+  claim if succeeds and result is :made(made) { made.size <= text.size + 67_108_864 }
+  claim before exec.run(max_output_bytes: limit) { limit == text.size + 67_108_864 }
+  claim before io.Folder.read(_, _, limit) { limit == text.size + 67_108_864 }
+
   // It's given the text, in its copy and, if it's a filter, as its input.
   claim before io.save(_, contents, _) { contents == text }
   claim before exec.run(input: given) {
