@@ -23,8 +23,6 @@
   instant of publishing if the disk can't exchange names or tell who's writing, as on NFS. It can also be
   lost if a second write lands on the round's result and builds on it, as with two quick appends. The
   other choices are to refuse such disks, and to keep every displaced save as `turns-saved-…`.
-- **Should a plugin's output have a limit?** It has none, so a filter that prints without end fills memory,
-  at about a gigabyte a second, until its `--timeout`. A limit would also refuse some large files.
 
 ## Rules that must always hold
 1. My file only ever gets a result that every plugin in the round has seen and left unchanged.
@@ -33,7 +31,7 @@
 4. A plugin is blamed only if it changed the text within the cycle, and all that did are named.
 5. Plugins take turns, each on a private copy, so my file is never half edited, whatever is killed.
 6. A plugin or wrapper that dies doesn't leave the others waiting, or spoil the next save.
-7. No plugin's turn can empty a text that wasn't blank.
+7. No plugin's turn can empty a text that wasn't blank, or grow it by more than 64 MiB.
 8. Whatever kind of plugin it is, no argument that leads to my file reaches it, unless I wrote `{file}`.
 
 ## Other rules
@@ -44,6 +42,8 @@
   a second. That process is killed, so start a formatter's daemon beforehand.
 - A filter that prints nothing fails, and so does any other plugin that leaves its copy with no bytes,
   unless the text that it was given was blank: nothing but ASCII white space.
+- A filter that prints too much gets SIGTERM, as one that times out does, and SIGKILL a second later. Nothing
+  more that it prints is kept. A copy is only measured once its plugin has exited.
 - Saving the same text again, or touching or removing the file, counts as a newer save. But while a
   displaced save is being put back, a new time on the same text and file doesn't.
 - A save that bypasses `turns save` in the instant of publishing is displaced and put back, once the

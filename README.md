@@ -76,6 +76,10 @@ path, give it `{file}` as a label: `turns run --filter app.js -- prettier --stdi
 Alone or after an argument's first `=`, that becomes FILE exactly as you typed it, for any plugin. It
 doesn't count as a `{}`. A plugin that opens it reaches the real file, which still holds what was saved.
 
+A turn's result may be at most 64 MiB (67,108,864 bytes) longer than the text that it was given, and may
+only be empty if that was blank. Otherwise the plugin fails, and your saved text stays. A filter that
+prints more is stopped at once. The saved file's own size has no limit.
+
 A plugin isn't sandboxed. If it reaches FILE some other way, as by a name inside a shell script or by
 formatting a whole folder, it edits the real file, and that looks like a newer save. So give a script the
 copy, as in `sh -c 'fmt "$0"' {}`.

@@ -11,6 +11,10 @@ const name_placeholder = "\{file}"
 // How long the processes that a plugin started may outlive it.
 const leftover_grace = 1s
 
+// How many bytes longer a turn's result may be than the text that it was given.
+const max_growth = 64 << 20
+const too_much_text = "made too much text"
+
 // A prefix is empty, or an option such as "--file=".
 pub type Argument =
   | literal(Text)
@@ -171,13 +175,18 @@ pub fn Plugin.run(self, text: [u8], folder: Path, file_name: Str) -> TurnResult 
 
   command = exec.any_program(@program, arguments)
   input = if @is_filter { some(text) } else { none }
-  ran = exec.run(command, options, timeout: @timeout, input: input) catch e { e.result }
+  max_size = text.size + max_growth
+  ran = exec.run(command, options, @timeout, max_output_bytes: max_size, input: input) catch e {
+    e.result
+  }
+
   if @failure_reason(ran) is some(reason) { return :failed(reason) }
 
   edited = if @is_filter {
     take ran.unchecked_output
   } else {
-    io.Folder.open_to_read(folder).read(file_name) catch e {
+    io.Folder.open_to_read(folder).read(file_name, max_size) catch e {
+      if e.reason is :too_large { return :failed(too_much_text) }
       return :failed("left no copy to read ({e.reason})")
     }
   }
@@ -200,6 +209,6 @@ fn Plugin.failure_reason(self, ran: exec.RunResult) -> Text? {
     :failed(cause) => "couldn't be run ({cause})"
     :needs_terminal => "tried to use the terminal"
     :canceled => "was interrupted"
-    :too_large => panic("a plugin's output has no limit")
+    :too_large => too_much_text
   }
 }

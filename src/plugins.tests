@@ -1,6 +1,7 @@
 // Plugins that edit their copy are tested through the whole program.
 import exec { FakeExec, FakeStreams, Script, Scripts }
 import file_details
+import sim
 import system { FakeDisk }
 import unix { FakeProcess }
 
@@ -169,6 +170,7 @@ test "every command of two words reaches its plugin as README.md says, or is ref
 }
 
 test "a filter that prints too much is stopped at once" {
+  sim.set_max_delay(0ms)  // Otherwise each read of the fake pipe takes time.
   script = Script { steps: [:read_to_end, :stdout("y".repeat(3 + 67_108_865)), :sleep(1h)] }
   started = Clock.monotonic()
   expect run_filter(script, "old") == :failed("made too much text")
