@@ -13,7 +13,11 @@ fn with_file(text: Str, scene: fn()) {
     main,
     autostart: false,
     files: [("a.txt", text.bytes)],
-    other_programs: name => play_plugin(name),
+    other_programs: name => match name {
+      "relink" => relink()
+      "test-link" => test_link()
+      else => play_plugin(name)
+    },
     scene,
   )
 }
@@ -32,6 +36,20 @@ fn play_plugin(name: Str) -> u8 {
 
   if name == "broken" { 7 } else { 0 }
 }
+
+// Moves the file, and leaves a symbolic link to it in its place.
+fn relink() -> u8 {
+  io.rename("a.txt", "moved.txt", durable: false) catch _ { return 9 }
+  file_details.make_symlink("moved.txt", "a.txt") catch _ { return 9 }
+  0
+}
+
+fn test_link() -> u8 {
+  target = file_details.link_target("a.txt") catch _ { return 1 }
+  if target == "moved.txt".bytes { 0 } else { 1 }
+}
+
+fn is_linked() -> Bool { run_command("", program: "test-link").exit_code == 0 }
 
 // It's like the cache that a tool in a container leaves, which belongs to root.
 fn leave_locked_folder(folder: Path) {
@@ -285,6 +303,18 @@ test "a removed file isn't brought back, before whichever file operation it goes
     }
 
     expect read_file("a.txt") is none and count_files_containing("A\n") == 0
+  })
+}
+
+test "a link that takes the file's place cancels the round, changed or not" with scenarios {
+  saved = each("a\n", "A\n")
+  with_file(saved, () => {
+    wrapper = start_command("run a.txt slow")
+    wait(1s)
+    expect run_command("", program: "relink") == CommandResult {}
+    expect wrapper.wait_for_exit(500ms) == 3
+    expect wrapper.stderr() == "turns: a.txt: a newer save canceled this round.\n"
+    expect is_linked() and read_file("moved.txt") == saved
   })
 }
 

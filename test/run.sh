@@ -171,6 +171,14 @@ expect_exit 3 idle stuck
 expect_plugin_stopped
 expect_file a.py 'newer\n'
 
+echo "a link that takes the file's place counts as a newer save"
+printf 'b\na\n' > l.txt
+launch sort l.txt -- sh -c 'test -L l.txt || { mv l.txt moved.txt; ln -s moved.txt l.txt; }; sort -o "$0" "$0"' {}
+expect_exit 3 sort
+expect_log sort 'a newer save'
+[ "$(readlink l.txt)" = moved.txt ] || fail "the link was replaced"
+expect_file moved.txt 'b\na\n'
+
 echo "a wrapper that's killed takes its plugin along, and releases the others"
 for signal in 9 15; do
   launch_stuck_round
