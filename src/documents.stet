@@ -78,7 +78,14 @@ fn stamp_of(stat: io.Stat) -> Stamp {
 }
 
 // Returns none if the file is gone.
-pub fn Document.stamp(self) -> Stamp? { stamp_of(try io.stat(@path())) }
+pub fn Document.stamp(self) -> Stamp? {
+  // A link is never taken for the file that it leads to.
+  claim if succeeds and result is not none {
+    last file_details.metadata(_, false) returned some(found) and found.kind != :link
+  }
+
+  stamp_of(try io.stat(@path()))
+}
 
 pub fn Document.read(self) -> (Save, List<u8>) { read_save(@path()) }
 
@@ -146,6 +153,13 @@ pub fn Document.publish(self, save: Save, text: [u8], round_id: Str) -> Bool {
 
   // Only a disk that can't exchange names gets a rename over the file.
   claim before io.rename(_, _, _) { last io.swap returned false or Document.put_back failed }
+
+  // A rename can't be taken back, so it follows one more look, which found no link or other save.
+  claim before io.rename(_, _, _) {
+    Document.put_back failed
+      or (last Document.stamp(self) returned some(save.stamp)
+        and after io.swap returned false { Document.stamp called })
+  }
 
   if @stamp() != save.stamp { return false }
 

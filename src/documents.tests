@@ -64,7 +64,16 @@ test "a file that's open for writing isn't replaced" {
 
 // An editor that takes no lock. It makes each move just before one of the publisher's exchanges or
 // looks for a writer, which are counted as moments from 0.
-type Move = replace(Text) | remove | open | write(Text) | close | touch
+type Move =
+  | replace(Text)
+  | link(target: Text)
+  | hard_link
+  | remove
+  | open
+  | write(Text)
+  | close
+  | touch
+
 type Moves = List<(Int, Move)>
 
 type Editor { moves: Moves, moment: Int = 0, file: OpenFile? = none }
@@ -85,6 +94,11 @@ fn Editor.make(edit self, move: Move) {
       open_now("new").write_at(0, text)
       expect Fs.rename(:path("new"), :path("a.py")) is :done
     }
+    :link(target) => {
+      file_details.make_symlink(system.any_path(target), "new")
+      expect Fs.rename(:path("new"), :path("a.py")) is :done
+    }
+    :hard_link => file_details.make_hard_link("a.py", "../moved")
     :remove => _ = Fs.rename(:path("a.py"), :path("../removed"))
     :open => @file = open_now("a.py")
     :write(text) => if @file is some(file) {
@@ -212,6 +226,43 @@ test "a touch doesn't make the round's result win over a newer save" {
   expect io.read_text("a.py") == "newer" and io.list_names(".") == ["a.py"]
 }
 
+// A link may lead to the round's own save, to nothing, to a folder or to itself.
+const link_targets: List<Text> = ["../moved", "nowhere", ".", "a.py"]
+
+test "of two links or saves at any moments, the last stays" {
+  choices: List<Move> = link_targets.map(target => Move.link(target)) + [:replace("nowhere")]
+  first = each(0..=3)
+  last = each(choices)
+  moves: Moves = [(0, :hard_link), (first, each(choices)), (each(first..=9), last)]
+  expect publish_during(moves) == if first <= first_exchange { :superseded } else { :published }
+  expect io.list_names(".") == ["a.py"]
+  if last is :link(target) {
+    expect file_details.link_target("a.py") == target.bytes
+  } else {
+    expect file_details.metadata("a.py", false)?.kind == :file and io.read_text("a.py") == "nowhere"
+  }
+
+  expect io.read_text("../moved") == "saved"
+}
+
+test "a link that's there already isn't replaced, even if the disk can't exchange names" {
+  Fs.supports_swaps = each(true, false)
+  (document, save) = saved_document()
+  io.rename("a.py", "../moved")
+  target = each(link_targets)
+  file_details.make_symlink(system.any_path(target), "a.py")
+  expect document.stamp() is none and document.latest_save() is none
+  expect not document.publish(save, "result", "round")
+  expect file_details.link_target("a.py") == target.bytes and io.list_names(".") == ["a.py"]
+}
+
+test "a disk that can't exchange names keeps a link that comes at the last moment" {
+  Fs.supports_swaps = false
+  target = each(link_targets)
+  expect publish_during([(0, :hard_link), (first_exchange, :link(target))]) == :superseded
+  expect file_details.link_target("a.py") == target.bytes and io.list_names(".") == ["a.py"]
+}
+
 type Act = replaces | overwrites | removes | only_opens | touches
 
 // Each of the act's moves comes at any moment after the one before.
@@ -300,4 +351,17 @@ test "a draft is kept if an editor is still to write to it" {
   expect document.clear_draft("round", save, Version.of("result")) fails SetAside { .. }
   editor.write_at(0, "newer")
   expect io.read_text("./turns-saved-{save.version.hex().first_bytes(16)}") == "newer"
+}
+
+test "a displaced link is kept, wherever it leads" {
+  (document, save) = saved_document()
+  io.rename("a.py", "../moved")
+  io.save("a.py", "result")
+  target = each(link_targets + ["result"])
+  file_details.make_symlink(system.any_path(target), ".turns-round")
+  expect document.clear_draft("round", save, Version.of("result")) fails SetAside { .. }
+
+  kept = "turns-saved-link-{Version.of(target).hex().first_bytes(16)}"
+  expect io.list_names(".") == ["a.py", kept]
+  expect file_details.link_target("./{kept}") == target.bytes
 }

@@ -318,6 +318,27 @@ test "a link that takes the file's place cancels the round, changed or not" with
   })
 }
 
+test "a link isn't replaced, before whichever file operation it comes" with scenarios {
+  set_time_limit(120s)
+  with_file("a\n", () => {
+    operation = each(1..=400)
+    (wrapper, relinked) = sim.pause_at_file_operation(
+      operation,
+      1s,
+      () => run_command("run --gather 0s a.txt upper"),
+      _ => run_command("", program: "relink"),
+    )
+
+    if operation == 400 { expect relinked is none }  // So no operation was left out.
+    if relinked is none { return }
+
+    // It came during the round, or else before or after it.
+    expect is_linked()
+    expect (wrapper.exit_code, read_file("moved.txt")) is (3, some("a\n")) | (0, some("A\n"))
+    expect texts_named(".turns-").is_empty() and texts_named("turns-saved-").is_empty()
+  })
+}
+
 test "a plugin that arrives during a round joins it" with scenarios {
   with_file("a\n", () => {
     early = start_command("run a.txt slow")
