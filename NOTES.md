@@ -33,6 +33,7 @@
 6. A plugin or wrapper that dies doesn't leave the others waiting, or spoil the next save.
 7. No plugin's turn can empty a text that wasn't blank, or grow it by more than 64 MiB.
 8. Whatever kind of plugin it is, no argument that leads to my file reaches it, unless I wrote `{file}`.
+9. A round never replaces a symbolic link.
 
 ## Other rules
 - Plugins go round in order of name, however they were launched. One that joins late goes next.
@@ -52,6 +53,8 @@
   wrapper is killed or the disk fails just then, the next wrapper to look keeps it in the same way.
 - Symbolic links are followed, and the file keeps its permissions. Its other hard links keep the old
   text, and have rounds of their own. A round stays with the file that a link led to when it began.
+- A link that takes the file's place during a round counts as a newer save, wherever it leads. In the instant
+  of publishing it's displaced and put back like one, or else kept as `turns-saved-link-…`.
 - Other users, and wrappers with another `TURNS_DIR`, have rounds of their own too, as does a name in another
   case on a disk that ignores case. The first to publish cancels the others, as a newer save would.
 - A file that nobody changed isn't rewritten. One that's read-only, or that another program has open for

@@ -85,7 +85,8 @@ formatting a whole folder, it edits the real file, and that looks like a newer s
 copy, as in `sh -c 'fmt "$0"' {}`.
 
 **`turns save FILE`** saves its standard input as FILE, and cancels the round that's under way. An editor
-that writes the file itself cancels the round too.
+that writes the file itself cancels the round too, and so does removing the file or putting a symbolic
+link in its place. A FILE that's a link from the start is followed.
 
 | Exit code | Meaning |
 |-|-|

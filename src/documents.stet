@@ -17,11 +17,16 @@ pub data Stamp { inode: Int, size: Int, modified: system.FileTime }
 pub data Save { stamp: Stamp, version: Version }
 pub Save is Bytes
 
-fn Save.is_same_but_for_time(self, other: Save) -> Bool {
-  @version == other.version and @stamp.inode == other.stamp.inode
+// What has a name. A symbolic link isn't followed, so it's never the same as a save.
+type Occupant = file(Save) | link(inode: Int, target: Version)
+
+fn Occupant.is_same_but_for_time(self, other: Occupant) -> Bool {
+  (:file(save), :file(other_save)) = (self, other) else return self == other
+  save.version == other_save.version and save.stamp.inode == other_save.stamp.inode
 }
 
-// `full_name` is absolute and has no links in it, so all wrappers of one file agree on it.
+// `full_name` is absolute and had no links in it when it was found, so all wrappers of one file
+// agree on it.
 pub type Document { pub readonly full_name: Text }
 
 // Finds the file, which needn't exist yet, though its folder has to.
@@ -73,26 +78,31 @@ fn Document.draft_path(self, round_id: Str) -> Path {
 
 fn Document.unfinished_draft_path(self, round_id: Str) -> Path { "{@draft_path(round_id)}.part" }
 
-fn stamp_of(stat: io.Stat) -> Stamp {
-  Stamp { inode: stat.inode, size: stat.size, modified: stat.modified }
-}
-
-// Returns none if the file is gone.
+// Returns none if the file is gone, or a link has taken its place.
 pub fn Document.stamp(self) -> Stamp? {
   // A link is never taken for the file that it leads to.
   claim if succeeds and result is not none {
     last file_details.metadata(_, false) returned some(found) and found.kind != :link
   }
 
-  stamp_of(try io.stat(@path()))
+  found = try file_details.metadata(@path(), false)
+  if found.kind == :link { return none }
+  Stamp { inode: found.inode, size: found.size, modified: found.modified }
 }
 
 pub fn Document.read(self) -> (Save, List<u8>) { read_save(@path()) }
 
-// Returns none if the file is gone.
+// Returns none if the file is gone, or a link has taken its place.
 pub fn Document.latest_save(self) -> Save? {
-  (save, _) = @read() catch io.Error { reason: :missing, .. } { return none }
-  save
+  claim if succeeds and result is not none { last Document.stamp(self) returned some(_) }
+
+  // Reading follows a link, so the name itself is looked at afterward.
+  (save, _) = @read() catch e {
+    if e.reason is :missing or @stamp() is none { return none }
+    fail e
+  }
+
+  if @stamp() is none { none } else { save }
 }
 
 fn read_save(path: Path) -> (Save, List<u8>) {
@@ -106,7 +116,8 @@ fn read_save(path: Path) -> (Save, List<u8>) {
   claim before io.File.stat(_) { io.File.read_all never called }
 
   file = file_details.open_regular_file(path)
-  stamp = stamp_of(file.stat())
+  stat = file.stat()
+  stamp = Stamp { inode: stat.inode, size: stat.size, modified: stat.modified }
   text = file.read_all()
   (Save { stamp, version: Version.of(text) }, text)
 }
@@ -163,14 +174,18 @@ pub fn Document.publish(self, save: Save, text: [u8], round_id: Str) -> Bool {
 
   if @stamp() != save.stamp { return false }
 
-  // A rename only needs the folder's permission, so this is what protects a read-only file.
-  _ = io.open_to_write(@path(), create: false) catch io.Error { reason: :missing, .. } {
-    return false
-  }
-
   draft = @draft_path(round_id)
   unfinished = @unfinished_draft_path(round_id)
-  io.stage(@path(), text, at: unfinished)
+  {
+    // A rename only needs the folder's permission, so this is what protects a read-only file.
+    _ = io.open_to_write(@path(), create: false)
+    io.stage(@path(), text, at: unfinished)
+  } catch e {
+    // A link that has just taken the file's place can fail either call, in many ways.
+    if e.reason is :missing or @stamp() is none { return false }
+    fail e
+  }
+
   io.rename_new(unfinished, draft, durable: false)
   (staged, _) = read_save(draft)
   is_published = @latest_save() == save and @swap_in(staged, save, draft)
@@ -191,7 +206,9 @@ fn Document.swap_in(self, staged: Save, save: Save, draft: Path) -> Bool {
   }
 
   if not is_swapped {
-    io.rename(draft, @path(), durable: false)  // This disk can't exchange names.
+    // This disk can't exchange names, so the most that can be done is to look once more.
+    if @stamp() != save.stamp { return false }
+    io.rename(draft, @path(), durable: false)
     return true
   }
 
@@ -199,17 +216,17 @@ fn Document.swap_in(self, staged: Save, save: Save, draft: Path) -> Bool {
 }
 
 // What an exchange took out of the file.
-data Displaced { save: Save, is_being_written: Bool }
+data Displaced { occupant: Occupant, is_being_written: Bool }
 
 // What the exchanges have left in the file once there have been `count` of them. Each one after the
 // first puts in what the one before took out.
-spec fn left_in_file(save: Save, staged: Save, found: [Displaced], count: Int) -> Save {
+spec fn left_in_file(save: Save, staged: Save, found: [Displaced], count: Int) -> Occupant {
   if count >= 2 and found.get(count - 2) is some(earlier) {
-    earlier.save
+    earlier.occupant
   } else if count == 1 {
-    staged
+    :file(staged)
   } else {
-    save
+    :file(save)
   }
 }
 
@@ -217,11 +234,12 @@ spec fn left_in_file(save: Save, staged: Save, found: [Displaced], count: Int) -
 // first, a new time alone doesn't count, or a touch would put an older text over the author's last.
 spec fn is_newer(save: Save, staged: Save, found: [Displaced], at: Int) -> Bool {
   left = left_in_file(save, staged, found, at)
-  found.get(at) is some(displaced)
-    and (displaced.is_being_written
-      or displaced.save.version != left.version
-      or displaced.save.stamp.inode != left.stamp.inode
-      or (at == 0 and displaced.save != left))
+  displaced = found.get(at) else return false
+  displaced.is_being_written or match (displaced.occupant, left) {
+    (:file(taken), :file(put)) if at > 0 =>
+      taken.version != put.version or taken.stamp.inode != put.stamp.inode
+    else => displaced.occupant != left
+  }
 }
 
 spec fn all_displaced() -> [Displaced] { read_displaced.calls.filter_map(call => call.result) }
@@ -246,7 +264,7 @@ fn Document.keep_newest(self, staged: Save, save: Save, draft: Path) -> Bool {
     every at, displaced in found {
       if is_newer(save, staged, found, at)
           and not any later in at + 1..found.size { is_newer(save, staged, found, later) } {
-        left_in_file(save, staged, found, Document.put_back.calls.size + 1) == displaced.save
+        left_in_file(save, staged, found, Document.put_back.calls.size + 1) == displaced.occupant
       }
     }
   }
@@ -261,7 +279,7 @@ fn Document.keep_newest(self, staged: Save, save: Save, draft: Path) -> Bool {
 
   claim after Document.put_back failed { Document.set_aside called }
 
-  var expected = save, placed = staged, is_published = true
+  var expected = Occupant.file(save), placed = Occupant.file(staged), is_published = true
   loop {
     invariant read_displaced.calls.size == all_displaced().size == Document.put_back.calls.size
     invariant expected == left_in_file(save, staged, all_displaced(), all_displaced().size)
@@ -271,30 +289,40 @@ fn Document.keep_newest(self, staged: Save, save: Save, draft: Path) -> Bool {
 
     displaced = read_displaced(draft)
     is_expected = if is_published {
-      displaced.save == save
+      displaced.occupant == expected
     } else {
-      displaced.save.is_same_but_for_time(expected)
+      displaced.occupant.is_same_but_for_time(expected)
     }
 
     if is_expected and not displaced.is_being_written { return is_published }
-    is_back = @put_back(draft) catch e { fail @set_aside(draft, displaced.save, e) }
+    is_back = @put_back(draft) catch e { fail @set_aside(draft, displaced.occupant, e) }
     if not is_back { return false }
-    (expected, placed, is_published) = (placed, displaced.save, false)
+    (expected, placed, is_published) = (placed, displaced.occupant, false)
   }
 }
 
 fn read_displaced(draft: Path) -> Displaced {
   // It counts as finished only if no writer was seen, before it was read.
   claim before read_save(_) { io.is_open_for_writing returned _ }
-  claim if succeeds {
+  claim if succeeds and result.occupant is :file(_) {
     last io.is_open_for_writing returned answer and result.is_being_written == (answer == true)
   }
 
-  claim if succeeds { last read_save returned (save, _) and result.save == save }
+  // It's a save only if it isn't a link, wherever that leads.
+  claim if succeeds and result.occupant is :file(save) {
+    last read_save returned (save, _)
+      and last file_details.metadata(_, false) returned found
+      and found?.kind != :link
+  }
+
+  if file_details.metadata(draft, false) is some(found) and found.kind == :link {
+    target = Version.of(file_details.link_target(draft))
+    return Displaced { occupant: :link(found.inode, target), is_being_written: false }
+  }
 
   // A save that was read half written would later be mistaken for a newer one.
   is_being_written = stays_open_for_writing(draft)
-  Displaced { save: read_save(draft).0, is_being_written }
+  Displaced { occupant: :file(read_save(draft).0), is_being_written }
 }
 
 fn stays_open_for_writing(path: Path) -> Bool {
@@ -338,16 +366,15 @@ pub fn Document.clear_draft(self, round_id: Str, save: Save, agreed: Version) {
   claim before io.remove(_, _) {
     last read_displaced returned found
       and not found.is_being_written
-      and (found.save == save or found.save.version == agreed)
+      and found.occupant is :file(held)
+      and (held == save or held.version == agreed)
   }
 
   draft = @draft_path(round_id)
   if not io.exists(draft) { return }
   found = read_displaced(draft)
-  if found.is_being_written or (found.save != save and found.save.version != agreed) {
-    fail @set_aside(draft, found.save, none)
-  }
-
+  is_own_text = found.occupant is :file(held) and (held == save or held.version == agreed)
+  if found.is_being_written or not is_own_text { fail @set_aside(draft, found.occupant, none) }
   io.remove(draft)
 }
 
@@ -358,8 +385,13 @@ pub fn Document.clear_unfinished_draft(self, round_id: Str) {
 }
 
 // A draft is hidden, so a save that's stuck there gets a name that its author will see.
-fn Document.set_aside(self, draft: Path, displaced: Save, cause: io.Error?) -> SetAside {
-  name = "{split_path(@full_name).0}turns-saved-{displaced.version.hex().first_bytes(16)}"
+fn Document.set_aside(self, draft: Path, displaced: Occupant, cause: io.Error?) -> SetAside {
+  (prefix, version) = match displaced {
+    :file(save) => ("turns-saved-", save.version)
+    :link(_, target) => ("turns-saved-link-", target)
+  }
+
+  name = "{split_path(@full_name).0}{prefix}{version.hex().first_bytes(16)}"
   io.rename(draft, system.any_path(name))
   SetAside { name, cause }
 }

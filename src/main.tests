@@ -37,16 +37,17 @@ fn play_plugin(name: Str) -> u8 {
   if name == "broken" { 7 } else { 0 }
 }
 
-// Moves the file, and leaves a symbolic link to it in its place.
+// Moves the file to moved.txt, and leaves a symbolic link to its argument in its place.
 fn relink() -> u8 {
+  [target] = Env.args() else return 9
   io.rename("a.txt", "moved.txt", durable: false) catch _ { return 9 }
-  file_details.make_symlink("moved.txt", "a.txt") catch _ { return 9 }
+  file_details.make_symlink("{target}", "a.txt") catch _ { return 9 }
   0
 }
 
 fn test_link() -> u8 {
-  target = file_details.link_target("a.txt") catch _ { return 1 }
-  if target == "moved.txt".bytes { 0 } else { 1 }
+  _ = file_details.link_target("a.txt") catch _ { return 1 }
+  0
 }
 
 fn is_linked() -> Bool { run_command("", program: "test-link").exit_code == 0 }
@@ -311,7 +312,7 @@ test "a link that takes the file's place cancels the round, changed or not" with
   with_file(saved, () => {
     wrapper = start_command("run a.txt slow")
     wait(1s)
-    expect run_command("", program: "relink") == CommandResult {}
+    expect run_command("moved.txt", program: "relink") == CommandResult {}
     expect wrapper.wait_for_exit(500ms) == 3
     expect wrapper.stderr() == "turns: a.txt: a newer save canceled this round.\n"
     expect is_linked() and read_file("moved.txt") == saved
@@ -326,16 +327,45 @@ test "a link isn't replaced, before whichever file operation it comes" with scen
       operation,
       1s,
       () => run_command("run --gather 0s a.txt upper"),
-      _ => run_command("", program: "relink"),
+      _ => run_command("moved.txt", program: "relink"),
     )
 
     if operation == 400 { expect relinked is none }  // So no operation was left out.
     if relinked is none { return }
 
-    // It came during the round, or else before or after it.
+    if operation == 2 {
+      // There's no round yet. resolve_link refuses a link that appears between its first two looks.
+      expect wrapper
+        == CommandResult { exit_code: 2, stderr: "turns: \"a.txt\": access is denied\n" }
+      expect read_file("moved.txt") == "a\n"
+    } else {
+      // It came during the round, or else before or after it.
+      expect (wrapper.exit_code, read_file("moved.txt")) is (3, some("a\n")) | (0, some("A\n"))
+    }
+
     expect is_linked()
-    expect (wrapper.exit_code, read_file("moved.txt")) is (3, some("a\n")) | (0, some("A\n"))
     expect texts_named(".turns-").is_empty() and texts_named("turns-saved-").is_empty()
+  })
+}
+
+test "a link to a folder or to nothing cancels the round too, whenever it comes" with scenarios {
+  set_time_limit(120s)
+  with_file("a\n", () => {
+    wrapper = start_command("run a.txt upper")
+    wait(150ms)  // It has joined.
+    operation = each(1..=400)
+    (exit_code, relinked) = sim.pause_at_file_operation(
+      operation,
+      1s,
+      () => wrapper.wait_for_exit(20s),
+      _ => run_command(each(".", "nowhere"), program: "relink"),
+    )
+
+    if operation == 400 { expect relinked is none }  // So no operation was left out.
+    if relinked is none { return }
+
+    expect (exit_code, read_file("moved.txt")) is (some(3), some("a\n")) | (some(0), some("A\n"))
+    expect is_linked() and texts_named(".turns-").is_empty()
   })
 }
 
