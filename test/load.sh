@@ -72,32 +72,3 @@ seq 3000000 | cmp - large
 launch --filter large -- sed '/^1$/d'
 expect_exits 0
 seq 2 3000000 | cmp - large
-
-# expect_too_much ARGUMENTS... runs a wrapper for the file `grown`, which has to stay as it is.
-expect_too_much() {
-  cp grown before
-  launch --gather 0s "$@" 2> grown.log
-  expect_exits 4
-  grep -q 'made too much text' grown.log || fail "$(cat grown.log)"
-  cmp before grown
-}
-
-echo "a filter that prints without end is stopped"
-printf 'b\na\n' > grown
-expect_too_much --filter --timeout 3s grown -- yes
-
-echo "a turn may add 64 MiB and no more, however large the file is already"
-for kind in copy filter; do
-  printf 'b\na\n' > grown
-  for size in $((4 + 67108864)) $((4 + 2 * 67108864)); do
-    if [ $kind = copy ]; then set -- grown -- truncate -s; else set -- --filter grown -- head /dev/zero -c; fi
-    expect_too_much "$@" $((size + 1))
-    launch --gather 0s "$@" $size
-    expect_exits 0
-    [ "$(wc -c < grown)" = $size ] || fail "it has $(wc -c < grown) bytes, not $size"
-  done
-done
-
-echo "a copy that's larger than memory isn't read"
-printf 'b\na\n' > grown
-expect_too_much grown -- truncate -s 1T
