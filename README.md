@@ -84,6 +84,9 @@ A plugin isn't sandboxed. If it reaches FILE some other way, as by a name inside
 formatting a whole folder, it edits the real file, and that looks like a newer save. So give a script the
 copy, as in `sh -c 'fmt "$0"' {}`.
 
+A shell's `<(...)` doesn't reach a plugin, which inherits none of the wrapper's other open files. Put
+that text in a file, or write the `<(...)` inside the plugin's own `bash -c`.
+
 **`turns save FILE`** saves its standard input as FILE, and cancels the round that's under way. An editor
 that writes the file itself cancels the round too, and so does removing the file or putting a symbolic
 link in its place. A FILE that's a link from the start is followed.
@@ -115,15 +118,18 @@ rules in NOTES.md.
 | 2. A newer save, during publishing | The file is replaced only if the last look found the round's own save. If the exchanges then turn up newer saves, however many, the last of them is put back, unless the file has been removed or publishing fails. A file that's seen to be open for writing counts as a newer save. A publication that fails doesn't remove what it displaced. A finished draft that's found later is removed only if no writer is seen, and it holds the replaced save or the result. | That the exchanges and looks are made on the right files, and a draft is compared with its own round's texts. That a save that can't be put back is kept. That rounds which share no lock don't harm each other. NOTES.md says when a save can still be lost. |
 | 3. Quarrels | A round is a quarrel exactly when earlier contents have come back, and it then publishes nothing. | The exit code. |
 | 4. Blame | The cycle is every change since the text last was the same. The blamed plugins are exactly those that made one, each once. | That the report names them all and shows every change, in the right words and lines. |
-| 5. Turns on private copies | A lock is taken before a round is read or changed, or the file is written. Unless the plugin is a filter or has a `{}`, no argument is passed on before it's been found not to lead to the file. | That all of a file's wrappers take the same lock, and hold it throughout. Working out where an argument leads, and the part after a `=`. That each copy is private, and that the file stays whole through signals, kills, disk faults and power loss. |
+| 5. Turns on private copies | A lock is taken before a round is read or changed, or the file is written. | That all of a file's wrappers take the same lock, and hold it throughout. That each copy is private, and that the file stays whole through signals, kills, disk faults and power loss. |
 | 6. Deaths | Old rounds are removed only on a wrapper's way out, in a step that can't fail. | That a plugin or wrapper that fails, hangs or dies releases the others, and that the next round works. |
+| 7. Empty or huge results | No turn's result is empty unless its text was blank, or is more than 64 MiB longer. A filter's output and a copy are read with just that limit. | That results within those limits are accepted, that the filter is stopped at once, and the report and exit code. |
+| 8. Arguments | For every kind of plugin, an argument is kept as written only if it was found not to lead to the file, alone or after its first `=`. FILE as typed is filled in only for `{file}`. | Working out where an argument leads. Filling in `{}`, and that the plugin is started with the arguments that were checked. Which commands are refused, and that they join no round. |
+| 9. Links | The file is replaced only if the last look at its name found no link. A link that an exchange then turns up is never taken for a saved text, so it's put back as in rule 2, and isn't removed with a draft that's found later. | That the looks are made at the right name, and the exit code. NOTES.md says when a link can still be lost. |
 
 Three things are checked on every call: that a turn doesn't start during another, that a stored text or
 round still has its SHA-256, and that a stored round still keeps its rules.
 
 Nothing stops a plugin that reaches the file by itself, as the section on commands explains.
 
-The tests run on a simulated machine. They save, remove the file, run another round, stop a wrapper or kill
-it before each file operation in turn. An editor makes up to three saves around the exchanges, or one that's
-followed by a failing disk. The faults of a round with two wrappers are sampled, and those of one wrapper
-are all tried. The scripts in test/ use real processes.
+The tests run on a simulated machine. They save, remove the file, put a link in its place, run another
+round, stop a wrapper or kill it before each file operation in turn. An editor makes up to three saves
+around the exchanges, or one that's followed by a failing disk. The faults of a round with two wrappers
+are sampled, and those of one wrapper are all tried. The scripts in test/ use real processes.
