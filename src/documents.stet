@@ -308,11 +308,19 @@ fn read_displaced(draft: Path) -> Displaced {
     last io.is_open_for_writing returned answer and result.is_being_written == (answer == true)
   }
 
-  // It's a save only if it isn't a link, wherever that leads.
+  // It's a save exactly when it isn't a link, wherever that leads.
   claim if succeeds and result.occupant is :file(save) {
     last read_save returned (save, _)
       and last file_details.metadata(_, false) returned found
       and found?.kind != :link
+  }
+
+  claim if succeeds and result.occupant is :link(inode, target) {
+    last file_details.metadata(_, false) returned some(found)
+      and found.kind == :link
+      and found.inode == inode
+      and last file_details.link_target returned stored
+      and target == Version.of(stored)
   }
 
   if file_details.metadata(draft, false) is some(found) and found.kind == :link {
