@@ -1,5 +1,9 @@
 # Notes
 
+## Open questions
+- Should `finish` complete a round whose wrappers were all killed after the plugins had agreed? It doesn't:
+  it tells a success only if the file already holds that text, and otherwise exits with 4.
+
 ## Rules that must always hold
 1. My file only ever gets a result that every plugin in the round has seen and left unchanged.
 2. A newer save cancels the round, and the round never overwrites it.
@@ -10,13 +14,29 @@
 7. No plugin's turn can empty a text that wasn't blank, or grow it by more than 64 MiB.
 8. Whatever kind of plugin it is, no argument that leads to my file reaches it, unless I wrote `{file}`.
 9. A round never replaces a symbolic link.
+10. Once `join` has exited with 0, that plugin is in the round, and no turn starts while the round is held.
+11. The first `finish` to ask learns how the last joined round really ended, however late it asks and
+    whatever was killed. A round that reached no agreed text is never told as a success.
 
 ## Other rules
 - A newer save can come either way: the editor writes the file and fires its wrapped plugins again, or it
   hands the text to `turns save`.
 - A round's plugins are those whose wrappers arrive before it ends. One that comes later opens a new round,
-  in which the earlier plugins have no say. So if an editor runs its hooks one after another, no quarrel is
-  seen, and the last hook wins.
+  in which the earlier plugins have no say. So if an editor runs its hooks one after another, they need
+  `join`. With `run`, no quarrel is seen, and the last hook wins.
+- A joined plugin's wrapper is a process in the background. Its `--gather` counts from when it entered. A turn
+  that's under way when a hold begins goes on, and a hold that merely ran out begins again at the next `join`.
+- A `join` that enters a round which `run` opened also replaces the ending that was kept.
+- A joined round whose wrappers were all killed ends with 4, even if the file has been saved since.
+- If a joined round's text can't be published, the round ends there, and `finish` and every `run` in it say
+  why and exit with 2. Other trouble that a joined wrapper has, such as a full disk, counts as leaving early.
+- `finish` prints a failed turn's output byte for byte, and adds no newline. It has none for a turn whose
+  wrapper was killed, or that was stopped because the round had ended.
+- A `finish` that's stopped before it has printed its report doesn't use the ending up. Before it prints, it
+  gives the round's wrappers up to two seconds to leave.
+- `finish` finds a round even if the file or its folder has been removed, or a link has taken the file's place.
+- An ending is kept where the wrappers meet, so it's lost if a restart wipes that folder. One that a restart
+  has damaged is told once, with 2.
 - Plugins go round in order of name, however they were launched. One that joins late goes next.
 - A plugin that changed the text gets another turn, to accept its own output. So it can quarrel with itself.
 - The first text that comes back ends the round, even if a later plugin might have broken the cycle.
@@ -53,9 +73,10 @@
   case on a disk that ignores case. The first to publish cancels the others, as a newer save would.
 - A file that nobody changed isn't rewritten. One that's read-only, or that another program has open for
   writing, isn't replaced, and the wrappers exit with 2.
-- A round leaves only an empty folder where the wrappers meet. After a kill, the file's next round or
-  `turns save` removes the texts there, and any `.turns-…` draft beside the file. A draft that may be a
-  newer save becomes `turns-saved-…`, and one stays as it is if a restart has wiped or damaged its round.
+- A round leaves only an empty folder where the wrappers meet, though a joined one keeps its texts there for
+  as long as its ending is kept. After a kill, the file's next round or `turns save` removes the texts there,
+  and any `.turns-…` draft beside the file. A draft that may be a newer save becomes `turns-saved-…`, and one
+  stays as it is if a restart has wiped or damaged its round. A joined wrapper tidies up without a word.
 - What a plugin leaves beside its copy and the user can't remove is reported, and stays.
 - Disputed lines show a tab as `→`, a trailing space as `·`, and other invisible characters as `<CR>`,
   `<U+FEFF>` or, for a byte that isn't UTF-8, `<ff>`.
