@@ -13,6 +13,7 @@ pub data Member {
   is_ready: Bool = false,     // It has finished waiting for others to arrive.
   last_turn: Size = 0,        // Turns count from 1.
   accepted: Version? = none,  // The text that its latest turn left unchanged.
+  is_joined: Bool = false,    // It entered by `turns join`, so no hook is waiting for it.
 }
 
 // A turn that changed the text.
@@ -34,6 +35,7 @@ pub type Round {
   pub readonly changes: List<Change> = [],
   pub readonly phase: Phase = :between_turns,
   turn_count: Size = 0,
+  pub readonly is_released: Bool = false,  // `turns finish` has been called.
 }
   // There's a result only when every plugin has left that very text unchanged.
   claim if @phase is :agreed | :over(:published) {
@@ -65,6 +67,12 @@ pub type Round {
   claim every method {
     if (old @phase) is :over(_) { @phase == old @phase }
   }
+  // A hold that `finish` or a `run` has ended stays ended, whoever enters later.
+  claim every method {
+    if old @is_released or any member in old @members { not member.is_joined and member.is_ready } {
+      not @is_held()
+    }
+  }
   // Nobody leaves a round, and a plugin accepts a text only by leaving it unchanged in its own
   // turn.
   claim every method {
@@ -84,23 +92,37 @@ pub fn Round.new(saved: Version) -> Round { Round { saved, current: saved } }
 
 pub fn Round.is_open(self) -> Bool { @phase is :between_turns | :turn(_) }
 
-pub fn Round.join(edit self, name: Str, max_changes: ChangeLimit) -> Seat {
+pub fn Round.join(edit self, name: Str, max_changes: ChangeLimit, is_joined: Bool = false) -> Seat {
   require @is_open()
-  claim @members == old @members + [Member { name, max_changes }] and result == old @members.size
+  claim @members == old @members + [Member { name, max_changes, is_joined }]
+    and result == old @members.size
 
-  @members.push(Member { name, max_changes })
+  @members.push(Member { name, max_changes, is_joined })
   @members.size - 1
 }
+
+// Whether the round is being kept for hooks that haven't run yet. It isn't once a `run` is ready,
+// since they can't run until that has ended.
+pub fn Round.is_held(self) -> Bool {
+  @is_open()
+    and not @is_released
+    and not @members.any(member => not member.is_joined and member.is_ready)
+    and @members.any(member => member.is_joined and not member.is_ready)
+}
+
+pub fn Round.release(edit self) { @is_released = true }
 
 // Of the plugins that haven't accepted the text, the one that has waited longest goes next. Names
 // break ties, so that the result doesn't depend on which wrapper happened to start first.
 pub fn Round.next_seat(self) -> Seat? {
   claim (result is not none)
     == (@phase is :between_turns
-      and @members.all(member => member.is_ready)
+      and not @is_held()
+      and @members.all(member => member.is_joined or member.is_ready)
       and @members.any(member => member.accepted != @current))
 
-  if @phase is not :between_turns or not @members.all(member => member.is_ready) { return none }
+  if @phase is not :between_turns or @is_held() { return none }
+  if @members.any(member => not member.is_joined and not member.is_ready) { return none }
   var next: Seat? = none
   for seat, member in @members {
     if member.accepted == @current { continue }
@@ -122,6 +144,15 @@ pub fn Round.start_turn(edit self, seat: Seat) {
 
   // A turn never starts during another.
   claim (old @phase) is :between_turns and @phase == :turn(seat)
+
+  // Nor does one start while a joined plugin is gathering, unless `finish` or a `run` has ended
+  // the hold, or ever while a `run` is gathering.
+  claim every member in old @members {
+    member.is_ready
+      or (member.is_joined
+        and (old @is_released
+          or any other in old @members { not other.is_joined and other.is_ready }))
+  }
 
   @turn_count += 1
   @members[seat].last_turn = @turn_count

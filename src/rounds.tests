@@ -33,6 +33,45 @@ test "a plugin that joins during the last turn has to accept the text too" {
   expect round.phase is :agreed
 }
 
+test "a joined plugin that arrives during a turn lets it end, and holds the next" {
+  var round = Round.new(Version.of("saved"))
+  round.mark_ready(round.join("format", 5, is_joined: true))
+  round.start_turn(0)
+  late = round.join("header", 5, is_joined: true)
+  round.finish_turn(0, round.current)
+  expect round.is_held() and round.next_seat() is none
+  round.mark_ready(late)
+  expect round.play("saved") == "header" and round.phase is :agreed
+}
+
+test "after any six arrivals, gatherings and finishes, a turn may start just when the rules say" {
+  var round = Round.new(Version.of("saved"))
+  var holding = List<Seat>(), gathering = List<Seat>(), has_hold_ended = false
+  for _ in 0..6 {
+    match each("join", "run", "finish", "a join's time passes", "a run's time passes") {
+      "join" => {
+        seat = round.join("joined", 5, is_joined: true)
+        if not has_hold_ended { holding.push(seat) }
+      }
+      "run" => gathering.push(round.join("run", 5))
+      "finish" => {
+        round.release()
+        has_hold_ended = true
+      }
+      "a join's time passes" => round.mark_ready(holding.pop() else return)
+      else => {
+        round.mark_ready(gathering.pop() else return)
+        has_hold_ended = true
+      }
+    }
+
+    if has_hold_ended { holding.clear() }
+    expect round.is_held() == not holding.is_empty()
+    expect (round.next_seat() is none)
+      == (round.members.is_empty() or not holding.is_empty() or not gathering.is_empty())
+  }
+}
+
 test "the first ending stands" {
   var round = ready_round(["format"])
   round.supersede()
