@@ -5,7 +5,8 @@ limits src/main.stet
   // A file is edited wherever its links lead, and the plugins are whatever the user names.
   may edit anything
   may run anything
-  only src/plugins may use programs
+  // src/background only starts another copy of this program.
+  only src/background, src/plugins may use programs
   // This keeps other modules from writing the author's file behind Document's back.
   only src/documents, src/plugins, src/store may use files
   only src/documents, src/main may use system.any_path

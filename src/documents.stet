@@ -28,6 +28,7 @@ fn Occupant.is_same_but_for_time(self, other: Occupant) -> Bool {
 // `full_name` is absolute and had no links in it when it was found, so all wrappers of one file
 // agree on it.
 pub type Document { pub readonly full_name: Text }
+pub Document is Bytes
 
 // Finds the file, which needn't exist yet, though its folder has to.
 pub fn Document.locate(path: Path) -> Document {

@@ -1,4 +1,5 @@
 // turns run [OPTIONS] FILE -- COMMAND...
+// turns join [OPTIONS] FILE -- COMMAND...
 // turns save FILE
 import cli
 import io
@@ -6,6 +7,7 @@ import settings
 import sockets
 import system
 import unix
+import ./background { Request }
 import ./documents { Document }
 import ./plugins { Plugin }
 import ./reports
@@ -41,6 +43,7 @@ claim never uses io.remove_tree except [wrappers.tidy_up, Plugin.run]
 // Lets the plugins that fire on one save rewrite the file in turn, until all are content.
 type Turns =
   | run(file: cli.File, command: Words, RunOptions)  // take part in FILE's round, with this plugin
+  | join(file: cli.File, command: Words, RunOptions)  // enter a plugin in FILE's round, and exit
   | save(file: cli.File)  // save standard input as FILE, and cancel its round
 
 type Words = List<Text> where it.size > 0
@@ -49,7 +52,7 @@ type Timeout = Duration where it > 0s, "has to be more than 0s"
 data RunOptions {
   name: Text?,                    // what reports call the plugin, in place of its command
   filter: Bool,                   // the plugin reads standard input and prints the new text
-  gather: Duration = 200ms,       // how long to wait for other plugins to join
+  gather: Duration?,              // how long to wait for other plugins (200ms, or for join 10s)
   timeout: Timeout = 30s,         // how long each of the plugin's turns may take
   max_changes: ChangeLimit = 20,  // how often the plugin may change the text in one round
 }
@@ -64,18 +67,45 @@ fn open_store(document: Document) -> Store {
   Store.open(root, document.key())
 }
 
-fn run(file: cli.File, command: Words, options: RunOptions) -> u8 {
+fn prepare(file: cli.File, command: Words, options: RunOptions, is_joined: Bool) -> Request {
   document = Document.locate(file.path())
   entrant = Entrant {
     name: options.name else command.join(" "),
     plugin: Plugin.new(command, document, file.text(), options.filter, options.timeout),
-    gather: options.gather,
+    gather: options.gather else if is_joined { 10s } else { 200ms },
     max_changes: options.max_changes,
+    is_joined,
   }
 
-  ending = wrappers.take_part(document, open_store(document), entrant)
+  Request { document, entrant }
+}
+
+fn run(request: Request) -> u8 {
+  ending =
+    wrappers.take_part(request.document, open_store(request.document), request.entrant, () => {})
   if ending.report is some(report) { io.print_error("turns: {report}") }
   reports.exit_code(ending.outcome)
+}
+
+fn join(request: Request) -> u8 {
+  match background.start(request) {
+    :entered => 0
+    :refused(reason) => io.report(2, "turns: {system.unquoted_line(reason)}")
+  }
+}
+
+// This is the wrapper that `join` leaves behind. Nobody sees what it prints, or how it exits.
+fn run_in_background() -> u8 {
+  Request { document, entrant } = background.read_request()
+  var has_entered = false
+  _ = wrappers.take_part(document, open_store(document), entrant, () => {
+    has_entered = true
+    background.reply(:entered)
+  }) catch e {
+    if not has_entered { background.reply(:refused("{e}")) }
+  }
+
+  0
 }
 
 fn save(file: cli.File) -> u8 {
@@ -92,15 +122,22 @@ fn save(file: cli.File) -> u8 {
 
 fn dispatch(turns: Turns) -> u8 {
   match turns {
-    :run(file, command, options) => run(file, command, options)
+    :run(file, command, options) => run(prepare(file, command, options, is_joined: false))
+    :join(file, command, options) => join(prepare(file, command, options, is_joined: true))
     :save(file) => save(file)
   }
 }
 
 fn main() -> u8 {
+  if background.is_this_process() { return until_stopped(run_in_background) }
   turns = cli.read<Turns>("turns") catch e { return cli.report(e) }
+  until_stopped(() => dispatch(turns))
+}
+
+// A signal cancels `work`, and then ends the program.
+fn until_stopped<E: Shown>(work: fn() -> u8 fails E) -> u8 {
   (exit_code, received) = sockets.until_signal([:int, :term, :hup], 10s, () => {
-    dispatch(turns) catch e { io.report(2, "turns: {e}") }
+    work() catch e { io.report(2, "turns: {e}") }
   })
 
   if received is some(signal) { Signals.exit_with_signal(signal) }

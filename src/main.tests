@@ -14,6 +14,7 @@ fn with_file(text: Str, scene: fn()) {
     autostart: false,
     files: [("a.txt", text.bytes)],
     other_programs: name => match name {
+      "/proc/self/exe" => main()
       "relink" => relink()
       "test-link" => test_link()
       else => play_plugin(name)
@@ -586,5 +587,51 @@ test "wherever a wrapper is killed, the next save's round leaves nothing beside 
     expect run_command("run --gather 0s a.txt upper") == CommandResult {}
     expect read_file("a.txt") == "B\n"
     expect texts_named(".turns-").is_empty() and texts_named("turns-saved-").is_empty()
+  })
+}
+
+// Runs a hook for each of these, one after another, as Vim does.
+fn join_each(hooks: [Str]) {
+  for hook in hooks { expect run_command("join {hook}") == CommandResult {} }
+}
+
+// Whether any of these commands was a plugin's.
+fn has_turn(started: [List<Text>]) -> Bool { started.any(call => call[0] != "/proc/self/exe") }
+
+test "joined plugins hold their round until the last one's 10 seconds have passed" with scenarios {
+  with_file("b\na\n", () => {
+    join_each(["a.txt upper"])
+    wait(5s)
+    join_each(["a.txt sort", "--gather 0s a.txt footer"])
+    wait(9.5s)
+    expect not has_turn(Exec.calls)
+    wait(1.5s)
+    expect read_file("a.txt") == "# END\nA\nB\n"
+  })
+}
+
+test "a run ends the hold, and a later join doesn't begin it again" with scenarios {
+  with_file("a\n", () => {
+    if each(true, false) { join_each(["--gather 1h a.txt idle"]) }
+    wrapper = start_command("run a.txt slow")
+    wait(1s)
+    join_each(["--gather 1h a.txt footer"])
+    expect wrapper.wait_for_exit(8s) == 0 and read_file("a.txt") == "A\n# END\n"
+  })
+}
+
+test "join refuses what run does, in the same words, and spoils no round" with scenarios {
+  with_file("a\n", () => {
+    join_each(["--gather 2s a.txt footer"])
+    arguments =
+      each("b.txt upper", ". upper", "--filter a.txt -- upper ./a.txt", "none/a.txt upper")
+    refusal = run_command("join {arguments}")
+    expect refusal.exit_code == 2 and refusal == run_command("run {arguments}")
+    for wrong in ["a.txt", "--max-changes 0 a.txt upper", "--timeout 0s a.txt upper"] {
+      expect run_command("join {wrong}").exit_code == 2
+    }
+
+    wait(3s)
+    expect read_file("a.txt") == "a\n# end\n"
   })
 }

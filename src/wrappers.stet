@@ -9,7 +9,13 @@ import ./store { RoundFolder, State, Store, Watcher }
 import ./versions { Version }
 
 // What a wrapper brings to a round. `gather` is how long it waits for others before any more turns.
-pub data Entrant { name: Text, plugin: Plugin, gather: Duration, max_changes: ChangeLimit }
+pub data Entrant {
+  name: Text,
+  plugin: Plugin,
+  gather: Duration,
+  max_changes: ChangeLimit,
+  is_joined: Bool = false,
+}
 
 pub data Ending { outcome: Outcome, report: Text? }
 
@@ -22,8 +28,13 @@ type Wrapper {
   presence: io.Lock,
 }
 
-pub fn take_part(document: Document, store: Store, entrant: Entrant) -> Ending {
-  ending = join(document, store, entrant).play(entrant) catch e {
+// Calls `on_entry` once the plugin is in the round.
+pub fn take_part(document: Document, store: Store, entrant: Entrant, on_entry: fn()) -> Ending {
+  ending = {
+    wrapper = join(document, store, entrant)
+    on_entry()
+    wrapper.play(entrant)
+  } catch e {
     tidy_up(document, store)
     fail e
   }
@@ -99,7 +110,7 @@ fn join(document: Document, store: Store, entrant: Entrant) -> Wrapper {
     var (folder, state) =
       found else (store.new_folder(), State { save, round: Round.new(save.version) })
     _ = folder.add_text(text)
-    seat = state.round.join(entrant.name, entrant.max_changes)
+    seat = state.round.join(entrant.name, entrant.max_changes, entrant.is_joined)
     presence = folder.occupy(seat)
     folder.save(state)
     Wrapper { document, store, folder, seat, presence }
@@ -113,7 +124,12 @@ fn Wrapper.play(take self, entrant: Entrant) -> Ending {
   }
 
   var watcher = @folder.watch()
-  _ = @while_open(edit watcher, () => tasks.sleep(entrant.gather))
+  if entrant.is_joined {
+    @hold(edit watcher, entrant.gather)
+  } else {
+    _ = @while_open(edit watcher, () => tasks.sleep(entrant.gather))
+  }
+
   loop {
     round = @update((edit open) => {
       open.mark_ready(@seat)
@@ -128,6 +144,16 @@ fn Wrapper.play(take self, entrant: Entrant) -> Ending {
       :turn(seat) if seat == @seat => @take_turn(edit watcher, entrant.plugin, round.current)
       else => watcher.wait()
     }
+  }
+}
+
+// Waits for `time`, or until the round is no longer held.
+fn Wrapper.hold(self, edit watcher: Watcher, time: Duration) {
+  started = Clock.monotonic()
+  while @update((edit _) => {}).is_held() {
+    left = time - (Clock.monotonic() - started)
+    if left <= 0s { return }
+    tasks.limit_waits(left, () => watcher.wait())
   }
 }
 

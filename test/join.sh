@@ -1,0 +1,86 @@
+#!/bin/sh
+# Runs the built program, $PROGRAM, as an editor does that waits for each hook in turn.
+set -eu
+export TURNS_DIR="$PWD/state"
+
+fail() { echo "$*"; exit 1; }
+
+# expect CODE ARGUMENTS... runs the program to its end. What it prints goes to `log`.
+expect() {
+  expected=$1
+  shift
+  code=0
+  "$PROGRAM" "$@" > out 2> log || code=$?
+  [ "$code" = "$expected" ] || fail "$*: exit code $code, not $expected: $(tail -c 300 log)"
+  [ ! -s out ] || fail "$*: printed $(head -c 300 out)"
+}
+
+expect_quiet() {
+  expect 0 "$@"
+  [ ! -s log ] || fail "$*: said $(head -c 300 log)"
+}
+
+expect_file() { printf "$2" | cmp -s - "$1" || fail "$1 doesn't hold '$2', but: $(cat "$1")"; }
+
+# eventually COMMAND... waits for it to succeed.
+eventually() {
+  for _ in $(seq 400); do
+    if "$@"; then return 0; fi
+    sleep 0.05
+  done
+  fail "this never came true: $*"
+}
+
+# Lists the processes that this script's joins have left running, by the file that they name.
+wrappers() {
+  { grep -lzF -- "$(pwd -P)/" $(grep -lzx -- '--joined-wrappe[r]' /proc/[0-9]*/cmdline) /dev/null || true; } 2> /dev/null |
+    cut -d/ -f3
+}
+
+has_no_wrappers() { [ -z "$(wrappers)" ]; }
+
+echo "a run ends the hold, and sees what the joined plugin made"
+printf 'b\na\n' > a.txt
+expect_quiet join --name sorter --gather 30s --filter a.txt -- sort
+[ "$(timeout 20 "$PROGRAM" run --name viewer a.txt -- cat)" = "$(printf 'a\nb')" ] || fail "it didn't"
+
+echo "a forgotten finish only delays the work"
+printf 'b\na\n' > a.txt
+expect_quiet join --gather 100ms --filter a.txt -- sort
+eventually has_no_wrappers
+expect_file a.txt 'a\nb\n'
+
+echo "join leaves none of its hook's streams open"
+yes | "$PROGRAM" join --gather 1m a.txt -- sed -i s/a/c/ 2>&1 3>&1 9>&1 | cat > log
+expect_file log ''
+expect_file a.txt 'a\nb\n'
+
+echo "a plugin stays in the round when its hook's processes are hung up on, or killed"
+for signal in HUP KILL; do
+  setsid -w sh -c '"$0" join --gather 1m a.txt -- sed -i "s/^b$/b $1/;s/^c$/c $1/" && kill -"$1" 0' \
+    "$PROGRAM" "$signal" 2> /dev/null || true
+done
+[ "$(wrappers | wc -l)" = 3 ] || fail "the wrappers are: $(wrappers)"
+expect_quiet run a.txt -- true
+expect_file a.txt 'c HUP\nb HUP\n'
+
+echo "its turns have the folder, variables and mask that they'd have under run"
+mkdir sub
+for command in run join; do
+  (cd sub && umask 027 && env ODD="$(printf 'a b\377')" TURNS_DIR=../state "$PROGRAM" "$command" ../a.txt -- \
+    sh -c 'exec > "$0"; pwd; umask; ulimit -a; env | sort; grep SigIgn /proc/self/status; echo "$1"' \
+    "$command.seen" {file})
+done
+expect_quiet run a.txt -- true
+cmp sub/run.seen sub/join.seen
+
+echo "names mean what they do to the hook, even /dev/stdin, or one that isn't UTF-8"
+odd=$(printf 'odd\377')
+printf 'a\n' > "$odd"
+expect_quiet join /dev/stdin -- sed -i "s/a/$odd/" /dev/stdin < "$odd"
+expect_quiet run "$odd" -- true
+expect_file "$odd" 'odd\377\n'
+
+echo "nothing is left behind"
+eventually has_no_wrappers
+for left in state/*/* .turns-*; do [ ! -e "$left" ] || fail "$left is still there"; done
