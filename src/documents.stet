@@ -46,6 +46,10 @@ pub fn Document.locate(path: Path) -> Document {
   Document { full_name: "{real_folder.trim_suffix("/")}/{name}" }
 }
 
+pub fn check_exists(path: Path) {
+  if io.stat(path) is none { fail io.error(path, :missing) }
+}
+
 // The folder keeps its last slash.
 fn split_path(path: Str) -> (Str, Str) {
   at = if path.find_last('/') is some(slash) { slash + 1 } else { 0 }

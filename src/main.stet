@@ -1,5 +1,6 @@
 // turns run [OPTIONS] FILE -- COMMAND...
 // turns join [OPTIONS] FILE -- COMMAND...
+// turns finish FILE
 // turns save FILE
 import cli
 import io
@@ -13,7 +14,7 @@ import ./plugins { Plugin }
 import ./reports
 import ./rounds { ChangeLimit }
 import ./store { Store }
-import ./wrappers { Entrant }
+import ./wrappers { Ending, Entrant }
 
 // The author's file is written in two places: with a result that all accepted, or with a newer
 // save.
@@ -44,6 +45,7 @@ claim never uses io.remove_tree except [wrappers.tidy_up, Plugin.run]
 type Turns =
   | run(file: cli.File, command: Words, RunOptions)  // take part in FILE's round, with this plugin
   | join(file: cli.File, command: Words, RunOptions)  // enter a plugin in FILE's round, and exit
+  | finish(file: cli.File)  // let the joined plugins start, and tell how their round ends
   | save(file: cli.File)  // save standard input as FILE, and cancel its round
 
 type Words = List<Text> where it.size > 0
@@ -62,10 +64,11 @@ RunOptions is cli.Cli { name as "--name NAME" }
 
 // The default ignores TMPDIR and XDG_RUNTIME_DIR, since plugins that were launched with different
 // environments still have to meet.
-fn open_store(document: Document) -> Store {
-  root = settings.path("TURNS_DIR") else system.any_path("/tmp/turns-{Process.user()}")
-  Store.open(root, document.key())
+fn store_root() -> Path {
+  settings.path("TURNS_DIR") else system.any_path("/tmp/turns-{Process.user()}")
 }
+
+fn open_store(document: Document) -> Store { Store.open(store_root(), document.key()) }
 
 fn prepare(file: cli.File, command: Words, options: RunOptions, is_joined: Bool) -> Request {
   document = Document.locate(file.path())
@@ -81,8 +84,11 @@ fn prepare(file: cli.File, command: Words, options: RunOptions, is_joined: Bool)
 }
 
 fn run(request: Request) -> u8 {
-  ending =
-    wrappers.take_part(request.document, open_store(request.document), request.entrant, () => {})
+  document = request.document
+  tell(wrappers.take_part(document, open_store(document), request.entrant, () => {}))
+}
+
+fn tell(ending: Ending) -> u8 {
   if ending.report is some(report) { io.print_error("turns: {report}") }
   reports.exit_code(ending.outcome)
 }
@@ -108,6 +114,16 @@ fn run_in_background() -> u8 {
   0
 }
 
+fn finish(file: cli.File) -> u8 {
+  document = Document.locate(file.path())
+  if Store.open_existing(store_root(), document.key()) is some(store) {
+    if wrappers.finish(document, store, tell) is some(exit_code) { return exit_code }
+  }
+
+  documents.check_exists(file.path())
+  0
+}
+
 fn save(file: cli.File) -> u8 {
   // Success means that all of standard input was saved, byte for byte.
   claim if succeeds {
@@ -124,6 +140,7 @@ fn dispatch(turns: Turns) -> u8 {
   match turns {
     :run(file, command, options) => run(prepare(file, command, options, is_joined: false))
     :join(file, command, options) => join(prepare(file, command, options, is_joined: true))
+    :finish(file) => finish(file)
     :save(file) => save(file)
   }
 }

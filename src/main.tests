@@ -635,3 +635,127 @@ test "join refuses what run does, in the same words, and spoils no round" with s
     expect read_file("a.txt") == "a\n# end\n"
   })
 }
+
+fn finish_command() -> CommandResult { run_command("finish a.txt") }
+
+// Whether all that's left where the wrappers meet is empty folders.
+fn is_tidy() -> Bool {
+  main_host().edit_disk(disk => not disk.files.any((path, _) => path.starts_with("/tmp/")))
+}
+
+const canceled = "a newer save canceled this round."
+const broken = "broken exited with code 7. Your saved text is kept."
+
+test "finish gives hooks that were joined one by one what run gives those that fire together"
+    with scenarios {
+  with_file("b\na\n", () => {
+    plugins: List<Text> = each(["upper", "sort", "footer"], ["upper", "lower"], ["grow"], ["wipe"])
+    expected = tasks.map(plugins, plugin => run_command("run a.txt {plugin}"))[0]
+    text = read_file("a.txt")
+
+    write_file("a.txt", "b\na\n")
+    for plugin in plugins {
+      join_each(["--gather 1h a.txt {plugin}"])
+      wait(1s)
+    }
+
+    expect run_command("finish ./a.txt") == expected and read_file("a.txt") == text
+    expect is_tidy() and finish_command() == CommandResult {}
+  })
+}
+
+test "finish has nothing to tell of a round that nobody joined, and doesn't wait for it"
+    with scenarios {
+  with_file("a\n", () => {
+    expect finish_command() == CommandResult {}
+    expect run_command("finish b.txt")
+      == CommandResult { exit_code: 2, stderr: "turns: \"b.txt\": no such file or folder\n" }
+
+    wrapper = start_command("run --gather 5s a.txt broken")
+    wait(1s)
+    expect finish_command() == CommandResult {} and wrapper.exit_code() is none
+    expect wrapper.wait_for_exit(5s) == 4 and finish_command() == CommandResult {}
+  })
+}
+
+test "finish doesn't cut a run's gathering short, and a join after it holds nothing"
+    with scenarios {
+  with_file("a\n", () => {
+    join_each(["a.txt upper"])
+    wrapper = start_command("run --gather 3s a.txt idle")
+    wait(500ms)
+    finisher = start_command("finish a.txt")
+    wait(2s)
+    join_each(["--gather 1h a.txt footer"])
+    expect not has_turn(Exec.calls)
+    expect finisher.wait_for_exit(2s) == 0 and wrapper.wait_for_exit(1s) == 0
+    expect read_file("a.txt") == "A\n# END\n"
+  })
+}
+
+test "stopping finish neither stops the round nor uses up its ending" with scenarios {
+  with_file("a\n", () => {
+    join_each(["--gather 1h a.txt slow"])
+    finisher = start_command("finish a.txt")
+    wait(1s)
+    finisher.signal(each(:int, :hup, :kill))
+    expect finisher.wait_for_exit(500ms) is not none
+    join_each(["--gather 1h a.txt broken"])
+    wait(3s)
+    expect has_turn(Exec.calls) and Exec.calls.last()?.first() == "broken"
+    expect finish_command() == ended(4, broken) and is_tidy()
+  })
+}
+
+test "an ending outlasts runs and saves, and is told once" with scenarios {
+  with_file("a\n", () => {
+    join_each(["a.txt broken"])
+    wait(11s)
+    expect run_command("run a.txt upper") == CommandResult {}
+    expect run_command("save a.txt", input: "b\n") == CommandResult {}
+    expect finish_command() == ended(4, broken) and is_tidy()
+    expect finish_command() == CommandResult {}
+  })
+}
+
+test "a later join replaces an ending, whether it opens a round or enters a run's" with scenarios {
+  with_file("a\n", () => {
+    join_each(["--gather 0s a.txt broken"])
+    wait(1s)
+    if each(true, false) { _ = start_command("run --gather 2s a.txt idle") }
+    wait(1s)
+    join_each(["a.txt upper"])
+    expect finish_command() == CommandResult {} and read_file("a.txt") == "A\n"
+    expect finish_command() == CommandResult {} and is_tidy()
+  })
+}
+
+test "finish tells of a newer save or a removal that came while the round was held" with scenarios {
+  with_file("a\n", () => {
+    join_each(["a.txt upper"])
+    match each("editor", "save", "remove") {
+      "editor" => write_file("a.txt", "newer\n")
+      "save" => expect run_command("save a.txt", input: "newer\n") == CommandResult {}
+      else => remove_file("a.txt")
+    }
+
+    wait(each(0s, 1m))
+    expect finish_command() == ended(3, canceled) and not has_turn(Exec.calls) and is_tidy()
+  })
+}
+
+test "every finish that's waiting tells its own round's ending, though a later join replaces it"
+    with scenarios {
+  with_file("a\n", () => {
+    join_each(["a.txt slow"])
+    finishers = List.filled_by(3, _ => start_command("finish a.txt"))
+    wait(1s)
+    write_file("a.txt", "b\n")
+    join_each(["a.txt broken"])
+    for finisher in finishers {
+      expect finisher.wait_for_exit(3s) == 3 and finisher.stderr() == ended(3, canceled).stderr
+    }
+
+    expect finish_command() == ended(4, broken) and is_tidy()
+  })
+}

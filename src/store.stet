@@ -5,9 +5,11 @@
 //       ROUND/texts/VERSION   each text that the round has seen
 //       ROUND/seats/SEAT      locked by that member's wrapper for as long as it lives
 //       ROUND/copies/SEAT/    that member's private copy
+//       ROUND/untold          in the last joined round, until a `finish` has told its ending
+//       ROUND/listeners/ID    locked by a `finish` that's waiting to tell it
 //
 // The kernel releases a lock however its process ends, so none is ever stale. Nothing here is
-// synced, since no round outlives its wrappers.
+// synced, since no round goes on after a restart.
 import bytes { Bytes }
 import codec
 import file_watch
@@ -39,6 +41,11 @@ pub fn Store.open(root: Path, key: Str) -> Store {
   store
 }
 
+// Returns none, and makes nothing, if no wrapper has ever been there.
+pub fn Store.open_existing(root: Path, key: Str) -> Store? {
+  if io.exists("{root}/{key}") { Store.open(root, key) } else { none }
+}
+
 // Runs `work` while no other wrapper of this file does. Once it has begun, a cancel lets it finish.
 pub fn Store.exclusively<T: Owned, E>(self, work: fn() -> T fails E) -> T {
   _lock = io.lock("{@path}/")
@@ -55,16 +62,34 @@ pub fn Store.abandoned(self) -> List<RoundFolder> {
   @folders().filter(folder => not folder.is_attended())
 }
 
+// The last round that a plugin entered by `join`, unless its ending has been told.
+pub fn Store.untold(self) -> RoundFolder? {
+  copy @folders().first_where(folder => folder.is_untold())
+}
+
+// Makes `folder` the untold round, in place of any other. There's one mark, and it moves in one
+// step, so a kill can't leave two such rounds or none.
+pub fn Store.mark_untold(self, folder: RoundFolder) {
+  match @untold() {
+    none => _ = io.create_new(folder.untold_mark(), none)
+    some(last) => if last.id != folder.id {
+      io.rename(last.untold_mark(), folder.untold_mark(), durable: false)
+    }
+  }
+}
+
 fn Store.folders(self) -> List<RoundFolder> { io.list_names(@path).map(id => @folder(id)) }
 
 fn Store.folder(self, id: Str) -> RoundFolder { RoundFolder { path: "{@path}/{id}", id } }
 
 pub fn Store.new_folder(self) -> RoundFolder {
-  folder = @folder(codec.hex(Random.bytes(8)))
+  folder = @folder(new_id())
   io.make_private_folders("{folder.path}/texts", durable: false)
   io.make_private_folders("{folder.path}/seats", durable: false)
   folder
 }
+
+fn new_id() -> Text { codec.hex(Random.bytes(8)) }
 
 pub fn RoundFolder.remove(self) { io.remove_tree(@path, durable: false) }
 
@@ -106,9 +131,29 @@ pub fn RoundFolder.occupy(self, seat: Seat) -> io.Lock { io.lock("{@path}/seats/
 
 pub fn RoundFolder.is_occupied(self, seat: Seat) -> Bool { is_locked("{@path}/seats/{seat}") }
 
-fn RoundFolder.is_attended(self) -> Bool {
-  if not io.exists("{@path}/state") or not io.exists("{@path}/seats") { return false }
-  io.list_names("{@path}/seats").any(seat => is_locked("{@path}/seats/{seat}"))
+pub fn RoundFolder.is_attended(self) -> Bool {
+  io.exists("{@path}/state") and has_locked_file("{@path}/seats")
+}
+
+fn RoundFolder.untold_mark(self) -> Path { "{@path}/untold" }
+
+fn RoundFolder.is_untold(self) -> Bool { io.exists(@untold_mark()) }
+
+pub fn RoundFolder.mark_told(self) {
+  if @is_untold() { io.rename(@untold_mark(), "{@path}/told", durable: false) }
+}
+
+// The round is awaited for as long as this is held, even if a later one becomes the untold round.
+pub fn RoundFolder.listen(self) -> io.Lock {
+  io.make_private_folders("{@path}/listeners", durable: false)
+  io.lock("{@path}/listeners/{new_id()}")
+}
+
+// Whether a `finish` is waiting to tell the round's ending, or may yet ask for it.
+pub fn RoundFolder.is_awaited(self) -> Bool { @is_untold() or has_locked_file("{@path}/listeners") }
+
+fn has_locked_file(folder: Path) -> Bool {
+  io.exists(folder) and io.list_names(folder).any(name => is_locked("{folder}/{name}"))
 }
 
 // It's opened only to read, since closing a file that was open to write would wake every wrapper.

@@ -1,4 +1,5 @@
 // One wrapper's way through a round: join it, take each turn that comes, and report the end.
+// `finish` follows a round to its end in the same way, but has no seat in it.
 import io
 import tasks
 import ./documents { Document, SetAside }
@@ -7,6 +8,9 @@ import ./reports
 import ./rounds { ChangeLimit, Outcome, Round, Seat }
 import ./store { RoundFolder, State, Store, Watcher }
 import ./versions { Version }
+
+// How long `finish` waits for the wrappers of a round that's over. They may have a plugin to stop.
+const leaving_time = 2s
 
 // What a wrapper brings to a round. `gather` is how long it waits for others before any more turns.
 pub data Entrant {
@@ -43,6 +47,50 @@ pub fn take_part(document: Document, store: Store, entrant: Entrant, on_entry: f
   ending
 }
 
+// Ends the hold of the last joined round, waits until it's over, and passes its ending to `tell`.
+// Returns none if there's nothing to tell.
+pub fn finish(document: Document, store: Store, tell: fn(Ending) -> u8) -> u8? {
+  (folder, listening) = try store.exclusively(() => {
+    untold = try store.untold()
+    listener = untold.listen()
+    some((untold, listener))
+  })
+
+  exit_code = tell(await_ending(document, store, folder))
+
+  // The ending has been told, so its exit code stands even if it can't be used up.
+  use_up(store, folder) catch e { Log.line("turns: the round's files weren't removed: {e}") }
+
+  _ = take listening
+  tidy_up(document, store)
+  exit_code
+}
+
+fn use_up(store: Store, folder: RoundFolder) { store.exclusively(() => folder.mark_told()) }
+
+fn await_ending(document: Document, store: Store, folder: RoundFolder) -> Ending {
+  var watcher = folder.watch()
+  loop {
+    round = update(document, store, folder, (edit open) => open.release())
+    if round.phase is :over(_) {
+      tasks.limit_waits(leaving_time, () => {
+        while folder.is_attended() and not tasks.is_canceled() { watcher.wait() }
+      })
+
+      if tasks.is_canceled() { fail Interrupted {} }
+      return ending_of(document, folder, round)
+    }
+
+    watcher.wait()
+  }
+}
+
+fn ending_of(document: Document, folder: RoundFolder, round: Round) -> Ending {
+  :over(outcome) = round.phase else panic("only a round that's over has an ending")
+  report = reports.describe(document.file_name(), round, version => folder.text(version))
+  Ending { outcome, report }
+}
+
 // Saves the author's newer text, and cancels the round for the older one. A round publishes under
 // the same lock, so it has either done so already or never will.
 pub fn save_newer(document: Document, store: Store, text: [u8]) {
@@ -64,7 +112,8 @@ pub fn save_newer(document: Document, store: Store, text: [u8]) {
   tidy_up(document, store)
 }
 
-// The last wrapper to leave removes the round. If that fails, the next to leave tries again.
+// The last wrapper or `finish` to leave removes the round. If that fails, the next to leave tries
+// again.
 fn tidy_up(document: Document, store: Store) {
   claim succeeds
 
@@ -113,6 +162,7 @@ fn join(document: Document, store: Store, entrant: Entrant) -> Wrapper {
     seat = state.round.join(entrant.name, entrant.max_changes, entrant.is_joined)
     presence = folder.occupy(seat)
     folder.save(state)
+    if entrant.is_joined { store.mark_untold(folder) }
     Wrapper { document, store, folder, seat, presence }
   })
 }
@@ -137,10 +187,7 @@ fn Wrapper.play(take self, entrant: Entrant) -> Ending {
     })
 
     match round.phase {
-      :over(outcome) => {
-        report = reports.describe(@document.file_name(), round, version => @folder.text(version))
-        return Ending { outcome, report }
-      }
+      :over(_) => return ending_of(@document, @folder, round)
       :turn(seat) if seat == @seat => @take_turn(edit watcher, entrant.plugin, round.current)
       else => watcher.wait()
     }
@@ -200,9 +247,11 @@ fn Wrapper.wait_for_end(self, edit watcher: Watcher) {
   while @update((edit _) => {}).is_open() { watcher.wait() }
 }
 
-fn Wrapper.update(self, step: fn(edit Round)) -> Round {
+fn Wrapper.update(self, step: fn(edit Round)) -> Round { update(@document, @store, @folder, step) }
+
+fn update(document: Document, store: Store, folder: RoundFolder, step: fn(edit Round)) -> Round {
   if tasks.is_canceled() { fail Interrupted {} }
-  @store.exclusively(() => advance(@document, @folder, step))
+  store.exclusively(() => advance(document, folder, step))
 }
 
 pub data Interrupted {}
@@ -300,5 +349,5 @@ fn remove_round(document: Document, folder: RoundFolder) {
     }
   }
 
-  folder.remove()
+  if not folder.is_awaited() { folder.remove() }
 }

@@ -39,6 +39,14 @@ wrappers() {
 
 has_no_wrappers() { [ -z "$(wrappers)" ]; }
 
+echo "a quarrel between hooks that ran one after another is told"
+printf 'if ready:\n    go()\n' > app.py
+expect_quiet join --name spaces --filter app.py -- expand -t 4
+expect_quiet join --name tabs --filter app.py -- unexpand -t 4 --first-only
+expect 1 finish app.py
+grep -q 'tabs and spaces keep undoing each other' log || fail "$(cat log)"
+expect_file app.py 'if ready:\n    go()\n'
+
 echo "a run ends the hold, and sees what the joined plugin made"
 printf 'b\na\n' > a.txt
 expect_quiet join --name sorter --gather 30s --filter a.txt -- sort
@@ -82,5 +90,6 @@ expect_quiet run "$odd" -- true
 expect_file "$odd" 'odd\377\n'
 
 echo "nothing is left behind"
+for file in a.txt "$odd"; do expect_quiet finish "$file"; done
 eventually has_no_wrappers
 for left in state/*/* .turns-*; do [ ! -e "$left" ] || fail "$left is still there"; done
