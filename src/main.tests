@@ -759,3 +759,107 @@ test "every finish that's waiting tells its own round's ending, though a later j
     expect finish_command() == ended(4, broken) and is_tidy()
   })
 }
+
+test "wherever a joined round's processes are killed, finish tells the truth about the file"
+    with scenarios {
+  set_time_limit(120s)
+  with_file("a\n", () => {
+    join_each(["--gather 1s a.txt upper"])
+    wait(950ms)
+    operation = each(1..=400)
+    (_, killed) =
+      sim.pause_at_file_operation(operation, 1s, () => wait(3s), _ => main_host().kill())
+    if operation == 400 { expect killed is none }  // So no operation was left out.
+
+    text = read_file("a.txt")
+    if each(true, false) {
+      expect run_command("save a.txt", input: "b\n") == CommandResult {}
+    }
+
+    expect finish_command()
+      == if text == "A\n" {
+        CommandResult {}
+      } else {
+        ended(4, "upper left before the round was over. Your saved text is kept.")
+      }
+
+    expect is_tidy() and texts_named(".turns-").is_empty()
+  })
+}
+
+test "wherever a join is killed, the earlier ending is kept until the new round is there"
+    with scenarios {
+  set_time_limit(120s)
+  with_file("a\n", () => {
+    join_each(["--gather 0s a.txt broken"])
+    wait(1s)
+    hook = start_command("join a.txt upper")
+    operation = each(1..=200)
+    (exit_code, _) = sim.pause_at_file_operation(
+      operation,
+      1s,
+      () => hook.wait_for_exit(5s),
+      _ => main_host().kill(),
+    )
+    if operation == 200 { expect exit_code == 0 }  // So no operation was left out.
+
+    main_host().kill()
+    told = finish_command()
+    expect told == ended(4, "upper left before the round was over. Your saved text is kept.")
+      or (told == ended(4, broken) and exit_code != 0)
+  })
+}
+
+test "wherever finish is killed, it has told the ending or the next one does" with scenarios {
+  set_time_limit(120s)
+  with_file("a\n", () => {
+    join_each(["--gather 0s a.txt broken"])
+    wait(1s)
+    first = start_command("finish a.txt")
+    operation = each(1..=200)
+    (_, killed) = sim.pause_at_file_operation(
+      operation,
+      1s,
+      () => first.wait_for_exit(5s),
+      _ => first.signal(each(:kill, :term)),
+    )
+    if operation == 200 { expect killed is none }  // So no operation was left out.
+
+    second = finish_command()
+    expect second == ended(4, broken)
+      or (second == CommandResult {} and first.stderr().starts_with(ended(4, broken).stderr))
+  })
+}
+
+test "whatever fails, finish tells no success unless the joined plugin's text is in the file"
+    with scenarios {
+  set_time_limit(120s)
+  with_file("a\n", () => {
+    (hook, told) = simulate(except: [:power_loss], () => {
+      entered = run_command("join a.txt upper")
+      (entered, finish_command())
+    })
+
+    expect read_file("a.txt") is some("a\n" | "A\n")
+    if hook.exit_code == 0 and told.exit_code == 0 { expect read_file("a.txt") == "A\n" }
+    if told.exit_code == 4 { expect read_file("a.txt") == "a\n" }
+
+    write_file("a.txt", "b\n")
+    join_each(["a.txt upper", "a.txt footer"])
+    expect finish_command() == CommandResult {} and read_file("a.txt") == "B\n# END\n"
+  })
+}
+
+test "a joined wrapper that can't make its copy says why it left" with scenarios {
+  with_file("a\n", () => {
+    join_each(["a.txt upper"])
+    main_host().edit_disk(disk => {
+      for path in disk.files.keys() {
+        if path.contains("/texts/") { disk.files[path] = [] }
+      }
+    })
+
+    told = finish_command()
+    expect told.exit_code == 4 and told.stderr.contains("upper left before the round was over (")
+  })
+}

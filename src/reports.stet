@@ -10,6 +10,7 @@ const context_lines = 1
 pub table exit_code(outcome: Outcome) -> u8 {
   :published    => 0
   :quarrel(_)   => 1
+  :trouble(_)   => 2
   :superseded   => 3
   :failed(_, _) => 4
   :unsettled(_) => 5
@@ -21,6 +22,7 @@ pub fn describe<E>(file: Str, round: Round, text_of: fn(Version) -> List<u8> fai
   kept = "Your saved text is kept."
   match outcome {
     :published => none
+    :trouble(message) => copy message
     :superseded => "{file}: a newer save canceled this round."
     :failed(seat, reason) => "{file}: {round.members[seat].name} {reason}. {kept}"
     :unsettled(seat) => {

@@ -25,6 +25,7 @@ pub type Outcome =
   | quarrel(first_change: Size)  // The text that this change began with has come back.
   | unsettled(seat: Seat)        // This plugin went over its limit, and no text came back.
   | failed(seat: Seat, reason: Text)
+  | trouble(message: Text)  // No plugin is at fault. It's kept for `finish` to tell.
 
 pub type Phase = between_turns | turn(Seat) | agreed | over(Outcome)
 
@@ -100,6 +101,8 @@ pub fn Round.join(edit self, name: Str, max_changes: ChangeLimit, is_joined: Boo
   @members.push(Member { name, max_changes, is_joined })
   @members.size - 1
 }
+
+pub fn Round.is_joined(self) -> Bool { @members.any(member => member.is_joined) }
 
 // Whether the round is being kept for hooks that haven't run yet. It isn't once a `run` is ready,
 // since they can't run until that has ended.
@@ -234,4 +237,10 @@ pub fn Round.give_up(edit self, seat: Seat, reason: Str) {
   claim if (old @phase) is not :over(_) { @phase is :over(:failed(_, _)) }
 
   if @phase is not :over(_) { @phase = :over(:failed(seat, reason)) }
+}
+
+pub fn Round.break_off(edit self, message: Str) {
+  claim if (old @phase) is not :over(_) { @phase is :over(:trouble(_)) }
+
+  if @phase is not :over(_) { @phase = :over(:trouble(message)) }
 }

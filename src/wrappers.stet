@@ -12,6 +12,8 @@ import ./versions { Version }
 // How long `finish` waits for the wrappers of a round that's over. They may have a plugin to stop.
 const leaving_time = 2s
 
+const left_early = "left before the round was over"
+
 // What a wrapper brings to a round. `gather` is how long it waits for others before any more turns.
 pub data Entrant {
   name: Text,
@@ -37,7 +39,10 @@ pub fn take_part(document: Document, store: Store, entrant: Entrant, on_entry: f
   ending = {
     wrapper = join(document, store, entrant)
     on_entry()
-    wrapper.play(entrant)
+    wrapper.play(entrant) catch e {
+      if entrant.is_joined { wrapper.explain_leaving("{e}") }
+      fail e
+    }
   } catch e {
     tidy_up(document, store)
     fail e
@@ -56,7 +61,13 @@ pub fn finish(document: Document, store: Store, tell: fn(Ending) -> u8) -> u8? {
     some((untold, listener))
   })
 
-  exit_code = tell(await_ending(document, store, folder))
+  ending = await_ending(document, store, folder) catch io.Error(cause) {
+    // A round that a power cut has damaged will never read better, so that's its ending.
+    if cause.reason is not :missing | :changed { fail cause }
+    Ending { outcome: :trouble("{cause}"), report: "{cause}" }
+  }
+
+  exit_code = tell(ending)
 
   // The ending has been told, so its exit code stands even if it can't be used up.
   use_up(store, folder) catch e { Log.line("turns: the round's files weren't removed: {e}") }
@@ -73,11 +84,12 @@ fn await_ending(document: Document, store: Store, folder: RoundFolder) -> Ending
   loop {
     round = update(document, store, folder, (edit open) => open.release())
     if round.phase is :over(_) {
-      tasks.limit_waits(leaving_time, () => {
-        while folder.is_attended() and not tasks.is_canceled() { watcher.wait() }
-      })
+      ended = Clock.monotonic()
+      while folder.is_attended() and Clock.monotonic() - ended < leaving_time {
+        if tasks.is_canceled() { fail Interrupted {} }
+        watcher.wait()
+      }
 
-      if tasks.is_canceled() { fail Interrupted {} }
       return ending_of(document, folder, round)
     }
 
@@ -105,6 +117,7 @@ pub fn save_newer(document: Document, store: Store, text: [u8]) {
   }
 
   store.exclusively(() => {
+    settle_untold(document, store)
     document.write(text)
     for folder in store.attended() { cancel(folder) }
   })
@@ -138,6 +151,7 @@ fn join(document: Document, store: Store, entrant: Entrant) -> Wrapper {
   }
 
   store.exclusively(() => {
+    settle_untold(document, store)
     folders = store.attended()
     for folder in folders {
       _ = advance(document, folder, (edit _) => {})
@@ -167,7 +181,7 @@ fn join(document: Document, store: Store, entrant: Entrant) -> Wrapper {
   })
 }
 
-fn Wrapper.play(take self, entrant: Entrant) -> Ending {
+fn Wrapper.play(self, entrant: Entrant) -> Ending {
   // A plugin runs only when the round has given it the turn, and on the round's current text.
   claim before Wrapper.take_turn(_, _, _, given) {
     last Wrapper.update returned round and round.phase == :turn(@seat) and given == round.current
@@ -187,11 +201,18 @@ fn Wrapper.play(take self, entrant: Entrant) -> Ending {
     })
 
     match round.phase {
+      :over(outcome) if entrant.is_joined => return Ending { outcome, report: none }
       :over(_) => return ending_of(@document, @folder, round)
       :turn(seat) if seat == @seat => @take_turn(edit watcher, entrant.plugin, round.current)
       else => watcher.wait()
     }
   }
+}
+
+// Nobody hears a joined wrapper, so its trouble goes in the round. If even that fails, the others
+// still see that it has left.
+fn Wrapper.explain_leaving(self, trouble: Str) {
+  _ = @update((edit open) => open.give_up(@seat, "{left_early} ({trouble})")) catch _ {}
 }
 
 // Waits for `time`, or until the round is no longer held.
@@ -262,6 +283,18 @@ pub Interrupted is Shown {
 
 // The functions below need the store's lock.
 
+// Records the ending of a joined round whose wrappers were killed, before the file changes and
+// hides it. No round or save depends on this, and `finish` tries again.
+fn settle_untold(document: Document, store: Store) {
+  claim succeeds
+
+  {
+    if store.untold() is some(folder) {
+      _ = advance(document, folder, (edit _) => {})
+    }
+  } catch _ {}
+}
+
 // Ends the round if it has to end, and otherwise takes `step`. Returns the round as it then stands.
 fn advance(document: Document, folder: RoundFolder, step: fn(edit Round)) -> Round {
   // A round that was stored as over, as by a newer save, publishes nothing.
@@ -280,7 +313,12 @@ fn advance(document: Document, folder: RoundFolder, step: fn(edit Round)) -> Rou
   // The agreement was stored first, so that if this wrapper dies now, the next one finishes the
   // job.
   if state.round.phase is :agreed {
-    conclude(document, folder, edit state)
+    conclude(document, folder, edit state) catch e {
+      // A wrapper reports its own trouble, but `finish` only knows what's stored.
+      if not state.round.is_joined() { fail e }
+      state.round.break_off("{e}")
+    }
+
     folder.save(state)
   }
 
@@ -288,10 +326,19 @@ fn advance(document: Document, folder: RoundFolder, step: fn(edit Round)) -> Rou
 }
 
 fn notice_ending(document: Document, folder: RoundFolder, edit state: State) {
-  if document.stamp() != state.save.stamp { state.round.supersede() }
-  for seat in 0..state.round.members.size {
-    if not folder.is_occupied(seat) { state.round.give_up(seat, "left before the round was over") }
+  // A wrapper that had lived to see a newer save would have recorded it.
+  if document.stamp() != state.save.stamp and not is_deserted(folder, state.round) {
+    state.round.supersede()
   }
+
+  for seat in 0..state.round.members.size {
+    if not folder.is_occupied(seat) { state.round.give_up(seat, left_early) }
+  }
+}
+
+// Only a joined round is looked at again once all its wrappers have gone.
+fn is_deserted(folder: RoundFolder, round: Round) -> Bool {
+  round.is_joined() and not folder.is_attended()
 }
 
 fn conclude(document: Document, folder: RoundFolder, edit state: State) {
@@ -318,6 +365,8 @@ fn conclude(document: Document, folder: RoundFolder, edit state: State) {
   if document.latest_save()?.version == state.round.current {
     document.sync()
     state.round.mark_published()
+  } else if is_deserted(folder, state.round) {
+    state.round.give_up(0, left_early)  // It may have been long ago, so it's too late to publish.
   } else if document.publish(state.save, folder.text(state.round.current), folder.id) {
     state.round.mark_published()
   } else {
@@ -337,8 +386,14 @@ fn cancel(folder: RoundFolder) {
 
 // The draft goes first, since only the folder says what it's called and what it may hold.
 fn remove_round(document: Document, folder: RoundFolder) {
+  is_awaited = folder.is_awaited()
   document.clear_unfinished_draft(folder.id)
   {
+    // Its draft tells how it ended.
+    if is_awaited {
+      _ = advance(document, folder, (edit _) => {})
+    }
+
     state = folder.load()
     document.clear_draft(folder.id, state.save, state.round.current)
   } catch e {
@@ -346,8 +401,9 @@ fn remove_round(document: Document, folder: RoundFolder) {
       SetAside(kept) => Log.line("turns: {kept}")
       // The round was never stored, or a power cut has damaged it. Any draft stays.
       io.Error(cause) => if cause.reason is not :missing | :changed { fail cause }
+      documents.OpenElsewhere(cause) => fail cause
     }
   }
 
-  if not folder.is_awaited() { folder.remove() }
+  if not is_awaited { folder.remove() }
 }

@@ -2,9 +2,10 @@
 import clock { FakeRandom }
 import file_details
 import system { Disks, FakeDisk }
-import unix { FakeProcess }
+import unix { FakeProcess, FakeWatch }
 
 with Fs, Disk, Disks, FileInfo, FileControl = FakeDisk.new(),
+  Watch = FakeWatch.new(),
   Random = FakeRandom.new(),
   Process = FakeProcess.new()
 
@@ -134,4 +135,77 @@ test "a round that a power cut has damaged is removed, and its draft stays" {
   _ = take wrapper
   tidy_up(document, store)
   expect io.read_text("./{draft}") == "newer" and io.list_names("root/key").is_empty()
+}
+
+fn joined(document: Document, store: Store, name: Str) -> Wrapper {
+  join(document, store, Entrant { ..entrant_named(name), is_joined: true })
+}
+
+// What happens between a kill and the `finish` that asks about it.
+fn pass_time(document: Document, store: Store) {
+  match each("nothing", "tidy", "save", "run") {
+    "tidy" => tidy_up(document, store)
+    "save" => save_newer(document, store, "later")
+    "run" => {
+      wrapper = join(document, store, entrant_named("later"))
+      wrapper.agree_on("later")
+      expect wrapper.update((edit _) => {}).phase is :over(:published)
+    }
+    else => {}
+  }
+}
+
+fn told(document: Document, store: Store) -> u8? {
+  finish(document, store, ending => reports.exit_code(ending.outcome))
+}
+
+test "a joined round whose wrappers were all killed is told as it stood, whatever came after" {
+  (document, store) = saved_file()
+  killed = joined(document, store, "killed")
+  (moment, expected) = each(("held", 4), ("agreed", 4), ("published", 0), ("displaced", 2))
+  if moment is "agreed" | "published" { killed.agree_on("result") }
+  if moment == "published" { io.save("a.py", "result") }
+  if moment == "displaced" { killed.displace_save() }
+  _ = take killed
+
+  pass_time(document, store)
+  text = io.read_text("a.py")
+  expect told(document, store) == u8(expected) and told(document, store) is none
+  expect io.read_text("a.py") == text and (text != "result" or expected != 4)
+  expect io.list_names(".").any(name => name.starts_with("turns-saved-")) == (moment == "displaced")
+}
+
+test "an editor's save doesn't hide that a joined wrapper was killed before it" {
+  (document, store) = saved_file()
+  _ = joined(document, store, "killed")
+  io.save("a.py", "newer")
+  expect told(document, store) == 4
+}
+
+test "a joined round that a power cut has damaged spoils nothing, and is told once as trouble" {
+  (document, store) = saved_file()
+  id = copy joined(document, store, "killed").folder.id
+  io.save("root/key/{id}/state", "")
+  pass_time(document, store)
+  expect told(document, store) == 2 and told(document, store) is none
+}
+
+test "a joined round that couldn't be published stays that way, and says why" {
+  (document, store) = saved_file()
+  (first, second) = (joined(document, store, "first"), joined(document, store, "second"))
+  var state = first.folder.load()
+  state.round.release()
+  while state.round.next_seat() is some(seat) {
+    state.round.start_turn(seat)
+    state.round.finish_turn(seat, first.folder.add_text("result"))
+  }
+
+  first.folder.save(state)
+  file_details.chmod("a.py", 0o444)
+  expect first.update((edit _) => {}).phase is :over(:trouble(message))
+    and message.ends_with("access is denied")
+
+  file_details.chmod("a.py", 0o644)
+  expect second.update((edit _) => {}).phase is :over(:trouble(_))
+  expect told(document, store) == 2 and io.read_text("a.py") == "saved"
 }

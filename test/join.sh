@@ -89,6 +89,35 @@ expect_quiet join /dev/stdin -- sed -i "s/a/$odd/" /dev/stdin < "$odd"
 expect_quiet run "$odd" -- true
 expect_file "$odd" 'odd\377\n'
 
+echo "finish tells of a wrapper that was killed, however late it asks"
+expect_quiet finish a.txt
+rounds=state/$(printf %s "$(pwd -P)/a.txt" | sha256sum | cut -c-64)
+for signal in KILL TERM; do
+  printf 'a\n' > a.txt
+  expect_quiet join --name victim --gather 1m a.txt -- sed -i s/a/b/
+  kill -"$signal" $(wrappers)
+  flock "$rounds"/*/seats/0 true  # It leaves the list of processes a little before it leaves its seat.
+  expect_quiet run a.txt -- sed -i s/a/c/
+  expect 4 finish a.txt
+  grep -q 'victim left before the round was over' log || fail "$(cat log)"
+done
+
+echo "a suspended wrapper doesn't keep finish from telling of a newer save"
+expect_quiet join --gather 1m a.txt -- true
+flock "$rounds" kill -STOP $(wrappers)
+printf 'newer\n' > a.txt
+code=0
+timeout 20 "$PROGRAM" finish a.txt 2> log || code=$?
+kill -CONT $(wrappers)
+[ $code = 3 ] || fail "exit code $code: $(cat log)"
+
+echo "finish says why a text couldn't be published, and doesn't publish it later"
+printf 'a\n' > a.txt
+{ expect_quiet join --gather 0s a.txt -- sed -i s/a/b/; eventually has_no_wrappers; } 3>> a.txt
+expect 2 finish a.txt
+expect_file log "turns: another program has the file open for writing, so it wasn't replaced\n"
+expect_file a.txt 'a\n'
+
 echo "nothing is left behind"
 for file in a.txt "$odd"; do expect_quiet finish "$file"; done
 eventually has_no_wrappers
