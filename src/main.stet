@@ -93,6 +93,12 @@ fn tell(ending: Ending) -> u8 {
   reports.exit_code(ending.outcome)
 }
 
+// Like a report, the output is lost if nobody is reading.
+fn tell_with_output(ending: Ending) -> u8 {
+  _ = Stderr.write(ending.printed)
+  tell(ending)
+}
+
 fn join(request: Request) -> u8 {
   match background.start(request) {
     :entered => 0
@@ -117,7 +123,7 @@ fn run_in_background() -> u8 {
 fn finish(file: cli.File) -> u8 {
   document = Document.locate(file.path())
   if Store.open_existing(store_root(), document.key()) is some(store) {
-    if wrappers.finish(document, store, tell) is some(exit_code) { return exit_code }
+    if wrappers.finish(document, store, tell_with_output) is some(exit_code) { return exit_code }
   }
 
   documents.check_exists(file.path())

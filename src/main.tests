@@ -35,7 +35,12 @@ fn play_plugin(name: Str) -> u8 {
     leave_locked_folder("{path}.cache") catch _ { return 9 }
   }
 
-  if name == "broken" { 7 } else { 0 }
+  if name is "chatty" | "lint" {
+    io.write_stdout("{name} read {text}") catch _ { return 9 }
+    io.print_error("and is done")
+  }
+
+  if name == "broken" or (name == "lint" and text.contains("#")) { 7 } else { 0 }
 }
 
 // Moves the file to moved.txt, and leaves a symbolic link to its argument in its place.
@@ -861,5 +866,20 @@ test "a joined wrapper that can't make its copy says why it left" with scenarios
 
     told = finish_command()
     expect told.exit_code == 4 and told.stderr.contains("upper left before the round was over (")
+  })
+}
+
+test "only finish shows what a joined plugin printed, and only that of the turn that failed"
+    with scenarios {
+  with_file("a\n", () => {
+    join_each(["a.txt chatty", "a.txt lint"])
+    expect finish_command() == CommandResult {}
+
+    // This time `lint` passes its first turn, and fails its second.
+    join_each(["a.txt chatty", "a.txt lint"])
+    failed = ended(4, "lint exited with code 7. Your saved text is kept.")
+    expect run_command("run --name stamp a.txt footer") == failed
+    expect finish_command()
+      == CommandResult { ..failed, stderr: "lint read a\n# end\nand is done\n{failed.stderr}" }
   })
 }

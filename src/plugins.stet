@@ -1,7 +1,9 @@
 // Runs a plugin's command for one turn.
 import exec
 import io
+import net
 import system
+import tasks
 import ./documents { Document }
 
 // In a plugin's arguments, these stand for the path of its private copy, and for FILE as typed.
@@ -14,6 +16,9 @@ const leftover_grace = 1s
 // How many bytes longer a turn's result may be than the text that it was given.
 const max_growth = 64 << 20
 const too_much_text = "made too much text"
+
+// How much is kept of the end of what a joined plugin prints in a turn.
+const max_kept_output = 64 << 10
 
 // A prefix is empty, or an option such as "--file=".
 pub type Argument =
@@ -119,8 +124,15 @@ fn prefix_before_file(word: Str, document: Document) -> Text? {
 }
 
 // Has the plugin rewrite `text`. Its copy is made anew in `folder`, under the file's own name,
-// since many tools choose a language by that.
-pub fn Plugin.run(self, text: [u8], folder: Path, file_name: Str) -> TurnResult {
+// since many tools choose a language by that. What it prints, apart from a filter's text, goes to
+// `pipe`, or else to the wrapper's own streams.
+pub fn Plugin.run(
+  self,
+  text: [u8],
+  folder: Path,
+  file_name: Str,
+  pipe: net.ConnId? = none,
+) -> TurnResult {
   // Only a plugin that exited with 0 and left nothing running has made a text.
   claim if succeeds and result is :made(_) {
     last exec.run returned finished and finished.status is :exited(0) and finished.complete
@@ -167,8 +179,8 @@ pub fn Plugin.run(self, text: [u8], folder: Path, file_name: Str) -> TurnResult 
   })
 
   options = exec.Start {
-    output: if @is_filter { :pipe } else { :inherit },
-    error: :inherit,
+    output: if @is_filter { :pipe } else { pipe_or_inherit(pipe) },
+    error: pipe_or_inherit(pipe),
     // Nothing that the plugin started may go on editing once its turn is over.
     group: :tree(leftover_grace),
   }
@@ -199,6 +211,10 @@ pub fn Plugin.run(self, text: [u8], folder: Path, file_name: Str) -> TurnResult 
   :made(edited)
 }
 
+fn pipe_or_inherit(pipe: net.ConnId?) -> exec.Stdio {
+  if pipe is some(given) { :conn(given) } else { :inherit }
+}
+
 fn Plugin.failure_reason(self, ran: exec.RunResult) -> Text? {
   match ran.status {
     :exited(0) => if ran.complete { none } else { "left a process running" }
@@ -210,5 +226,38 @@ fn Plugin.failure_reason(self, ran: exec.RunResult) -> Text? {
     :needs_terminal => "tried to use the terminal"
     :canceled => "was interrupted"
     :too_large => too_much_text
+  }
+}
+
+// Gives `turn` a pipe to print to, and leaves the end of what it printed in `printed`.
+pub fn keep_output<E>(
+  edit printed: List<u8>,
+  turn: fn(net.ConnId) -> TurnResult fails E,
+) -> TurnResult {
+  (reader, writer) = match take Exec.pipe() {
+    :ok(read_end, write_end) => (read_end, write_end)
+    :failed(cause) => return :failed("couldn't be run ({cause})")
+  }
+
+  made = tasks.cancel_when_with(
+    edit printed,
+    () => turn(writer.id()),
+    (edit so_far) => {
+      read_to_end(reader, edit so_far)
+      _ = tasks.sleep(forever)  // Ending would cancel the turn.
+    },
+  )
+
+  // A process that couldn't be killed may keep the pipe open.
+  Net.close(writer)
+  tasks.limit_waits(leftover_grace, () => read_to_end(reader, edit printed))
+  printed = copy printed.last_items(max_kept_output)
+  made
+}
+
+// Keeps at least the bytes that keep_output needs, and not many more.
+fn read_to_end(reader: net.Conn, edit printed: List<u8>) {
+  while Net.read(reader, edit printed, max_kept_output) is :ok(_) {
+    if printed.size > 2 * max_kept_output { printed = copy printed.last_items(max_kept_output) }
   }
 }

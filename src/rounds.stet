@@ -37,6 +37,7 @@ pub type Round {
   pub readonly phase: Phase = :between_turns,
   turn_count: Size = 0,
   pub readonly is_released: Bool = false,  // `turns finish` has been called.
+  pub readonly printed: List<u8> = [],  // By the joined plugin whose failed turn ended the round.
 }
   // There's a result only when every plugin has left that very text unchanged.
   claim if @phase is :agreed | :over(:published) {
@@ -233,10 +234,12 @@ pub fn Round.supersede(edit self) {
   if @phase is not :over(_) { @phase = :over(:superseded) }
 }
 
-pub fn Round.give_up(edit self, seat: Seat, reason: Str) {
-  claim if (old @phase) is not :over(_) { @phase is :over(:failed(_, _)) }
+pub fn Round.give_up(edit self, seat: Seat, reason: Str, printed: [u8] = []) {
+  claim if (old @phase) is not :over(_) { @phase is :over(:failed(_, _)) and @printed == printed }
 
-  if @phase is not :over(_) { @phase = :over(:failed(seat, reason)) }
+  if @phase is :over(_) { return }
+  @phase = :over(:failed(seat, reason))
+  @printed = printed
 }
 
 pub fn Round.break_off(edit self, message: Str) {

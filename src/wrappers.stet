@@ -23,7 +23,7 @@ pub data Entrant {
   is_joined: Bool = false,
 }
 
-pub data Ending { outcome: Outcome, report: Text? }
+pub data Ending { outcome: Outcome, report: Text?, printed: List<u8> = [] }
 
 // The others see that this wrapper has left when `presence` is dropped, or its process dies.
 type Wrapper {
@@ -100,7 +100,7 @@ fn await_ending(document: Document, store: Store, folder: RoundFolder) -> Ending
 fn ending_of(document: Document, folder: RoundFolder, round: Round) -> Ending {
   :over(outcome) = round.phase else panic("only a round that's over has an ending")
   report = reports.describe(document.file_name(), round, version => folder.text(version))
-  Ending { outcome, report }
+  Ending { outcome, report, printed: round.printed }
 }
 
 // Saves the author's newer text, and cancels the round for the older one. A round publishes under
@@ -203,7 +203,7 @@ fn Wrapper.play(self, entrant: Entrant) -> Ending {
     match round.phase {
       :over(outcome) if entrant.is_joined => return Ending { outcome, report: none }
       :over(_) => return ending_of(@document, @folder, round)
-      :turn(seat) if seat == @seat => @take_turn(edit watcher, entrant.plugin, round.current)
+      :turn(seat) if seat == @seat => @take_turn(edit watcher, entrant, round.current)
       else => watcher.wait()
     }
   }
@@ -225,23 +225,26 @@ fn Wrapper.hold(self, edit watcher: Watcher, time: Duration) {
   }
 }
 
-fn Wrapper.take_turn(self, edit watcher: Watcher, plugin: Plugin, given: Version) {
+fn Wrapper.take_turn(self, edit watcher: Watcher, entrant: Entrant, given: Version) {
   // The plugin gets the text that it's being asked about, in its own folder.
-  claim before Plugin.run(_, text, folder, _) {
+  claim before Plugin.run(_, text, folder, _, _) {
     Version.of(text) == given and identical(folder, @folder.private_folder(@seat))
   }
 
   // What's recorded for it is what it made. So it accepts a text only by handing it back unchanged.
   claim before Round.finish_turn(_, seat, version) {
     seat == @seat
-      and any Plugin.run(_, _, _, _) returned turn {
+      and any Plugin.run(_, _, _, _, _) returned turn {
         turn is :made(text) and version == Version.of(text)
       }
   }
 
   text = @folder.text(given)
+  var printed = List<u8>()
   turn = @while_open(edit watcher, () => {
-    plugin.run(text, @folder.private_folder(@seat), @document.file_name())
+    (folder, name) = (@folder.private_folder(@seat), @document.file_name())
+    if not entrant.is_joined { return entrant.plugin.run(text, folder, name) }
+    plugins.keep_output(edit printed, pipe => entrant.plugin.run(text, folder, name, pipe))
   }) catch io.Error { reason: :canceled, .. } {
     TurnResult.failed("was interrupted")
   }
@@ -251,7 +254,7 @@ fn Wrapper.take_turn(self, edit watcher: Watcher, plugin: Plugin, given: Version
       version = @folder.add_text(edited)
       _ = @update((edit open) => open.finish_turn(@seat, version))
     }
-    :failed(reason) => _ = @update((edit open) => open.give_up(@seat, reason))
+    :failed(reason) => _ = @update((edit open) => open.give_up(@seat, reason, printed))
   }
 }
 

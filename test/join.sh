@@ -118,6 +118,39 @@ expect 2 finish a.txt
 expect_file log "turns: another program has the file open for writing, so it wasn't replaced\n"
 expect_file a.txt 'a\n'
 
+echo "finish shows the end of a failed turn's output, byte for byte"
+# expect_output REASON ARGUMENTS... joins a plugin that fails, and has to leave what's in `wanted`.
+expect_output() {
+  reason=$1
+  shift
+  expect_quiet join --name bad "$@"
+  expect 4 finish a.txt
+  { cat wanted; echo "turns: a.txt: bad $reason. Your saved text is kept."; } | cmp - log
+  expect_quiet finish a.txt
+}
+
+printf 'one\ntwo\n\033[2J\000\377' > wanted
+expect_output 'exited with code 1' a.txt -- sh -c 'echo one; echo two > /dev/stderr; tail -n 1 wanted; exit 1'
+expect_output 'exited with code 1' --filter a.txt -- sh -c 'echo text; cat wanted >&2; exit 1'
+expect_output 'printed nothing' --filter a.txt -- sh -c 'cat wanted >&2'
+expect_output 'emptied its copy' a.txt -- sh -c 'cat wanted; : > "$0"'
+expect_output 'was killed by signal 9' a.txt -- sh -c 'cat wanted; kill -9 $$'
+expect_output 'left a process running' a.txt -- sh -c 'cat wanted; sleep 25 &'
+expect_output 'took longer than 2s' --timeout 2s a.txt -- sh -c 'cat wanted; sleep 25'
+for size in 0 65535 65536 65537 131073 1000000; do
+  head -c $size /dev/urandom > all
+  tail -c 65536 all > wanted
+  expect_output 'exited with code 1' a.txt -- sh -c 'cat all; exit 1'
+  expect_output 'exited with code 1' --filter a.txt -- sh -c 'cat all >&2; exit 1'
+done
+
+echo "there's no limit on what a joined plugin prints beside its text"
+expect_quiet join a.txt -- sh -c 'head -c 100M /dev/zero'
+expect_quiet join --filter a.txt -- sh -c 'head -c 100M /dev/zero >&2; cat'
+expect_quiet finish a.txt
+head -c 65536 /dev/zero > wanted
+expect_output 'took longer than 1s' --timeout 1s a.txt -- sh -c 'cat /dev/zero'
+
 echo "nothing is left behind"
 for file in a.txt "$odd"; do expect_quiet finish "$file"; done
 eventually has_no_wrappers
