@@ -46,6 +46,44 @@ pub fn Document.locate(path: Path) -> Document {
   Document { full_name: "{real_folder.trim_suffix("/")}/{name}" }
 }
 
+// The files that a round which was joined by `path` may be for, whatever has happened since: each
+// link on the way, which may have taken a file's place, and then the name that they lead to.
+pub fn Document.all_along(path: Path) -> List<Document> {
+  var found = List<Document>(), next = Document.at(path.display())
+  while not found.has(next) {
+    found.push(next)
+    next = next.follow_link() catch e {
+      if not leads_nowhere(e) { fail e }
+      break
+    }
+  }
+
+  // A link in /dev, such as /dev/stdin, can't be followed a step at a time.
+  found.push_unique(Document.locate(path)) catch e {
+    if not leads_nowhere(e) { fail e }
+  }
+
+  found
+}
+
+// Fails with :invalid if this isn't a link.
+fn Document.follow_link(self) -> Document {
+  target = file_details.link_target(@path())
+  folder = if target.starts_with("/") { "" } else { split_path(@full_name).0 }
+  Document.at(folder + system.decode_file_name(target))
+}
+
+// The name isn't followed, and its folder needn't exist.
+fn Document.at(path: Str) -> Document {
+  (folder, name) = split_path(path)
+  real_folder = io.real_path(system.any_path("{folder}.")) catch e {
+    if e.reason is not :missing | :not_folder or folder.is_empty() { fail e }
+    Document.at(folder.trim_suffix("/")).full_name
+  }
+
+  Document { full_name: "{real_folder.trim_suffix("/")}/{name}" }
+}
+
 pub fn check_exists(path: Path) {
   if io.stat(path) is none { fail io.error(path, :missing) }
 }
@@ -63,9 +101,14 @@ pub fn Document.is_named_by(self, word: Str) -> Bool {
   // Only the inode shows a hard link, and only the name holds while an editor is replacing the
   // file.
   (io.is_same_file(path, @path()) or Document.locate(path).full_name == @full_name) catch e {
-    if e.reason is not :missing | :not_folder | :denied | :invalid | :not_utf8 { fail e }
+    if not leads_nowhere(e) { fail e }
     false
   }
+}
+
+// Whether a failure to follow a path is the path's fault, and not the disk's.
+fn leads_nowhere(failure: io.Error) -> Bool {
+  failure.reason is :missing | :not_folder | :denied | :invalid | :not_utf8
 }
 
 pub fn Document.file_name(self) -> Str { split_path(@full_name).1 }

@@ -70,6 +70,8 @@ fn store_root() -> Path {
 
 fn open_store(document: Document) -> Store { Store.open(store_root(), document.key()) }
 
+fn find_store(document: Document) -> Store? { Store.open_existing(store_root(), document.key()) }
+
 fn prepare(file: cli.File, command: Words, options: RunOptions, is_joined: Bool) -> Request {
   document = Document.locate(file.path())
   entrant = Entrant {
@@ -99,11 +101,18 @@ fn tell_with_output(ending: Ending) -> u8 {
   tell(ending)
 }
 
-fn join(request: Request) -> u8 {
-  match background.start(request) {
-    :entered => 0
-    :refused(reason) => io.report(2, "turns: {system.unquoted_line(reason)}")
+fn join(file: cli.File, request: Request) -> u8 {
+  if background.start(request) is :refused(reason) {
+    return io.report(2, "turns: {system.unquoted_line(reason)}")
   }
+
+  // `finish` would come first to an older ending, of a file whose place a link has taken.
+  for link in Document.all_along(file.path()) {
+    if link == request.document { break }
+    if find_store(link) is some(store) { wrappers.drop_ending(link, store) }
+  }
+
+  0
 }
 
 // This is the wrapper that `join` leaves behind. Nobody sees what it prints, or how it exits.
@@ -121,8 +130,8 @@ fn run_in_background() -> u8 {
 }
 
 fn finish(file: cli.File) -> u8 {
-  document = Document.locate(file.path())
-  if Store.open_existing(store_root(), document.key()) is some(store) {
+  for document in Document.all_along(file.path()) {
+    store = find_store(document) else continue
     if wrappers.finish(document, store, tell_with_output) is some(exit_code) { return exit_code }
   }
 
@@ -145,7 +154,7 @@ fn save(file: cli.File) -> u8 {
 fn dispatch(turns: Turns) -> u8 {
   match turns {
     :run(file, command, options) => run(prepare(file, command, options, is_joined: false))
-    :join(file, command, options) => join(prepare(file, command, options, is_joined: true))
+    :join(file, command, options) => join(file, prepare(file, command, options, is_joined: true))
     :finish(file) => finish(file)
     :save(file) => save(file)
   }

@@ -883,3 +883,26 @@ test "only finish shows what a joined plugin printed, and only that of the turn 
       == CommandResult { ..failed, stderr: "lint read a\n# end\nand is done\n{failed.stderr}" }
   })
 }
+
+test "finish tells of a link that took the file's place, wherever that leads" with scenarios {
+  with_file("a\n", () => {
+    join_each(["a.txt upper"])
+    target = each("moved.txt", "/here/moved.txt", ".", "nowhere", "no/where", "a.txt", "a.txt/b")
+    expect run_command(target, program: "relink") == CommandResult {}
+    wait(each(0s, 1m))
+    expect finish_command() == ended(3, canceled) and is_linked() and is_tidy()
+    expect finish_command().exit_code
+      == if target.ends_with("moved.txt") or target == "." { 0 } else { 2 }
+  })
+}
+
+test "a join through a link that took the file's place replaces the older ending" with scenarios {
+  with_file("a\n", () => {
+    join_each(["a.txt broken"])
+    expect run_command("moved.txt", program: "relink") == CommandResult {}
+    wait(1s)
+    join_each(["a.txt upper"])
+    expect finish_command() == CommandResult {} and read_file("moved.txt") == "A\n"
+    expect finish_command() == CommandResult {} and is_tidy()
+  })
+}

@@ -77,6 +77,14 @@ pub fn finish(document: Document, store: Store, tell: fn(Ending) -> u8) -> u8? {
   exit_code
 }
 
+pub fn drop_ending(document: Document, store: Store) {
+  store.exclusively(() => {
+    if store.untold() is some(folder) { folder.mark_told() }
+  })
+
+  tidy_up(document, store)
+}
+
 fn use_up(store: Store, folder: RoundFolder) { store.exclusively(() => folder.mark_told()) }
 
 fn await_ending(document: Document, store: Store, folder: RoundFolder) -> Ending {

@@ -118,6 +118,29 @@ expect 2 finish a.txt
 expect_file log "turns: another program has the file open for writing, so it wasn't replaced\n"
 expect_file a.txt 'a\n'
 
+echo "finish finds a round by any path, even once the file is a link or its folder is gone"
+mkdir -p deep/er
+printf 'a\n' > "deep/er/$odd"
+ln -s "er/$odd" deep/soft
+ln -s deep/soft softer
+ln -s deep/er aside
+for spelling in softer "aside/$odd" "$PWD//sub/../deep/./soft" /dev/stdin; do
+  expect_quiet join "deep/er/$odd" -- false
+  expect 4 finish "$spelling" < softer
+done
+
+expect_quiet join softer -- true
+mv "deep/er/$odd" moved
+ln -s ../../moved "deep/er/$odd"
+expect 3 finish softer
+expect_quiet finish softer
+
+printf 'a\n' > deep/er/b.txt
+expect_quiet join deep/er/b.txt -- true
+rm -r deep
+expect 3 finish deep/er/b.txt
+expect 2 finish deep/er/b.txt
+
 echo "finish shows the end of a failed turn's output, byte for byte"
 # expect_output REASON ARGUMENTS... joins a plugin that fails, and has to leave what's in `wanted`.
 expect_output() {
