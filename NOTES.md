@@ -35,8 +35,8 @@
 - A `finish` that's stopped before it has printed its report doesn't use the ending up. Before it prints, it
   gives the round's wrappers up to two seconds to leave.
 - `finish` finds a round even if the file or its folder has been removed, or a link has taken the file's place.
-  A later `join` through that link replaces the ending. If FILE was a link and now leads elsewhere, `finish`
-  is about the file that it leads to now.
+  A later `join` through that link replaces the ending. If FILE led through any other link that has since
+  changed, `finish` is about the file that it leads to now.
 - An ending is kept where the wrappers meet, so it's lost if a restart wipes that folder. One that a restart
   has damaged is told once, with 2.
 - Plugins go round in order of name, however they were launched. One that joins late goes next.

@@ -51,6 +51,54 @@ spaces changed:
 +    go()
 ```
 
+## If your editor waits for each hook
+
+Vim runs its save hooks one after another, so with `run` each plugin would get a round to itself. Give
+each hook `turns join` instead, which returns at once, and make `turns finish` the last hook:
+
+```sh
+printf 'if ready:\n    go()\n' > app.py
+turns join --name spaces --filter app.py -- expand -t 4
+turns join --name tabs --filter app.py -- unexpand -t 4 --first-only
+turns finish app.py || echo "finish exited with $?"
+```
+```text
+turns: app.py: tabs and spaces keep undoing each other. Your saved text is kept.
+
+tabs changed:
+@@ -1,2 +1,2 @@
+ if ready:
+-    go()
++→go()
+
+spaces changed:
+@@ -1,2 +1,2 @@
+ if ready:
+-→go()
++    go()
+finish exited with 1
+```
+
+With this in your vimrc, saving a Python file removes its trailing spaces and expands its tabs. Vim then
+loads the result, or shows you the report.
+
+```vim
+function! Turns(action, plugin) abort
+  let said = system('turns ' . a:action . ' ' . expand('<afile>:p:S') . ' ' . a:plugin)
+  if v:shell_error
+    echo said
+  endif
+endfunction
+
+set autoread
+augroup turns
+  autocmd!
+  autocmd BufWritePost *.py call Turns('join --name trim', '-- sed -i "s/ *$//"')
+  autocmd BufWritePost *.py call Turns('join --name spaces --filter', '-- expand -t 4')
+  autocmd BufWritePost *.py call Turns('finish', '') | checktime
+augroup END
+```
+
 ## Commands
 
 **`turns run [OPTIONS] FILE -- COMMAND...`** takes part in the round for FILE's latest save, and exits
@@ -64,7 +112,7 @@ an argument, `{}` and `{file}` stay as they are.
 |-|-|-|
 | `--name NAME` | What reports call the plugin | its command |
 | `--filter` | The plugin reads standard input and prints the new text. It gets a path only for `{}` | |
-| `--gather TIME` | How long to wait for other plugins. Raise it if yours start far apart, since one that arrives after the end gets a round to itself | 200ms |
+| `--gather TIME` | How long to wait for other plugins. Raise it if yours start far apart, since one that arrives after the end gets a round to itself | 200ms, or for `join` 10s |
 | `--timeout TIME` | How long each of the plugin's turns may take | 30s |
 | `--max-changes N` | How often the plugin may change the text in one round | 20 |
 
@@ -87,15 +135,39 @@ copy, as in `sh -c 'fmt "$0"' {}`.
 A shell's `<(...)` doesn't reach a plugin, which inherits none of the wrapper's other open files. Put
 that text in a file, or write the `<(...)` inside the plugin's own `bash -c`.
 
+**`turns join [OPTIONS] FILE -- COMMAND...`** has `run`'s options, arguments and refusals. It enters the
+plugin in the round for FILE's latest save, and exits with 0 at once, printing nothing, or with 2 if it
+can't. The plugin's wrapper stays in the background until the round is over, with `join`'s folder and
+environment but none of its streams, and outlives the hook's shell and terminal.
+
+A joined plugin holds its round so that later hooks can get in, and no new turn starts until:
+- `turns finish FILE` is called,
+- a `run` in that round has waited out its own `--gather`, or
+- every joined plugin's `--gather` has passed, so a forgotten `finish` only delays the work.
+
+After either of the first two, a later `join` enters that round without holding it. `finish` doesn't cut
+a `run`'s own gathering short.
+
+**`turns finish FILE`** is about the file's last round that any plugin entered by `join`. It ends the hold,
+waits until the round is over, and gives the report and exit code that `run` would. Stopping it doesn't
+stop the round. If a joined plugin's turn failed, `finish` first prints on standard error the last 64 KiB
+(65,536 bytes) that the plugin printed in that turn, on either stream, apart from a filter's text. Anything
+else that a joined plugin prints is dropped.
+
+If the round is over already, `finish` tells its ending just the same. An ending is kept until a `finish`
+has told it, or a later `join` enters another round for the file. Neither `run` nor `turns save` uses it
+up, and every `finish` that's waiting when the round ends tells it. With nothing to tell, `finish` exits
+with 0 at once and prints nothing, or with 2 if FILE doesn't exist.
+
 **`turns save FILE`** saves its standard input as FILE, and cancels the round that's under way. An editor
 that writes the file itself cancels the round too, and so does removing the file or putting a symbolic
 link in its place. A FILE that's a link from the start is followed.
 
 | Exit code | Meaning |
 |-|-|
-| 0 | The file holds the agreed text, or the save is done |
+| 0 | The file holds the agreed text, the save is done, the plugin has joined, or `finish` has nothing to tell |
 | 1 | Plugins quarreled |
-| 2 | This wrapper had trouble of its own, such as a wrong option or a full disk |
+| 2 | This wrapper had trouble of its own, such as a wrong option or a full disk, or a joined round's text couldn't be published |
 | 3 | A newer save canceled the round |
 | 4 | A plugin failed, or its wrapper left early |
 | 5 | The text never settled, though it never repeated |
