@@ -175,7 +175,7 @@ link in its place. A FILE that's a link from the start is followed.
 Wrappers meet in the private folder /tmp/turns-UID, or in `$TURNS_DIR` if they all set that to one
 absolute path. They use flock to take turns and to see who is alive, inotify to wake each other, and an
 exchanging rename to publish. src/rounds.stet has the rules, and src/wrappers.stet the loop that
-follows them.
+follows them. src/background.stet starts a joined plugin's wrapper.
 
 ## What's proved, and what's tested
 
@@ -191,10 +191,12 @@ rules in NOTES.md.
 | 3. Quarrels | A round is a quarrel exactly when earlier contents have come back, and it then publishes nothing. | The exit code. |
 | 4. Blame | The cycle is every change since the text last was the same. The blamed plugins are exactly those that made one, each once. | That the report names them all and shows every change, in the right words and lines. |
 | 5. Turns on private copies | A lock is taken before a round is read or changed, or the file is written. | That all of a file's wrappers take the same lock, and hold it throughout. That each copy is private, and that the file stays whole through signals, kills, disk faults and power loss. |
-| 6. Deaths | Old rounds are removed only on a wrapper's way out, in a step that can't fail. | That a plugin or wrapper that fails, hangs or dies releases the others, and that the next round works. |
+| 6. Deaths | Old rounds are removed only on a command's way out, in a step that can't fail. | That a plugin or wrapper that fails, hangs or dies releases the others, and that the next round works. |
 | 7. Empty or huge results | No turn's result is empty unless its text was blank, or is more than 64 MiB longer. A filter's output and a copy are read with just that limit. | That results within those limits are accepted, that the filter is stopped at once, and the report and exit code. |
 | 8. Arguments | For every kind of plugin, an argument is kept as written only if it was found not to lead to the file, alone or after its first `=`. FILE as typed is filled in only for `{file}`. | Working out where an argument leads. Filling in `{}`, and that the plugin is started with the arguments that were checked. Which commands are refused, and that they join no round. |
 | 9. Links | The file is replaced only if the last look at its name found no link. A link that an exchange then turns up is never taken for a saved text, so it's put back as in rule 2, and isn't removed with a draft that's found later. | That the looks are made at the right name, and the exit code. NOTES.md says when a link can still be lost. |
+| 10. Joining and holding | A joined wrapper says that it has entered only once it has stored an open round with its plugin in it, still gathering, and `join` exits with 0 only on that answer. No turn starts while a `run` is gathering, or while a joined plugin is, unless `finish` or a `run` has ended the hold. Such a hold stays ended. | That the request and the answer pass between the two processes, and that the wrapper outlives its hook. That each plugin gathers for as long as it should. |
+| 11. Endings | `finish` tells the outcome that it found in the round, or else trouble. It tells a success only if every plugin accepted the round's text. It uses an ending up only after telling it, and no round is removed unless it was found not to be awaited. | That `finish` finds the last joined round, and that a round counts as awaited until it's told or replaced. What's recorded for a round whose wrappers were killed. A failed turn's output. |
 
 Three things are checked on every call: that a turn doesn't start during another, that a stored text or
 round still has its SHA-256, and that a stored round still keeps its rules.
@@ -204,4 +206,6 @@ Nothing stops a plugin that reaches the file by itself, as the section on comman
 The tests run on a simulated machine. They save, remove the file, put a link in its place, run another
 round, stop a wrapper or kill it before each file operation in turn. An editor makes up to three saves
 around the exchanges, or one that's followed by a failing disk. The faults of a round with two wrappers
-are sampled, and those of one wrapper are all tried. The scripts in test/ use real processes.
+are sampled, as are those of a `join` and its `finish`, and those of one wrapper are all tried. A `join`, its
+round and a `finish` are each killed before every file operation. The scripts in test/ use real processes,
+and run the examples for Vim.

@@ -31,12 +31,19 @@ claim never uses io.remove except [
 // Rounds are read and changed, and the file is written, only by a wrapper that has taken the lock.
 claim before store.RoundFolder.load(_) inside Store.exclusively { io.lock returned _ }
 claim before store.RoundFolder.save(_, _) inside Store.exclusively { io.lock returned _ }
+claim before Store.mark_untold(_, _) inside Store.exclusively { io.lock returned _ }
+claim before store.RoundFolder.mark_told(_) inside Store.exclusively { io.lock returned _ }
 claim before Document.publish(_, _, _, _) inside Store.exclusively { io.lock returned _ }
 claim before Document.write(_, _) inside Store.exclusively { io.lock returned _ }
 
 // A turn is recorded, and a plugin is run, in one place.
 claim never uses rounds.Round.finish_turn except [wrappers.Wrapper.take_turn]
 claim never uses Plugin.run except [wrappers.Wrapper.take_turn]
+
+// Only `finish` releases a round, and only it or a later `join` uses up an ending.
+claim never uses rounds.Round.release except [wrappers.finish]
+claim never uses store.RoundFolder.mark_told except [wrappers.finish, wrappers.drop_ending]
+claim never uses wrappers.drop_ending except [join]
 
 // No round or save depends on removing what an earlier round left, which may be impossible.
 claim never uses io.remove_tree except [wrappers.tidy_up, Plugin.run]
@@ -97,11 +104,15 @@ fn tell(ending: Ending) -> u8 {
 
 // Like a report, the output is lost if nobody is reading.
 fn tell_with_output(ending: Ending) -> u8 {
+  claim (result == 0) == (ending.outcome is :published)
+
   _ = Stderr.write(ending.printed)
   tell(ending)
 }
 
 fn join(file: cli.File, request: Request) -> u8 {
+  claim if succeeds and result == 0 { background.start returned :entered }
+
   if background.start(request) is :refused(reason) {
     return io.report(2, "turns: {system.unquoted_line(reason)}")
   }
@@ -117,6 +128,8 @@ fn join(file: cli.File, request: Request) -> u8 {
 
 // This is the wrapper that `join` leaves behind. Nobody sees what it prints, or how it exits.
 fn run_in_background() -> u8 {
+  claim before background.reply(answer) { answer is not :entered or wrappers.join returned _ }
+
   Request { document, entrant } = background.read_request()
   var has_entered = false
   _ = wrappers.take_part(document, open_store(document), entrant, () => {
@@ -130,9 +143,18 @@ fn run_in_background() -> u8 {
 }
 
 fn finish(file: cli.File) -> u8 {
+  // An ending is used up only once it has been told.
+  claim before store.RoundFolder.mark_told(_) { tell_with_output returned _ }
+
+  // What's told is the round's own ending, or else trouble.
+  claim before tell_with_output(told) {
+    told.outcome is :trouble(_)
+      or (last wrappers.await_ending returned ending and ending.outcome == told.outcome)
+  }
+
   for document in Document.all_along(file.path()) {
-    store = find_store(document) else continue
-    if wrappers.finish(document, store, tell_with_output) is some(exit_code) { return exit_code }
+    found = find_store(document) else continue
+    if wrappers.finish(document, found, tell_with_output) is some(exit_code) { return exit_code }
   }
 
   documents.check_exists(file.path())

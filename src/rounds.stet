@@ -69,6 +69,17 @@ pub type Round {
   claim every method {
     if (old @phase) is :over(_) { @phase == old @phase }
   }
+  // No turn starts while a `run` is gathering, or while a joined plugin is, unless `finish` or a
+  // `run` has ended the hold.
+  claim every method {
+    if @phase is :turn(_) and @phase != old @phase {
+      every member in @members {
+        member.is_ready
+          or (member.is_joined
+            and (@is_released or any other in @members { not other.is_joined and other.is_ready }))
+      }
+    }
+  }
   // A hold that `finish` or a `run` has ended stays ended, whoever enters later.
   claim every method {
     if old @is_released or any member in old @members { not member.is_joined and member.is_ready } {
@@ -148,15 +159,6 @@ pub fn Round.start_turn(edit self, seat: Seat) {
 
   // A turn never starts during another.
   claim (old @phase) is :between_turns and @phase == :turn(seat)
-
-  // Nor does one start while a joined plugin is gathering, unless `finish` or a `run` has ended
-  // the hold, or ever while a `run` is gathering.
-  claim every member in old @members {
-    member.is_ready
-      or (member.is_joined
-        and (old @is_released
-          or any other in old @members { not other.is_joined and other.is_ready }))
-  }
 
   @turn_count += 1
   @members[seat].last_turn = @turn_count

@@ -55,6 +55,9 @@ pub fn take_part(document: Document, store: Store, entrant: Entrant, on_entry: f
 // Ends the hold of the last joined round, waits until it's over, and passes its ending to `tell`.
 // Returns none if there's nothing to tell.
 pub fn finish(document: Document, store: Store, tell: fn(Ending) -> u8) -> u8? {
+  // There's nothing to tell only if no round was found to be untold.
+  claim if succeeds { (result is none) == last Store.untold(store) returned none }
+
   (folder, listening) = try store.exclusively(() => {
     untold = try store.untold()
     listener = untold.listen()
@@ -88,6 +91,18 @@ pub fn drop_ending(document: Document, store: Store) {
 fn use_up(store: Store, folder: RoundFolder) { store.exclusively(() => folder.mark_told()) }
 
 fn await_ending(document: Document, store: Store, folder: RoundFolder) -> Ending {
+  claim if succeeds {
+    last update(_, _, folder, _) returned round
+      and round.phase == :over(result.outcome)
+      and round.printed == result.printed
+  }
+
+  // A round that reached no agreed text is never told as a success.
+  claim if succeeds and reports.exit_code(result.outcome) == 0 {
+    last update(_, _, folder, _) returned round
+      and every member in round.members { member.accepted == round.current }
+  }
+
   var watcher = folder.watch()
   loop {
     round = update(document, store, folder, (edit open) => open.release())
@@ -157,6 +172,19 @@ fn join(document: Document, store: Store, entrant: Entrant) -> Wrapper {
       and last Document.read(document) returned (held, _)
       and stored.save == held
   }
+
+  // The plugin is in the round as it was stored, and a joined one has made that the untold round.
+  claim if succeeds {
+    last RoundFolder.save(result.folder, stored) returned _
+      and stored.round.is_open()
+      and stored.round.members.get(result.seat) is some(member)
+      and member.name == entrant.name
+      and member.is_joined == entrant.is_joined
+      and not member.is_ready
+  }
+
+  claim if succeeds and entrant.is_joined { Store.mark_untold(store, result.folder) returned _ }
+  claim if not entrant.is_joined { Store.mark_untold never called }
 
   store.exclusively(() => {
     settle_untold(document, store)
@@ -397,6 +425,8 @@ fn cancel(folder: RoundFolder) {
 
 // The draft goes first, since only the folder says what it's called and what it may hold.
 fn remove_round(document: Document, folder: RoundFolder) {
+  claim before RoundFolder.remove(removed) { last RoundFolder.is_awaited(removed) returned false }
+
   is_awaited = folder.is_awaited()
   document.clear_unfinished_draft(folder.id)
   {
