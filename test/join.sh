@@ -174,6 +174,36 @@ expect_quiet finish a.txt
 head -c 65536 /dev/zero > wanted
 expect_output 'took longer than 1s' --timeout 1s a.txt -- sh -c 'cat /dev/zero'
 
+echo "30 hooks that join at once share a round, and 5 finishes that wait for it all tell its ending"
+: > crowd
+pids=""
+for n in $(seq 30); do
+  "$PROGRAM" join --gather 1m crowd -- sh -c 'grep -qx "$0" "$1" || echo "$0" >> "$1"' "$n" &
+  pids="$pids $!"
+done
+for pid in $pids; do wait "$pid"; done
+has_listeners() { [ "$(ls state/*/*/listeners 2> /dev/null | wc -l)" = 5 ]; }
+expect_quiet join --name last crowd -- sh -c 'until [ -e go ]; do sleep 0.05; done; [ "$(wc -l < "$0")" != 30 ]'
+pids=""
+for n in $(seq 5); do
+  "$PROGRAM" finish crowd 2> "told$n" &
+  pids="$pids $!"
+done
+eventually has_listeners
+touch go
+for pid in $pids; do wait "$pid" && fail "a finish told a success" || [ $? = 4 ]; done
+for n in $(seq 5); do
+  expect_file "told$n" 'turns: crowd: last exited with code 1. Your saved text is kept.\n'
+done
+
+echo "a joined plugin may add 64 MiB, and no more"
+printf 'b\na\n' > grown
+expect_quiet join --filter grown -- head -c $((4 + 67108865)) /dev/zero
+expect 4 finish grown
+expect_quiet join --filter grown -- head -c $((4 + 67108864)) /dev/zero
+expect_quiet finish grown
+[ "$(wc -c < grown)" = $((4 + 67108864)) ] || fail "it has $(wc -c < grown) bytes"
+
 echo "nothing is left behind"
 for file in a.txt "$odd"; do expect_quiet finish "$file"; done
 eventually has_no_wrappers
