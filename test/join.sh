@@ -52,6 +52,13 @@ printf 'b\na\n' > a.txt
 expect_quiet join --name sorter --gather 30s --filter a.txt -- sort
 [ "$(timeout 20 "$PROGRAM" run --name viewer a.txt -- cat)" = "$(printf 'a\nb')" ] || fail "it didn't"
 
+echo "finish tells why a plugin failed, once"
+printf 'b\n a\n' > b.txt
+expect_quiet join --name lint b.txt -- sh -c "echo 'line 2: bad indent'; exit 1"
+expect 4 finish ./b.txt
+expect_file log 'line 2: bad indent\nturns: b.txt: lint exited with code 1. Your saved text is kept.\n'
+expect_quiet finish b.txt
+
 echo "a forgotten finish only delays the work"
 printf 'b\na\n' > a.txt
 expect_quiet join --gather 100ms --filter a.txt -- sort
