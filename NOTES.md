@@ -1,8 +1,8 @@
 # Notes
 
 ## Open questions
-- Should `finish` complete a round whose wrappers were all killed after the plugins had agreed? It doesn't:
-  it tells a success only if the file already holds that text, and otherwise exits with 4.
+- If `--cwd`'s DIR is a link that's changed during a round, should the plugin follow it? It doesn't: it stays
+  in the folder that DIR led to at first, as a shell would. If the link is removed, DIR has gone away.
 
 ## Rules that must always hold
 1. My file only ever gets a result that every plugin in the round has seen and left unchanged.
@@ -17,6 +17,8 @@
 10. Once `join` has exited with 0, that plugin is in the round, and no turn starts while the round is held.
 11. The first `finish` to ask learns how the last joined round really ended, however late it asks and
     whatever was killed. A round that reached no agreed text is never told as a success.
+12. Every turn of a plugin with `--cwd` runs in that folder, and no other plugin's folder changes.
+13. `--cwd` never changes which file a round is for.
 
 ## Other rules
 - A newer save can come either way: the editor writes the file and fires its wrapped plugins again, or it
@@ -27,7 +29,8 @@
 - A joined plugin's wrapper is a process in the background. Its `--gather` counts from when it entered. A turn
   that's under way when a hold begins goes on, and a hold that merely ran out begins again at the next `join`.
 - A `join` that enters a round which `run` opened also replaces the ending that was kept.
-- A joined round whose wrappers were all killed ends with 4, even if the file has been saved since.
+- A joined round whose wrappers were all killed ends with 4, even if the file has been saved since. `finish`
+  doesn't publish for it, even if the plugins had agreed: it tells a success only if the file holds that text.
 - If a joined round's text can't be published, the round ends there, and `finish` and every `run` in it say
   why and exit with 2. Other trouble that a joined wrapper has, such as a full disk, counts as leaving early.
 - `finish` prints a failed turn's output byte for byte, and adds no newline. It has none for a turn whose
@@ -53,6 +56,11 @@
   more that it prints is kept. A copy is only measured once its plugin has exited.
 - Arguments are checked once, as the wrapper starts, by where they lead for the wrapper. So `/dev/stdin`
   counts as the file if the wrapper's own input is the file. The program's name isn't an argument.
+- With `--cwd`, a relative argument is checked from DIR, where the plugin will read it. One that would lead
+  to the file only from the wrapper's folder is an ordinary word.
+- DIR's links are followed once, as by `cd -P`, and `$PWD` has none. A DIR that the user can't enter is
+  refused like a missing one. A turn fails if DIR no longer leads to a folder, or if the folder that it first
+  led to has been removed, moved or replaced by a link. A new folder of the same name will do.
 - A file's name inside a script is left alone, and so is a folder. A plugin's write through one, or through
   `{file}`, counts as a newer save, and stays.
 - A suspended wrapper isn't timed out, even by `--timeout`, so its round waits for it or for a newer save.
