@@ -1,4 +1,5 @@
 // The author's file: telling one save from another, and replacing a save with a round's result.
+// Also where names lead, for a wrapper and for a plugin that runs in another folder.
 import bytes { Bytes }
 import file_details
 import io
@@ -94,9 +95,53 @@ fn split_path(path: Str) -> (Str, Str) {
   (path[..at], path[at..])
 }
 
-// Whether a program that took `word` for a path would reach this file. `word` can be any text.
-pub fn Document.is_named_by(self, word: Str) -> Bool {
-  path = system.any_path(word)
+// The folder that a plugin runs in. `full_name` is where `name` led when it was found, and is
+// absolute with no links in it, so the plugin stays where its arguments were checked.
+pub type WorkingFolder { name: Text, pub readonly full_name: Text }
+pub WorkingFolder is Bytes
+
+// Fails unless `path` leads to a folder that can be entered.
+pub fn WorkingFolder.locate(path: Path) -> WorkingFolder {
+  name = path.display()
+  full_name = real_folder_name(name)
+
+  // A name such as /dev/fd/3 would lead nowhere for a joined plugin's wrapper.
+  is_process_bound = name.starts_with("/dev/fd/") or name.starts_with("/proc/self/")
+  WorkingFolder { name: if is_process_bound { copy full_name } else { name }, full_name }
+}
+
+// Fails if the folder has gone away, or the link that it was named by has.
+pub fn WorkingFolder.checked_path(self) -> Path {
+  _ = real_folder_name(@name)
+  path = system.any_path(@full_name)
+  if real_folder_name(@full_name) != @full_name { fail io.error(path, :not_folder) }
+  path
+}
+
+fn real_folder_name(name: Str) -> Text {
+  // Only a folder that can be entered has a "." to look up.
+  io.real_path(system.any_path("{name}/.")) catch e {
+    fail io.error(system.any_path(name), e.reason)
+  }
+}
+
+// Where `word` leads for a program that runs in this folder.
+fn WorkingFolder.resolve(self, word: Str) -> Text {
+  if word.strip_prefix("/proc/self/cwd/") is some(below) { return join_path(@full_name, below) }
+  if word.starts_with("/") { copy word } else { join_path(@full_name, word) }
+}
+
+// Puts the wrapper's own folder in front of a relative name, and changes nothing else.
+pub fn absolute(name: Str) -> Text {
+  if name.starts_with("/") { copy name } else { join_path(io.real_path("."), name) }
+}
+
+fn join_path(folder: Str, name: Str) -> Text { "{folder.trim_suffix("/")}/{name}" }
+
+// Whether a program that took `word` for a path would reach this file, if it ran in `folder`, or
+// else in the wrapper's own. `word` can be any text.
+pub fn Document.is_named_by(self, word: Str, folder: WorkingFolder?) -> Bool {
+  path = system.any_path(if folder is some(chosen) { chosen.resolve(word) } else { copy word })
 
   // Only the inode shows a hard link, and only the name holds while an editor is replacing the
   // file.

@@ -4,9 +4,9 @@ import io
 import net
 import system
 import tasks
-import ./documents { Document }
+import ./documents { Document, WorkingFolder }
 
-// In a plugin's arguments, these stand for the path of its private copy, and for FILE as typed.
+// In a plugin's arguments, these stand for the path of its private copy, and for FILE's name.
 const copy_placeholder = "\{}"
 const name_placeholder = "\{file}"
 
@@ -31,6 +31,7 @@ pub data Plugin {
   arguments: List<Argument>,
   is_filter: Bool,  // It reads standard input and prints the new text, and doesn't edit the copy.
   timeout: Duration,
+  working_folder: WorkingFolder? = none,  // It's the wrapper's own if there's none.
 }
 
 // A reason reads on from the plugin's name, as in "black exited with code 1".
@@ -43,17 +44,18 @@ pub fn Plugin.new(
   typed_name: Str,
   is_filter: Bool,
   timeout: Duration,
+  working_folder: WorkingFolder? = none,
 ) -> Plugin {
   require command.size > 0
 
   // Whatever the kind of plugin, a word is passed on only if it was found not to lead to the
-  // author's file, alone or after its first "=".
+  // author's file from the plugin's folder, alone or after its first "=".
   claim if succeeds {
     every argument in result.arguments {
       if argument is :literal(word) {
-        Document.is_named_by(document, word) returned false
+        Document.is_named_by(document, word, result.working_folder) returned false
           and if word.cut('=') is (_, some(value)) {
-            Document.is_named_by(document, value) returned false
+            Document.is_named_by(document, value, result.working_folder) returned false
           }
       }
     }
@@ -85,7 +87,7 @@ pub fn Plugin.new(
       arguments.push(:copy_path(prefix))
     } else if value == name_placeholder {
       arguments.push(:label(prefix, typed_name))
-    } else if prefix_before_file(word, document) is some(option) {
+    } else if prefix_before_file(word, document, working_folder) is some(option) {
       if is_name_ambiguous { fail LeadsToFile { word } }
       arguments.push(:copy_path(option))
     } else {
@@ -97,7 +99,7 @@ pub fn Plugin.new(
     arguments.push(:copy_path(""))
   }
 
-  Plugin { program: command[0], arguments, is_filter, timeout }
+  Plugin { program: command[0], arguments, is_filter, timeout, working_folder }
 }
 
 pub data LeadsToFile { word: Text }
@@ -116,10 +118,10 @@ fn split_option(word: Str) -> (Str, Str) {
 }
 
 // Returns none unless the word leads to the file, alone or after its first "=".
-fn prefix_before_file(word: Str, document: Document) -> Text? {
-  if document.is_named_by(word) { return "" }
+fn prefix_before_file(word: Str, document: Document, folder: WorkingFolder?) -> Text? {
+  if document.is_named_by(word, folder) { return "" }
   (prefix, value) = split_option(word)
-  if not prefix.is_empty() and document.is_named_by(value) { return copy prefix }
+  if not prefix.is_empty() and document.is_named_by(value, folder) { return copy prefix }
   none
 }
 
@@ -171,7 +173,12 @@ pub fn Plugin.run(
   io.make_private_folders(folder, durable: false)
   io.save(private_copy, text, durable: false)
 
-  copy_name = exec.path_argument(private_copy)
+  var copy_name = exec.path_argument(private_copy), start_folder: Path? = none
+  if @working_folder is some(chosen) {
+    start_folder = chosen.checked_path() catch e { return :failed("lost its folder ({e})") }
+    copy_name = documents.absolute(copy_name)  // TURNS_DIR may be relative.
+  }
+
   arguments = @arguments.map(argument => match argument {
     :literal(word) => copy word
     :copy_path(prefix) => "{prefix}{copy_name}"
@@ -181,6 +188,7 @@ pub fn Plugin.run(
   options = exec.Start {
     output: if @is_filter { :pipe } else { pipe_or_inherit(pipe) },
     error: pipe_or_inherit(pipe),
+    folder: start_folder,
     // Nothing that the plugin started may go on editing once its turn is over.
     group: :tree(leftover_grace),
   }

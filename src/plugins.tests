@@ -176,3 +176,84 @@ test "a filter that prints too much is stopped at once" {
   expect run_filter(script, "old") == :failed("made too much text")
   expect Clock.monotonic() - started < 1s
 }
+
+// A plugin for proj/a.go that runs in `folder`.
+fn plugin_in(folder: Path, words: [Text], is_filter: Bool) -> Plugin {
+  Plugin.new(
+    ["tidy"] + words,
+    Document.locate("proj/a.go"),
+    "/here/proj/a.go",
+    is_filter,
+    5s,
+    WorkingFolder.locate(folder),
+  )
+}
+
+fn make_project() {
+  io.make_folders("proj/sub")
+  io.save("proj/a.go", "old")
+  file_details.make_symlink("proj/sub", "link")
+  Exec.register("tidy", Script { steps: [:read_to_end, :stdout("old")] })
+}
+
+test "a word leads to the file from the plugin's folder" {
+  make_project()
+  file_details.make_symlink("../a.go", "proj/sub/soft")
+  file_details.make_hard_link("proj/a.go", "proj/sub/hard")
+  (folder, word) = each(
+    ("proj", "a.go"),
+    ("proj/", "./a.go"),
+    ("proj", "/here/proj/a.go"),
+    ("proj", "/proc/self/cwd/a.go"),
+    ("link", "../a.go"),
+    ("link", "soft"),
+    ("link", "hard"),
+    ("/", "here/proj/a.go"),
+    (".", "proj/a.go"),
+  )
+
+  path = system.any_path(folder)
+  expect plugin_in(path, [word, "--file={word}"], false).arguments
+    == [the_copy, :copy_path("--file=")]
+  for refused in [copy word, "--file={word}"] {
+    expect plugin_in(path, [refused], true) fails LeadsToFile { word: refused }
+    expect plugin_in(path, [refused, "\{}"], false) fails LeadsToFile { word: refused }
+  }
+}
+
+test "a word that leads to the file only from the wrapper's folder is left alone" {
+  make_project()
+  word = each("proj/a.go", "--file=proj/a.go", "a.go", "", ".", "..")
+  expect plugin_in("link", [word], false).arguments == [:literal(word), the_copy]
+  expect plugin_in("link", [word], true).arguments == [:literal(word)]
+}
+
+test "a plugin starts in the folder that a link first led to, and can reach its copy from there" {
+  make_project()
+  plugin = plugin_in("link", ["\{}"], true)
+  if each(true, false) {
+    io.remove("link")
+    file_details.make_symlink("proj", "link")
+  }
+
+  expect plugin.run("old", "private", "a.go") == :made(copy "old".bytes)
+  expect Exec.start_settings[0].folder?.display() == "/here/proj/sub"
+  expect Exec.calls == [["tidy", "/here/private/a.go"]]
+}
+
+test "a plugin isn't started once its folder has gone away" {
+  make_project()
+  plugin = plugin_in("link", [], true)
+  match each("unlink", "remove", "file", "link") {
+    "unlink" => io.remove("link")
+    change => {
+      io.remove("proj/sub")
+      if change == "file" { io.save("proj/sub", "") }
+      if change == "link" { file_details.make_symlink(".", "proj/sub") }
+    }
+  }
+
+  expect plugin.run("old", "private", "a.go") is :failed(reason)
+    and reason.starts_with("lost its folder (")
+  expect Exec.calls.is_empty()
+}
