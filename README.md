@@ -102,8 +102,8 @@ augroup END
 ## Commands
 
 **`turns run [OPTIONS] FILE -- COMMAND...`** takes part in the round for FILE's latest save, and exits
-when that's over. COMMAND runs once for each turn, in the wrapper's own folder and environment, and
-edits a private copy. The copy's path replaces `{}`, alone or after an argument's first `=`, as in
+when that's over. COMMAND runs once for each turn, in the wrapper's environment and, without `--cwd`, its
+folder. It edits a private copy, whose path replaces `{}`, alone or after an argument's first `=`, as in
 `--output={}`. If there's no `{}`, it replaces any argument that leads to FILE, by whatever path or link,
 alone or after its first `=`. If there's none of those either, it's added at the end. Anywhere else inside
 an argument, `{}` and `{file}` stay as they are.
@@ -112,6 +112,7 @@ an argument, `{}` and `{file}` stay as they are.
 |-|-|-|
 | `--name NAME` | What reports call the plugin | its command |
 | `--filter` | The plugin reads standard input and prints the new text. It gets a path only for `{}` | |
+| `--cwd DIR` | The folder that the plugin runs in, or a link to it | the wrapper's own |
 | `--gather TIME` | How long to wait for other plugins. Raise it if yours start far apart, since one that arrives after the end gets a round to itself | 200ms, or for `join` 10s |
 | `--timeout TIME` | How long each of the plugin's turns may take | 30s |
 | `--max-changes N` | How often the plugin may change the text in one round | 20 |
@@ -123,6 +124,14 @@ The copy has the file's name, but is in another folder. So if a tool finds its s
 path, give it `{file}` as a label: `turns run --filter app.js -- prettier --stdin-filepath {file}`.
 Alone or after an argument's first `=`, that becomes FILE exactly as you typed it, for any plugin. It
 doesn't count as a `{}`. A plugin that opens it reaches the real file, which still holds what was saved.
+
+If a tool finds its settings from the folder that it runs in, name that folder with `--cwd`:
+`turns run --filter --cwd proj proj/src/a.txt -- sed -f rules.sed`. COMMAND then runs as if a shell had
+changed to DIR first, so `./fmt.sh` and `rules.sed` are the ones in DIR, and it's from DIR that an argument
+leads to FILE or doesn't. DIR and FILE themselves are taken from the wrapper's own folder, which is put in
+front of a relative FILE to make `{file}` absolute. Each plugin of a round may have another DIR. If DIR is
+missing or isn't a folder, the wrapper says so and exits with 2 before it enters a round. If DIR goes away
+later, the plugin's next turn fails.
 
 A turn's result may be at most 64 MiB (67,108,864 bytes) longer than the text that it was given, and may
 only be empty if that was blank. Otherwise the plugin fails, and your saved text stays. A filter that

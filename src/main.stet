@@ -9,7 +9,7 @@ import sockets
 import system
 import unix
 import ./background { Request }
-import ./documents { Document }
+import ./documents { Document, WorkingFolder }
 import ./plugins { Plugin }
 import ./reports
 import ./rounds { ChangeLimit }
@@ -61,13 +61,14 @@ type Timeout = Duration where it > 0s, "has to be more than 0s"
 data RunOptions {
   name: Text?,                    // what reports call the plugin, in place of its command
   filter: Bool,                   // the plugin reads standard input and prints the new text
+  cwd: cli.File?,                 // the folder that the plugin runs in
   gather: Duration?,              // how long to wait for other plugins (200ms, or for join 10s)
   timeout: Timeout = 30s,         // how long each of the plugin's turns may take
   max_changes: ChangeLimit = 20,  // how often the plugin may change the text in one round
 }
 
 Turns is cli.Cli
-RunOptions is cli.Cli { name as "--name NAME" }
+RunOptions is cli.Cli { name as "--name NAME", cwd as "--cwd DIR" }
 
 // The default ignores TMPDIR and XDG_RUNTIME_DIR, since plugins that were launched with different
 // environments still have to meet.
@@ -80,10 +81,12 @@ fn open_store(document: Document) -> Store { Store.open(store_root(), document.k
 fn find_store(document: Document) -> Store? { Store.open_existing(store_root(), document.key()) }
 
 fn prepare(file: cli.File, command: Words, options: RunOptions, is_joined: Bool) -> Request {
+  folder = if options.cwd is some(dir) { some(WorkingFolder.locate(dir.path())) } else { none }
   document = Document.locate(file.path())
+  label = if folder is none { copy file.text() } else { documents.absolute(file.text()) }
   entrant = Entrant {
     name: options.name else command.join(" "),
-    plugin: Plugin.new(command, document, file.text(), options.filter, options.timeout),
+    plugin: Plugin.new(command, document, label, options.filter, options.timeout, folder),
     gather: options.gather else if is_joined { 10s } else { 200ms },
     max_changes: options.max_changes,
     is_joined,

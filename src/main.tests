@@ -906,3 +906,66 @@ test "a join through a link that took the file's place replaces the older ending
     expect finish_command() == CommandResult {} and is_tidy()
   })
 }
+
+test "the plugins of one round each keep their own folder, and the round keeps its file"
+    with scenarios {
+  with_file("b\na\n", () => {
+    for decoy in ["one/a.txt", "two/a.txt"] { write_file(decoy, "decoy\n") }
+    hooks: List<Text> = ["--cwd one a.txt upper", "--cwd /here/two a.txt footer", "a.txt sort"]
+    if each(true, false) {
+      expect tasks.map(hooks, hook => run_command("run {hook}")) == List.filled(3, CommandResult {})
+    } else {
+      for hook in hooks { join_each([hook]) }
+      expect finish_command() == CommandResult {}
+    }
+
+    expect read_file("a.txt") == "# END\nA\nB\n" and count_files_containing("decoy\n") == 2
+    for at, call in Exec.calls {
+      expect Exec.start_settings[at].folder?.display() == match call[0] {
+        "upper" => some("/here/one")
+        "footer" => some("/here/two")
+        else => none
+      }
+    }
+  })
+}
+
+test "with --cwd, \{file} has the wrapper's folder in front, and is otherwise as it was typed"
+    with scenarios {
+  with_file("a\n", () => {
+    write_file("sub/a.txt", "decoy\n")
+    (typed, label) = each(
+      ("a.txt", "/here/a.txt"),
+      ("./sub/../a.txt", "/here/./sub/../a.txt"),
+      ("/here//a.txt", "/here//a.txt"),
+    )
+
+    expect run_command("run --cwd sub {typed} -- idle \{} \{file} --as=\{file}") == CommandResult {}
+    expect Exec.calls[0][2..] == [copy label, "--as={label}"]
+  })
+}
+
+test "a DIR that can't be entered is refused by name, and spoils no round" with scenarios {
+  with_file("a\n", () => {
+    join_each(["a.txt footer"])
+    write_file("closed/note.txt", "")
+    main_host().edit_disk(disk => { disk.denied = ["closed"] })
+    (dir, reason) = each(
+      ("nowhere", "no such file or folder"),
+      ("a.txt", "it isn't a folder"),
+      ("a.txt/below", "it isn't a folder"),
+      ("closed", "access is denied"),
+    )
+
+    expect run_command("{each("run", "join")} --cwd {dir} a.txt upper")
+      == CommandResult { exit_code: 2, stderr: "turns: \"{dir}\": {reason}\n" }
+    expect not has_turn(Exec.calls)
+    expect finish_command() == CommandResult {} and read_file("a.txt") == "a\n# end\n"
+  })
+}
+
+test "the help of run and join has --cwd" with scenarios {
+  with_file("a\n", () => {
+    expect run_command("{each("run", "join")} --help").stdout.contains("--cwd DIR")
+  })
+}

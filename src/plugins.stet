@@ -37,7 +37,7 @@ pub data Plugin {
 // A reason reads on from the plugin's name, as in "black exited with code 1".
 pub type TurnResult = made(List<u8>) | failed(reason: Text)
 
-// `command` has at least a program. `typed_name` is the document's name on the command line.
+// `command` has at least a program. `typed_name` is what {file} stands for.
 pub fn Plugin.new(
   command: [Text],
   document: Document,
