@@ -57,7 +57,8 @@
 - Arguments are checked once, as the wrapper starts, by where they lead for the wrapper. So `/dev/stdin`
   counts as the file if the wrapper's own input is the file. The program's name isn't an argument.
 - With `--cwd`, a relative argument is checked from DIR, where the plugin will read it. One that would lead
-  to the file only from the wrapper's folder is an ordinary word.
+  to the file only from the wrapper's folder is an ordinary word. The check can't follow a word that passes the
+  system's 4,095 bytes with DIR in front, or that reaches DIR through /proc other than as `/proc/self/cwd/…`.
 - DIR's links are followed once, as by `cd -P`, and `$PWD` has none. A DIR that the user can't enter is
   refused like a missing one. A turn fails if DIR no longer leads to a folder, or if the folder that it first
   led to has been removed, moved or replaced by a link. A new folder of the same name will do.

@@ -122,8 +122,9 @@ either a label or the text. The wrapper exits with 2 before it joins a round, an
 
 The copy has the file's name, but is in another folder. So if a tool finds its settings by the file's
 path, give it `{file}` as a label: `turns run --filter app.js -- prettier --stdin-filepath {file}`.
-Alone or after an argument's first `=`, that becomes FILE exactly as you typed it, for any plugin. It
-doesn't count as a `{}`. A plugin that opens it reaches the real file, which still holds what was saved.
+Alone or after an argument's first `=`, that becomes FILE, for any plugin: exactly as you typed it, unless
+there's a `--cwd`. It doesn't count as a `{}`. A plugin that opens it reaches the real file, which still
+holds what was saved.
 
 If a tool finds its settings from the folder that it runs in, name that folder with `--cwd`:
 `turns run --filter --cwd proj proj/src/a.txt -- sed -f rules.sed`. COMMAND then runs as if a shell had
@@ -202,10 +203,12 @@ rules in NOTES.md.
 | 5. Turns on private copies | A lock is taken before a round is read or changed, or the file is written. | That all of a file's wrappers take the same lock, and hold it throughout. That each copy is private, and that the file stays whole through signals, kills, disk faults and power loss. |
 | 6. Deaths | Old rounds are removed only on a command's way out, in a step that can't fail. | That a plugin or wrapper that fails, hangs or dies releases the others, and that the next round works. |
 | 7. Empty or huge results | No turn's result is empty unless its text was blank, or is more than 64 MiB longer. A filter's output and a copy are read with just that limit. | That results within those limits are accepted, that the filter is stopped at once, and the report and exit code. |
-| 8. Arguments | For every kind of plugin, an argument is kept as written only if it was found not to lead to the file, alone or after its first `=`. FILE as typed is filled in only for `{file}`. | Working out where an argument leads. Filling in `{}`, and that the plugin is started with the arguments that were checked. Which commands are refused, and that they join no round. |
+| 8. Arguments | For every kind of plugin, an argument is kept as written only if it was found not to lead to the file, alone or after its first `=`. FILE as typed, or with `--cwd` made absolute, is filled in only for `{file}`. | Working out where an argument leads, from DIR too, and making a name absolute. Filling in `{}`, and that the plugin is started with the arguments that were checked. Which commands are refused, and that they join no round. |
 | 9. Links | The file is replaced only if the last look at its name found no link. A link that an exchange then turns up is never taken for a saved text, so it's put back as in rule 2, and isn't removed with a draft that's found later. | That the looks are made at the right name, and the exit code. NOTES.md says when a link can still be lost. |
 | 10. Joining and holding | A joined wrapper says that it has entered only once it has stored an open round with its plugin in it, still gathering, and `join` exits with 0 only on that answer. No turn starts while a `run` is gathering, or while a joined plugin is, unless `finish` or a `run` has ended the hold. Such a hold stays ended. | That the request and the answer pass between the two processes, and that the wrapper outlives its hook. That each plugin gathers for as long as it should. |
 | 11. Endings | `finish` tells the outcome that it found in the round, or else trouble. It tells a success only if every plugin accepted the round's text. It uses an ending up only after telling it, and no round is removed unless it was found not to be awaited. | That `finish` finds the last joined round, and that a round counts as awaited until it's told or replaced. What's recorded for a round whose wrappers were killed. A failed turn's output. |
+| 12. Folders | A plugin is given a folder exactly when it has `--cwd`, and it's the one that was found for its DIR. Each of its turns is started in that folder, after a check that it's still there. Any other plugin is started in its wrapper's own. | Finding the folder and checking it, and so which DIRs are refused. That the folder passes to a joined plugin's wrapper. That the program and the copy are found from there. |
+| 13. The same file | With or without `--cwd`, `run` and `join` choose their file by looking up FILE as it was typed. | That the round then reads and writes that file, and not one of the same name in DIR. |
 
 Three things are checked on every call: that a turn doesn't start during another, that a stored text or
 round still has its SHA-256, and that a stored round still keeps its rules.

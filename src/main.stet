@@ -81,6 +81,27 @@ fn open_store(document: Document) -> Store { Store.open(store_root(), document.k
 fn find_store(document: Document) -> Store? { Store.open_existing(store_root(), document.key()) }
 
 fn prepare(file: cli.File, command: Words, options: RunOptions, is_joined: Bool) -> Request {
+  // Whatever the options, the round is for the file that FILE leads to from the wrapper's folder.
+  claim if succeeds { Document.locate(file.path()) returned result.document }
+
+  // A plugin has a folder of its own exactly when it has --cwd, and that's the one that was named.
+  claim if succeeds {
+    match options.cwd {
+      some(dir) => last WorkingFolder.locate(dir.path()) returned found
+        and result.entrant.plugin.working_folder == some(found)
+      none => result.entrant.plugin.working_folder is none
+    }
+  }
+
+  // {file} is FILE as it was typed, which with --cwd is made absolute.
+  claim before Plugin.new(typed_name: name) {
+    if options.cwd is none {
+      name == file.text()
+    } else {
+      last documents.absolute(file.text()) returned full and name == full
+    }
+  }
+
   folder = if options.cwd is some(dir) { some(WorkingFolder.locate(dir.path())) } else { none }
   document = Document.locate(file.path())
   label = if folder is none { copy file.text() } else { documents.absolute(file.text()) }

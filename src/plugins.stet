@@ -165,6 +165,15 @@ pub fn Plugin.run(
     io.save returned _ and (not @is_filter or given == some(text))
   }
 
+  // It starts in its own folder, which was found to be still there, or else in the wrapper's.
+  claim before exec.run(options: start) {
+    start.open_folder is none and match @working_folder {
+      some(chosen) => WorkingFolder.checked_path(chosen) returned _
+        and identical(start.folder, some(system.any_path(chosen.full_name)))
+      none => start.folder is none
+    }
+  }
+
   // Whatever an earlier turn left in the folder, this one gets as far as writing its copy.
   claim after io.remove_tree failed { io.make_private_folders called }
 
