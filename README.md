@@ -189,31 +189,43 @@ follows them. src/background.stet starts a joined plugin's wrapper.
 
 ## What's proved, and what's tested
 
-Texts are compared by their SHA-256. The proofs are about one wrapper at a time, and take the system's
-answers as given. They don't cover a wrapper that's stopped by a signal. The numbers are those of the
-rules in NOTES.md.
+The proofs are about one wrapper at a time, and don't cover one that's stopped by a signal. They take the
+system's answers as given, and two texts with one SHA-256 as the same. For every rule, these parts are only
+tested:
+- reading the command line, and passing its settings on to the plugin's turns
+- that each look, read and write is made on the right file, and that a file's wrappers find the same round
+- the words of reports, and exit codes, apart from `join`'s 0
+
+To *publish*, a round writes its result to a *draft* beside your file, and swaps the two. If the swap took
+out a save that you made at the last moment, it swaps again to put that back. The numbers below are those
+of the rules in NOTES.md.
 
 | Rule | Proved | Only tested |
 |-|-|-|
-| 1. Only an agreed result | A text is handed over for publishing only if every plugin in the round left it unchanged in a turn of its own. A turn runs the plugin on the round's current text, and records the very bytes that were printed or read back, only if the plugin exited with 0. | That wrappers find the same round, that the copy is read from the right folder, and that different texts get different SHA-256s. That an agreed text does get published. |
-| 2. A newer save, through `turns save` or a new wrapper | `turns save` succeeds only if it has written all of its input, byte for byte, and it ends every round that it finds. A round that's over stays over, and publishes nothing. A wrapper only joins a round for the save that it read, by both stamp and text. | That it writes to the right file. Finding the rounds that still have wrappers. That an editor's save, a touch or a removal ends a round early. |
-| 2. A newer save, during publishing | The file is replaced only if the last look found the round's own save. If the exchanges then turn up newer saves, however many, the last of them is put back, unless the file has been removed or publishing fails. A file that's seen to be open for writing counts as a newer save. A publication that fails doesn't remove what it displaced. A finished draft that's found later is removed only if no writer is seen, and it holds the replaced save or the result. | That the exchanges and looks are made on the right files, and a draft is compared with its own round's texts. That a save that can't be put back is kept. That rounds which share no lock don't harm each other. NOTES.md says when a save can still be lost. |
-| 3. Quarrels | A round is a quarrel exactly when earlier contents have come back, and it then publishes nothing. | The exit code. |
-| 4. Blame | The cycle is every change since the text last was the same. The blamed plugins are exactly those that made one, each once. | That the report names them all and shows every change, in the right words and lines. |
-| 5. Turns on private copies | A lock is taken before a round is read or changed, or the file is written. | That all of a file's wrappers take the same lock, and hold it throughout. That each copy is private, and that the file stays whole through signals, kills, disk faults and power loss. |
-| 6. Deaths | Old rounds are removed only on a command's way out, in a step that can't fail. | That a plugin or wrapper that fails, hangs or dies releases the others, and that the next round works. |
-| 7. Empty or huge results | No turn's result is empty unless its text was blank, or is more than 64 MiB longer. A filter's output and a copy are read with just that limit. | That results within those limits are accepted, that the filter is stopped at once, and the report and exit code. |
-| 8. Arguments | For every kind of plugin, an argument is kept as written only if it was found not to lead to the file, alone or after its first `=`. FILE as typed, or with `--cwd` made absolute, is filled in only for `{file}`. | Working out where an argument leads, from DIR too, and making a name absolute. Filling in `{}`, and that the plugin is started with the arguments that were checked. Which commands are refused, and that they join no round. |
-| 9. Links | The file is replaced only if the last look at its name found no link. A link that an exchange then turns up is never taken for a saved text, so it's put back as in rule 2, and isn't removed with a draft that's found later. | That the looks are made at the right name, and the exit code. NOTES.md says when a link can still be lost. |
-| 10. Joining and holding | A joined wrapper says that it has entered only once it has stored an open round with its plugin in it, still gathering, and `join` exits with 0 only on that answer. No turn starts while a `run` is gathering, or while a joined plugin is, unless `finish` or a `run` has ended the hold. Such a hold stays ended. | That the request and the answer pass between the two processes, and that the wrapper outlives its hook. That each plugin gathers for as long as it should. |
-| 11. Endings | `finish` tells the outcome that it found in the round, or else trouble. It tells a success only if every plugin accepted the round's text. It uses an ending up only after telling it, and no round is removed unless it was found not to be awaited. | That `finish` finds the last joined round, and that a round counts as awaited until it's told or replaced. What's recorded for a round whose wrappers were killed. A failed turn's output. |
-| 12. Folders | A plugin is given a folder exactly when it has `--cwd`, and it's the one that was found for its DIR. Each of its turns is started in that folder, after a check that it's still there. Any other plugin is started in its wrapper's own. | Finding the folder and checking it, and so which DIRs are refused. That the folder passes to a joined plugin's wrapper. That the program and the copy are found from there. |
-| 13. The same file | With or without `--cwd`, `run` and `join` choose their file by looking up FILE as it was typed. | That the round then reads and writes that file, and not one of the same name in DIR. |
+| 1. Only an agreed result | A text is published only if every plugin in the round left it unchanged in a turn of its own. Each turn's copy, and a filter's input, is the round's current text. A turn counts only if the plugin exited with 0, and its result is the very bytes that were printed or read back. | That the plugin is given the path of that copy. That an agreed text does get published. |
+| 2. A newer save, through `turns save` or a new wrapper | `turns save` succeeds only if it has written all of its input, byte for byte, and ended every round that it found. A round that's over stays over, and publishes nothing. A wrapper only joins a round for the very save that it read. | Finding the rounds that are under way. That saving, touching or removing the file yourself ends a round early. |
+| 2. A newer save, during publishing | A round replaces the file only if its last look found the save that it began with. If the swaps take out newer saves, the last of them is put back, unless the file has been removed or publishing fails. What a swap took out counts as a newer save if it's seen to be open for writing, and a failure doesn't remove it. A finished draft that's found later is removed only if it holds the old save or the result, and nobody is seen writing to it. | That a save that can't be put back is kept. That a draft is compared with its own round's texts. That rounds which meet in different folders don't harm each other. |
+| 3. Quarrels | A round is a quarrel exactly when earlier contents have come back, and it then publishes nothing. | |
+| 4. Blame | The blamed plugins are exactly those that changed the text between its first appearance and its return. None is listed twice. | That the report names them all, and shows each of their changes. |
+| 5. Turns on private copies | Only that a lock is taken before a round is read or changed, or the file is written. | That all of a file's wrappers take the same lock, and hold it throughout. That each copy is private, and that the file stays whole through signals, kills, disk faults and power loss. |
+| 6. Deaths | Only that trouble with removing an old round's files never makes a command fail. | That a plugin or wrapper that fails, hangs or dies releases the others, and that the next round works. |
+| 7. Empty or huge results | A turn can't add more than 64 MiB, and that limit is set on reading its result. It can't leave no bytes at all, unless its text was blank. It can still leave just a newline. | That results within those limits are accepted, and that a filter which prints too much is stopped at once. |
+| 8. Arguments | An argument is kept as written only if it was found not to lead to the file, alone or after its first `=`. The file's name is filled in only where you wrote `{file}`. | Working out where an argument leads, from DIR too, and making a name absolute. Filling in `{}`, and that the plugin is started with the arguments that were checked. Which commands are refused, and that they join no round. |
+| 9. Links | A round replaces the file only if its last look found no link there. A link that a swap takes out is put back like a newer save, and is never removed as a leftover draft. | |
+| 10. Joining and holding | `join` exits with 0 only if its wrapper answers that the plugin is in an open round, and the wrapper answers so only once that's stored. No turn starts while a `run` is gathering. Nor does one while a joined plugin is, unless `finish` or a `run` has ended the hold, which then stays ended. | That the request and the answer pass between the two processes, and that the wrapper outlives its hook. That each plugin gathers for as long as it should. |
+| 11. Endings | `finish` tells the ending that it found in the round, or else reports trouble. That ending is a success only if every plugin left the round's text unchanged, though you may have saved again since. `finish` uses an ending up only after trying to print it. A round's files are removed only if no `finish` was found to need them. | That `finish` finds the last joined round, and that its ending is kept until it's told or replaced. The ending of a round whose wrappers were killed. A failed turn's output. |
+| 12. Folders | A plugin with `--cwd` starts each turn in the folder that was found for DIR, after a check that it's still there. Any other plugin starts in its wrapper's folder. | Finding the folder and checking it, and so which DIRs are refused. That the program and the copy are found from there. |
+| 13. The same file | With or without `--cwd`, `run` and `join` choose their file by looking up FILE as it was typed. | That the round then keeps to that file, and not one of the same name in DIR. |
 
 Three things are checked on every call: that a turn doesn't start during another, that a stored text or
 round still has its SHA-256, and that a stored round still keeps its rules.
 
-Nothing stops a plugin that reaches the file by itself, as the section on commands explains.
+The proofs don't rule these out:
+- A save that bypasses `turns save` can be lost, and a link that comes at the last moment can be replaced.
+  NOTES.md says when. A save is also lost if it's still being written to a file that another user owns,
+  since the system then doesn't say who's writing.
+- Publishing can change the file's owner, group or permissions. REVIEWS.md has the cases.
+- A plugin can reach the file by itself, as the section on commands explains.
 
 The tests run on a simulated machine. They save, remove the file, put a link in its place, run another
 round, stop a wrapper or kill it before each file operation in turn. An editor makes up to three saves
