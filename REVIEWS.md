@@ -79,3 +79,91 @@ I saw each of these, and each could hurt a user. All but the last three follow f
 11. **Some modes and owners change, with no message.** Publishing and `turns save` clear the setuid and
     setgid bits, and publishing makes a colleague's file mine. The copy of an executable file has mode 644,
     which a linter of scripts would see.
+
+## 2027-01-08, second review, at c3ead55
+
+The code hasn't changed since the review above, so its bugs and questions still stand. I looked elsewhere,
+and found four more bugs. These showed no fault:
+- 600 random rounds of up to five `join`s and `run`s, whose endings, texts and blame matched a model
+- 3,000 random paths through links, `..` and `//`, for FILE, DIR and arguments, and 789 file and folder names
+- `turns save` with a signal during its input (1,050 runs), and with input that's reset, hung up or nonblocking
+- inherited signal masks, children and descriptors, `nohup`, an empty environment, and low limits
+- tmpfs, extended attributes, sticky and unreadable folders, and files dated 1960 and 2400
+- a copy that's replaced by a pipe, a folder or a link, and a joined plugin that prints without end
+- quarrels over 200,000 shuffled or repeated lines, and over one line of 20 MB (all under 2 s)
+
+### Bugs
+
+**1. Any other user of the machine can choose my plugin's settings, and so change my private file.** It
+takes one file in /tmp, and no `TURNS_DIR`. I stood in for the stranger by `chown`.
+
+```sh
+echo 'tab_spaces = 1' > /tmp/rustfmt.toml    # by the stranger
+mkdir -m 700 proj; echo 'tab_spaces = 4' > proj/rustfmt.toml
+printf 'fn main() {\n    go();\n}\n' > proj/a.rs
+turns run --cwd proj proj/a.rs -- rustfmt
+```
+- Right: a.rs stays as it is, as it does with plain `rustfmt proj/a.rs`. The stranger can't even enter proj.
+  README.md warns that a tool may miss my settings, but not that it may obey someone else's.
+- Seen: exit 0 and no message, and a.rs is indented by one space. `newline_style = "Windows"` gave it CRLF
+  in the same way. A tool whose settings are code, as Prettier's can be, would presumably run the
+  stranger's code as me. I had none to try.
+
+**2. A `chmod` during publishing is undone, so a file that I made private is readable again.**
+
+```sh
+seq 3000000 > a.txt; chmod 644 a.txt
+turns run --filter a.txt -- sed 1s/1/x/ &
+until ls -A | grep -q '^\.turns-'; do :; done; chmod 600 a.txt; wait
+```
+- Right: mode 600, whether the round publishes or is canceled. NOTES.md says that the file keeps its
+  permissions. A hook that runs `chmod` on each save fires at just such a time.
+- Seen: exit 0, no message, and mode 644, in 4 runs of 4. With a file of two lines, `--gather 0s` and a
+  `chmod` at a random moment in the first 30 ms, it happened in 3 runs of 300.
+
+**3. A save that was kept as `turns-saved-…` can be destroyed by the next one that's kept.** This is rare,
+since it takes two kills in the instant of publishing. I widened that instant with
+`strace -f -e trace=renameat2 -e inject=renameat2:delay_enter=400000:delay_exit=400000`. Do this for a.txt, and
+then for b.txt in the same folder, each of which starts as the lines `b` and `a`:
+
+1. Start `turns run --gather 0s --filter FILE -- sort`.
+2. Just before the exchange, have an editor open FILE and truncate it. Just after, send the wrapper SIGKILL.
+3. Run `turns run FILE -- true`, which says where the save is kept.
+4. Have the editor write its text, a different one for each file, and close it.
+
+- Right: both saves are kept, as NOTES.md and the two messages say.
+- Seen: both messages name `turns-saved-e3b0c44298fc1c14`. That held a.txt's save at first, and then only
+  b.txt's. a.txt has the round's result, so its save is nowhere, and nothing says so.
+
+**4. A round with thousands of changes takes minutes, where seconds would do.** This plugin mends one place
+in each turn.
+
+```sh
+yes TODO | head -5000 > a.txt
+turns run --max-changes 5000 a.txt -- sed -i '0,/TODO/s//DONE/'
+```
+- Right: not much over the 10 s that the same 5,001 runs of sed take in a shell loop.
+- Seen: the right text after 175 s. With a counter in a file of one line, 1,000 changes took 5 s, 2,000 took
+  17 s and 5,000 took 158 s. The default of 20 isn't affected.
+
+### For the owner to decide
+I saw each of these, and each could hurt a user.
+
+1. **`--cwd` doesn't help a tool that finds its settings by the file's path.** In a project that's set to
+   tabs, `turns run --cwd proj proj/a.rs -- rustfmt` published spaces with exit 0, which is what the ticket
+   complained of. README.md's answer is `{file}`, but that needs a tool that takes a label.
+2. **`turns save` saves whatever a dead writer left.** `nosuchtool | turns save a.txt` empties the file with
+   exit 0. Rule 7 only covers plugins. Should an empty save need an option?
+3. **Of two `turns save`s, the last to finish wins.** An older save whose input was slow replaced a newer
+   one, and both exited with 0.
+4. **Through a link, the copy and the reports have the target's name.** If a.go is a link to `blob`, the
+   plugin gets a file called `blob`, so a tool that goes by the extension may skip it.
+5. **A report can't tell apart plugins that differ only in `--cwd`.** Of three that ran `sed -f r.sed`, two
+   quarreled, and it said "sed -f r.sed and sed -f r.sed keep undoing each other".
+6. **`finish` says nothing if the folder was renamed after `join`.** In that folder, or through a link left
+   at its old name, it exits with 0, though the plugin hasn't run.
+7. **A path that's joined to a short option reaches the real file.** `turns run a.txt -- sort -oa.txt a.txt`
+   sorts the file itself, and then exits with 3, for a newer save.
+8. **Root replaces a read-only file,** by `run` or `save`, with exit 0. NOTES.md's rule makes no exception.
+9. **A killed `turns save` leaves its text beside the file,** as `.a.txt.….saving~`. A round doesn't remove
+   it, though the next `turns save` does.
