@@ -74,6 +74,7 @@ fn rewrite(plugin: Str, text: Str) -> Text {
     "footer" | "litter" => if text.contains("#") { copy text } else { "{text}# end\n" }
     "grow" | "broken" => "{text}more\n"
     "wipe" => ""
+    "erase" => " \n"
     else => copy text
   }
 }
@@ -129,6 +130,13 @@ test "a plugin that empties its copy ends the round for all" with scenarios {
   with_file("b\na\n", () => {
     failed = ended(4, "wipe emptied its copy. Your saved text is kept.")
     expect fire(["upper", "wipe"]) == [failed, failed] and read_file("a.txt") == "b\na\n"
+  })
+}
+
+test "a plugin that leaves only white space ends the round for all" with scenarios {
+  with_file("b\na\n", () => {
+    failed = ended(4, "erase left the text blank. Your saved text is kept.")
+    expect fire(["upper", "erase"]) == [failed, failed] and read_file("a.txt") == "b\na\n"
   })
 }
 

@@ -213,6 +213,17 @@ expect_failure 'left no copy to read' rm
 expect_failure 'left no copy to read' sh -c 'rm "$0"; mkfifo "$0"'
 expect_failure 'left a process running' sh -c 'sleep 25 &'
 expect_failure 'emptied its copy' sh -c 'sort "$0" > "$0"' {}
+expect_failure 'left the text blank' sed -i 's/./ /g'
+launch fmt --filter a.py -- sh -c 'echo "$(nosuchfmt)"'
+expect_exit 4 fmt
+expect_log fmt 'fmt left the text blank'
+expect_file a.py 'OLD\n'
+
+echo "a blank text may stay blank"
+printf '  \n\n' > blank.txt
+launch trim --filter blank.txt -- sed 's/ *$//'
+expect_exit 0 trim
+expect_file blank.txt '\n\n'
 
 echo "a file that's open for writing isn't replaced"
 launch lower --filter a.py -- tr A-Z a-z 3>> a.py
