@@ -149,10 +149,8 @@ pub fn Plugin.run(
     }
   }
 
-  // No turn, of any kind of plugin, empties a text that had more than white space in it.
-  claim if succeeds and result is :made(made) and made.size == 0 {
-    every byte in text { byte.is_space() }
-  }
+  // No turn, of any kind of plugin, blanks a text that had more than white space in it.
+  claim if succeeds and result is :made(made) and has_content(text) { has_content(made) }
 
   // No turn adds more than 64 MiB, and no more than that is taken into memory to find out.
   claim if succeeds and result is :made(made) { made.size <= text.size + 67_108_864 }
@@ -226,6 +224,11 @@ pub fn Plugin.run(
   }
 
   :made(edited)
+}
+
+// ASCII's white space is the space, and the five controls from tab to carriage return.
+spec fn has_content(text: [u8]) -> Bool {
+  any byte in text { byte != 32 and not 9 <= byte <= 13 }
 }
 
 fn pipe_or_inherit(pipe: net.ConnId?) -> exec.Stdio {
