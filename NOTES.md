@@ -11,7 +11,7 @@
 4. A plugin is blamed only if it changed the text within the cycle, and all that did are named.
 5. Plugins take turns, each on a private copy, so my file is never half edited, whatever is killed.
 6. A plugin or wrapper that dies doesn't leave the others waiting, or spoil the next save.
-7. No plugin's turn can empty a text that wasn't blank, or grow it by more than 64 MiB.
+7. No plugin's turn can blank a text that wasn't blank, or grow it by more than 64 MiB.
 8. Whatever kind of plugin it is, no argument that leads to my file reaches it, unless I wrote `{file}`.
 9. A round never replaces a symbolic link.
 10. Once `join` has exited with 0, that plugin is in the round, and no turn starts while the round is held.
@@ -50,8 +50,8 @@
 - If a plugin fails, hangs or is killed, the whole round ends and the saved text stays.
 - A plugin fails if it exits with any code but 0, removes its copy, or leaves a process running for over
   a second. That process is killed, so start a formatter's daemon beforehand.
-- A filter that prints nothing fails, and so does any other plugin that leaves its copy with no bytes,
-  unless the text that it was given was blank: nothing but ASCII white space.
+- A text is blank if it has nothing but spaces, tabs, line feeds, vertical tabs, form feeds and carriage
+  returns. A blank text may become any other blank text, or an empty one.
 - A filter that prints too much gets SIGTERM, as one that times out does, and SIGKILL a second later. Nothing
   more that it prints is kept. A copy is only measured once its plugin has exited.
 - Arguments are checked once, as the wrapper starts, by where they lead for the wrapper. So `/dev/stdin`

@@ -135,8 +135,8 @@ missing or isn't a folder, the wrapper says so and exits with 2 before it enters
 later, the plugin's next turn fails.
 
 A turn's result may be at most 64 MiB (67,108,864 bytes) longer than the text that it was given, and may
-only be empty if that was blank. Otherwise the plugin fails, and your saved text stays. A filter that
-prints more is stopped at once. The saved file's own size has no limit.
+only be blank (empty, or nothing but ASCII white space) if that was. Otherwise the plugin fails, and your
+saved text stays. A filter that prints more is stopped at once. The saved file's own size has no limit.
 
 A plugin isn't sandboxed. If it reaches FILE some other way, as by a name inside a shell script or by
 formatting a whole folder, it edits the real file, and that looks like a newer save. So give a script the
@@ -209,7 +209,7 @@ of the rules in NOTES.md.
 | 4. Blame | The blamed plugins are exactly those that changed the text between its first appearance and its return. None is listed twice. | That the report names them all, and shows each of their changes. |
 | 5. Turns on private copies | Only that a lock is taken before a round is read or changed, or the file is written. | That all of a file's wrappers take the same lock, and hold it throughout. That each copy is private, and that the file stays whole through signals, kills, disk faults and power loss. |
 | 6. Deaths | Only that trouble with removing an old round's files never makes a command fail. | That a plugin or wrapper that fails, hangs or dies releases the others, and that the next round works. |
-| 7. Empty or huge results | A turn can't add more than 64 MiB, and that limit is set on reading its result. It can't leave no bytes at all, unless its text was blank. It can still leave just a newline. | That results within those limits are accepted, and that a filter which prints too much is stopped at once. |
+| 7. Blank or huge results | A turn can't add more than 64 MiB, and that limit is set on reading its result. It can't leave a blank text, unless its text was blank. | That results within those limits are accepted, and that a filter which prints too much is stopped at once. |
 | 8. Arguments | An argument is kept as written only if it was found not to lead to the file, alone or after its first `=`. The file's name is filled in only where you wrote `{file}`. | Working out where an argument leads, from DIR too, and making a name absolute. Filling in `{}`, and that the plugin is started with the arguments that were checked. Which commands are refused, and that they join no round. |
 | 9. Links | A round replaces the file only if its last look found no link there. A link that a swap takes out is put back like a newer save, and is never removed as a leftover draft. | |
 | 10. Joining and holding | `join` exits with 0 only if its wrapper answers that the plugin is in an open round, and the wrapper answers so only once that's stored. No turn starts while a `run` is gathering. Nor does one while a joined plugin is, unless `finish` or a `run` has ended the hold, which then stays ended. | That the request and the answer pass between the two processes, and that the wrapper outlives its hook. That each plugin gathers for as long as it should. |

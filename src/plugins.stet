@@ -218,13 +218,17 @@ pub fn Plugin.run(
     }
   }
 
-  // A misplaced --filter gives this, and so does `sort f > f`. Agreeing on it would wipe the file.
-  if edited.is_empty() and not text.trim().is_empty() {
+  // A misplaced --filter gives this, and so do `sort f > f` and `echo "$(nosuchfmt)"`. Agreeing on
+  // it would wipe the file.
+  if is_blank(edited) and not is_blank(text) {
+    if not edited.is_empty() { return :failed("left the text blank") }
     return :failed(if @is_filter { "printed nothing" } else { "emptied its copy" })
   }
 
   :made(edited)
 }
+
+fn is_blank(text: [u8]) -> Bool { text.all(byte => byte is ' ' | '\t'..='\r') }
 
 // ASCII's white space is the space, and the five controls from tab to carriage return.
 spec fn has_content(text: [u8]) -> Bool {

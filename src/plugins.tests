@@ -109,6 +109,15 @@ test "a filter may only empty a text that's blank" {
   expect run_filter(Script { steps: [:read_to_end] }, " \n") == :made([])
 }
 
+test "a result is blank exactly when it has nothing but ASCII white space" {
+  made = " {Char(u8(each(0..=255)))}\n"
+  script = Script { steps: [:read_to_end, :stdout(made)] }
+  is_white_space = made[1] is 9 | 10 | 11 | 12 | 13 | 32
+  expect run_filter(script, "old")
+    == if is_white_space { :failed("left the text blank") } else { :made(copy made.bytes) }
+  expect run_filter(script, each("", "\t \r\n")) == :made(copy made.bytes)
+}
+
 test "what a failing filter printed isn't used" {
   script = Script { steps: [:read_to_end, :stdout("half")], code: 3 }
   expect run_filter(script, "old") == :failed("exited with code 3")
