@@ -142,7 +142,7 @@ test "a plugin that leaves only white space ends the round for all" with scenari
 
 test "a plugin may empty a text that's blank" with scenarios {
   with_file(each("", " \t\r\n"), () => {
-    expect run_command("run a.txt wipe") == CommandResult {} and read_file("a.txt") == ""
+    expect run_command("run a.txt -- wipe") == CommandResult {} and read_file("a.txt") == ""
   })
 }
 
@@ -167,7 +167,7 @@ test "\{} after an option's = is the copy" with scenarios {
 test "a filter or a command with \{} is refused if it names the file, and spoils no round"
     with scenarios {
   with_file("a\n", () => {
-    other = start_command("run --gather 1s a.txt footer")
+    other = start_command("run --gather 1s a.txt -- footer")
     wait(100ms)
     word = each("a.txt", "./a.txt", "--file=/here/a.txt")
     command = each("--filter a.txt -- upper {word}", "a.txt -- upper {word} \{}")
@@ -184,7 +184,7 @@ test "a filter or a command with \{} is refused if it names the file, and spoils
 
 test "a plugin that's never content ends the round" with scenarios {
   with_file("a\n", () => {
-    expect run_command("run --max-changes 2 --name counter a.txt grow") == ended(
+    expect run_command("run --max-changes 2 --name counter a.txt -- grow") == ended(
       5,
       "the text hadn't settled when counter used up its 2 changes. Your saved text is kept.",
     )
@@ -194,7 +194,8 @@ test "a plugin that's never content ends the round" with scenarios {
 
 test "a plugin that takes too long ends the round for all" with scenarios {
   with_file("a\n", () => {
-    results = tasks.map(["idle", "slow"], plugin => run_command("run --timeout 1s a.txt {plugin}"))
+    results =
+      tasks.map(["idle", "slow"], plugin => run_command("run --timeout 1s a.txt -- {plugin}"))
     expect results == List.filled(2, ended(4, "slow took longer than 1s. Your saved text is kept."))
     expect read_file("a.txt") == "a\n"
   })
@@ -202,13 +203,13 @@ test "a plugin that takes too long ends the round for all" with scenarios {
 
 test "mistakes in the command line" with scenarios {
   with_file("a\n", () => {
-    expect run_command("run b.txt upper")
+    expect run_command("run b.txt -- upper")
       == CommandResult { exit_code: 2, stderr: "turns: \"/here/b.txt\": no such file or folder\n" }
     for arguments in [
       "run a.txt",
-      "run . upper",
-      "run --max-changes 0 a.txt upper",
-      "run --timeout 0s a.txt upper",
+      "run . -- upper",
+      "run --max-changes 0 a.txt -- upper",
+      "run --timeout 0s a.txt -- upper",
     ] {
       expect run_command(arguments).exit_code == 2
     }
@@ -240,14 +241,14 @@ test "a save keeps every byte" (text: List<u8>) with scenarios {
 
 test "each user's wrappers meet in a folder of their own" with scenarios {
   with_file("a\n", () => {
-    expect run_command("run a.txt idle") == CommandResult {}
+    expect run_command("run a.txt -- idle") == CommandResult {}
     expect main_host().edit_disk(disk => disk.is_folder("/tmp/turns-{disk.user}"))
   })
 }
 
 test "a newer save cancels the round at once, even if it has the same text" with scenarios {
   with_file("a\n", () => {
-    older = ["slow", "sort"].map(plugin => start_command("run a.txt {plugin}"))
+    older = ["slow", "sort"].map(plugin => start_command("run a.txt -- {plugin}"))
     wait(1s)
     newer = each("newer\n", "a\n")
     expect run_command("save a.txt", input: newer) == CommandResult {}
@@ -262,7 +263,7 @@ test "a newer save cancels the round at once, even if it has the same text" with
 
 test "the plugins of an editor's newer save get a round of their own" with scenarios {
   with_file("a\n", () => {
-    older = start_command("run a.txt slow")
+    older = start_command("run a.txt -- slow")
     wait(1s)
     write_file("a.txt", "z\ny\n")
     expect fire(["sort", "footer"]) == List.filled(2, CommandResult {})
@@ -278,7 +279,7 @@ test "a newer save isn't lost, before whichever file operation it comes" with sc
     (wrapper, saved) = sim.pause_at_file_operation(
       operation,
       1s,
-      () => run_command("run --gather 0s a.txt upper"),
+      () => run_command("run --gather 0s a.txt -- upper"),
       _ => if is_through_wrapper {
         expect run_command("save a.txt", input: "newer\n") == CommandResult {}
       } else {
@@ -303,7 +304,7 @@ test "a removed file isn't brought back, before whichever file operation it goes
     (wrapper, removed) = sim.pause_at_file_operation(
       operation,
       1s,
-      () => run_command("run --gather 0s a.txt upper"),
+      () => run_command("run --gather 0s a.txt -- upper"),
       _ => remove_file("a.txt"),
     )
 
@@ -324,7 +325,7 @@ test "a removed file isn't brought back, before whichever file operation it goes
 test "a link that takes the file's place cancels the round, changed or not" with scenarios {
   saved = each("a\n", "A\n")
   with_file(saved, () => {
-    wrapper = start_command("run a.txt slow")
+    wrapper = start_command("run a.txt -- slow")
     wait(1s)
     expect run_command("moved.txt", program: "relink") == CommandResult {}
     expect wrapper.wait_for_exit(500ms) == 3
@@ -340,7 +341,7 @@ test "a link isn't replaced, before whichever file operation it comes" with scen
     (wrapper, relinked) = sim.pause_at_file_operation(
       operation,
       1s,
-      () => run_command("run --gather 0s a.txt upper"),
+      () => run_command("run --gather 0s a.txt -- upper"),
       _ => run_command("moved.txt", program: "relink"),
     )
 
@@ -365,7 +366,7 @@ test "a link isn't replaced, before whichever file operation it comes" with scen
 test "a link to a folder or to nothing cancels the round too, whenever it comes" with scenarios {
   set_time_limit(120s)
   with_file("a\n", () => {
-    wrapper = start_command("run a.txt upper")
+    wrapper = start_command("run a.txt -- upper")
     wait(150ms)  // It has joined.
     operation = each(1..=400)
     (exit_code, relinked) = sim.pause_at_file_operation(
@@ -385,9 +386,9 @@ test "a link to a folder or to nothing cancels the round too, whenever it comes"
 
 test "a plugin that arrives during a round joins it" with scenarios {
   with_file("a\n", () => {
-    early = start_command("run a.txt slow")
+    early = start_command("run a.txt -- slow")
     wait(3s)  // By now `slow` is in what would have been the last turn.
-    expect run_command("run a.txt footer") == CommandResult {}
+    expect run_command("run a.txt -- footer") == CommandResult {}
     expect early.wait_for_exit(1s) == 0 and read_file("a.txt") == "A\n# END\n"
   })
 }
@@ -395,7 +396,7 @@ test "a plugin that arrives during a round joins it" with scenarios {
 test "a plugin that arrives after the end has a round of its own" with scenarios {
   with_file("a\n", () => {
     for plugin in ["upper", "footer"] {
-      expect run_command("run a.txt {plugin}") == CommandResult {}
+      expect run_command("run a.txt -- {plugin}") == CommandResult {}
     }
 
     expect read_file("a.txt") == "A\n# end\n"
@@ -407,7 +408,7 @@ test "two files have separate rounds, even if they have one name" with scenarios
     other = each("b.txt", "sub/a.txt")
     write_file(other, "B\n")
     (upper, lower) =
-      tasks.all(() => run_command("run a.txt upper"), () => run_command("run {other} lower"))
+      tasks.all(() => run_command("run a.txt -- upper"), () => run_command("run {other} -- lower"))
     expect upper == CommandResult {} and read_file("a.txt") == "A\n"
     expect lower == CommandResult {} and read_file(other) == "b\n"
   })
@@ -418,7 +419,10 @@ test "in whatever order the wrappers run, they publish the same text" with scena
     sim.set_max_delay(5ms)  // They have to arrive while the round gathers.
     results = simulate(
       only: [],
-      () => tasks.map(["upper", "footer"], plugin => run_command("run --gather 1s a.txt {plugin}")),
+      () => tasks.map(
+        ["upper", "footer"],
+        plugin => run_command("run --gather 1s a.txt -- {plugin}"),
+      ),
     )
     expect results == List.filled(2, CommandResult {}) and read_file("a.txt") == "A\n# END\n"
     expect count_files_containing("# END") == 1
@@ -428,8 +432,8 @@ test "in whatever order the wrappers run, they publish the same text" with scena
 test "wherever one wrapper is killed, the other tells the truth about the file" with scenarios {
   set_time_limit(120s)
   with_file("a\n", () => {
-    survivor = start_command("run a.txt idle")
-    victim = start_command("run a.txt upper")
+    survivor = start_command("run a.txt -- idle")
+    victim = start_command("run a.txt -- upper")
     wait(150ms)  // Both have joined.
     operation = each(1..=1500)
     (exit_code, killed) = sim.pause_at_file_operation(
@@ -446,7 +450,7 @@ test "wherever one wrapper is killed, the other tells the truth about the file" 
 test "wherever a wrapper is told to stop, it leaves a whole file and no other text" with scenarios {
   set_time_limit(120s)
   with_file("a\n", () => {
-    wrapper = start_command("run --gather 0s a.txt upper")
+    wrapper = start_command("run --gather 0s a.txt -- upper")
     operation = each(1..=400)
     (exit_code, stopped) = sim.pause_at_file_operation(
       operation,
@@ -488,7 +492,10 @@ test "a round or a save happens completely or not at all" with scenarios {
   set_time_limit(120s)
   with_file(
     "a\n",
-    () => check_all_or_nothing(each("run --gather 0s a.txt upper", "save a.txt"), input: "newer\n"),
+    () => check_all_or_nothing(
+      each("run --gather 0s a.txt -- upper", "save a.txt"),
+      input: "newer\n",
+    ),
   )
 }
 
@@ -503,8 +510,8 @@ test "a plugin's leftovers that can't be removed spoil no later turn, round or s
     with scenarios {
   // The plugin has one turn if the text has its footer already, and otherwise two.
   with_file(each("a\n# end\n", "a\n"), () => {
-    expect run_command("run a.txt litter").exit_code == 0 and read_file("a.txt") == "a\n# end\n"
-    expect run_command("run a.txt upper").exit_code == 0 and read_file("a.txt") == "A\n# END\n"
+    expect run_command("run a.txt -- litter").exit_code == 0 and read_file("a.txt") == "a\n# end\n"
+    expect run_command("run a.txt -- upper").exit_code == 0 and read_file("a.txt") == "A\n# END\n"
     expect run_command("save a.txt", input: "b\n").exit_code == 0 and read_file("a.txt") == "b\n"
   })
 }
@@ -512,7 +519,7 @@ test "a plugin's leftovers that can't be removed spoil no later turn, round or s
 // Wrappers that meet in different folders, as those of two users do, share no lock. To each round,
 // the other's result is just a newer save.
 fn run_apart(plugin: Str) -> CommandResult {
-  run_command("TURNS_DIR=/tmp/{plugin} run --gather 0s a.txt {plugin}")
+  run_command("TURNS_DIR=/tmp/{plugin} run --gather 0s a.txt -- {plugin}")
 }
 
 test "of two rounds that share no lock, one publishes and the other is canceled" with scenarios {
@@ -560,7 +567,7 @@ test "an editor's save during publishing isn't lost, wherever the disk then fail
     (_, is_saved) = sim.pause_at_file_operation(
       operation,
       1s,
-      () => run_command("run --gather 0s a.txt upper"),
+      () => run_command("run --gather 0s a.txt -- upper"),
       _ => {
         if texts_named(".turns-").is_empty() { return false }
         write_file("a.txt", "newer\n")
@@ -576,7 +583,7 @@ test "an editor's save during publishing isn't lost, wherever the disk then fail
     if is_saved != true { return }
 
     main_host().edit_disk(disk => { disk.failing_calls = [] })
-    expect run_command("run --gather 0s a.txt idle").exit_code == 0
+    expect run_command("run --gather 0s a.txt -- idle").exit_code == 0
     expect read_file("a.txt") == "newer\n" or texts_named("turns-saved-").has(copy "newer\n".bytes)
     expect texts_named(".turns-").is_empty()
   })
@@ -586,7 +593,7 @@ test "wherever a wrapper is killed, the next save's round leaves nothing beside 
     with scenarios {
   set_time_limit(120s)
   with_file("a\n", () => {
-    wrapper = start_command("run --gather 0s a.txt upper")
+    wrapper = start_command("run --gather 0s a.txt -- upper")
     operation = each(1..=400)
     (_, killed) = sim.pause_at_file_operation(
       operation,
@@ -597,7 +604,7 @@ test "wherever a wrapper is killed, the next save's round leaves nothing beside 
     if operation == 400 { expect killed is none }  // So no operation was left out.
 
     write_file("a.txt", "b\n")
-    expect run_command("run --gather 0s a.txt upper") == CommandResult {}
+    expect run_command("run --gather 0s a.txt -- upper") == CommandResult {}
     expect read_file("a.txt") == "B\n"
     expect texts_named(".turns-").is_empty() and texts_named("turns-saved-").is_empty()
   })
@@ -613,9 +620,9 @@ fn has_turn(started: [List<Text>]) -> Bool { started.any(call => call[0] != "/pr
 
 test "joined plugins hold their round until the last one's 10 seconds have passed" with scenarios {
   with_file("b\na\n", () => {
-    join_each(["a.txt upper"])
+    join_each(["a.txt -- upper"])
     wait(5s)
-    join_each(["a.txt sort", "--gather 0s a.txt footer"])
+    join_each(["a.txt -- sort", "--gather 0s a.txt -- footer"])
     wait(9.5s)
     expect not has_turn(Exec.calls)
     wait(1.5s)
@@ -625,22 +632,22 @@ test "joined plugins hold their round until the last one's 10 seconds have passe
 
 test "a run ends the hold, and a later join doesn't begin it again" with scenarios {
   with_file("a\n", () => {
-    if each(true, false) { join_each(["--gather 1h a.txt idle"]) }
-    wrapper = start_command("run a.txt slow")
+    if each(true, false) { join_each(["--gather 1h a.txt -- idle"]) }
+    wrapper = start_command("run a.txt -- slow")
     wait(1s)
-    join_each(["--gather 1h a.txt footer"])
+    join_each(["--gather 1h a.txt -- footer"])
     expect wrapper.wait_for_exit(8s) == 0 and read_file("a.txt") == "A\n# END\n"
   })
 }
 
 test "join refuses what run does, in the same words, and spoils no round" with scenarios {
   with_file("a\n", () => {
-    join_each(["--gather 2s a.txt footer"])
+    join_each(["--gather 2s a.txt -- footer"])
     arguments =
-      each("b.txt upper", ". upper", "--filter a.txt -- upper ./a.txt", "none/a.txt upper")
+      each("b.txt -- upper", ". -- upper", "--filter a.txt -- upper ./a.txt", "none/a.txt -- upper")
     refusal = run_command("join {arguments}")
     expect refusal.exit_code == 2 and refusal == run_command("run {arguments}")
-    for wrong in ["a.txt", "--max-changes 0 a.txt upper", "--timeout 0s a.txt upper"] {
+    for wrong in ["a.txt", "--max-changes 0 a.txt -- upper", "--timeout 0s a.txt -- upper"] {
       expect run_command("join {wrong}").exit_code == 2
     }
 
@@ -663,12 +670,12 @@ test "finish gives hooks that were joined one by one what run gives those that f
     with scenarios {
   with_file("b\na\n", () => {
     plugins: List<Text> = each(["upper", "sort", "footer"], ["upper", "lower"], ["grow"], ["wipe"])
-    expected = tasks.map(plugins, plugin => run_command("run a.txt {plugin}"))[0]
+    expected = tasks.map(plugins, plugin => run_command("run a.txt -- {plugin}"))[0]
     text = read_file("a.txt")
 
     write_file("a.txt", "b\na\n")
     for plugin in plugins {
-      join_each(["--gather 1h a.txt {plugin}"])
+      join_each(["--gather 1h a.txt -- {plugin}"])
       wait(1s)
     }
 
@@ -684,7 +691,7 @@ test "finish has nothing to tell of a round that nobody joined, and doesn't wait
     expect run_command("finish b.txt")
       == CommandResult { exit_code: 2, stderr: "turns: \"b.txt\": no such file or folder\n" }
 
-    wrapper = start_command("run --gather 5s a.txt broken")
+    wrapper = start_command("run --gather 5s a.txt -- broken")
     wait(1s)
     expect finish_command() == CommandResult {} and wrapper.exit_code() is none
     expect wrapper.wait_for_exit(5s) == 4 and finish_command() == CommandResult {}
@@ -694,12 +701,12 @@ test "finish has nothing to tell of a round that nobody joined, and doesn't wait
 test "finish doesn't cut a run's gathering short, and a join after it holds nothing"
     with scenarios {
   with_file("a\n", () => {
-    join_each(["a.txt upper"])
-    wrapper = start_command("run --gather 3s a.txt idle")
+    join_each(["a.txt -- upper"])
+    wrapper = start_command("run --gather 3s a.txt -- idle")
     wait(500ms)
     finisher = start_command("finish a.txt")
     wait(2s)
-    join_each(["--gather 1h a.txt footer"])
+    join_each(["--gather 1h a.txt -- footer"])
     expect not has_turn(Exec.calls)
     expect finisher.wait_for_exit(2s) == 0 and wrapper.wait_for_exit(1s) == 0
     expect read_file("a.txt") == "A\n# END\n"
@@ -708,12 +715,12 @@ test "finish doesn't cut a run's gathering short, and a join after it holds noth
 
 test "stopping finish neither stops the round nor uses up its ending" with scenarios {
   with_file("a\n", () => {
-    join_each(["--gather 1h a.txt slow"])
+    join_each(["--gather 1h a.txt -- slow"])
     finisher = start_command("finish a.txt")
     wait(1s)
     finisher.signal(each(:int, :hup, :kill))
     expect finisher.wait_for_exit(500ms) is not none
-    join_each(["--gather 1h a.txt broken"])
+    join_each(["--gather 1h a.txt -- broken"])
     wait(3s)
     expect has_turn(Exec.calls) and Exec.calls.last()?.first() == "broken"
     expect finish_command() == ended(4, broken) and is_tidy()
@@ -722,9 +729,9 @@ test "stopping finish neither stops the round nor uses up its ending" with scena
 
 test "an ending outlasts runs and saves, and is told once" with scenarios {
   with_file("a\n", () => {
-    join_each(["a.txt broken"])
+    join_each(["a.txt -- broken"])
     wait(11s)
-    expect run_command("run a.txt upper") == CommandResult {}
+    expect run_command("run a.txt -- upper") == CommandResult {}
     expect run_command("save a.txt", input: "b\n") == CommandResult {}
     expect finish_command() == ended(4, broken) and is_tidy()
     expect finish_command() == CommandResult {}
@@ -733,11 +740,11 @@ test "an ending outlasts runs and saves, and is told once" with scenarios {
 
 test "a later join replaces an ending, whether it opens a round or enters a run's" with scenarios {
   with_file("a\n", () => {
-    join_each(["--gather 0s a.txt broken"])
+    join_each(["--gather 0s a.txt -- broken"])
     wait(1s)
-    if each(true, false) { _ = start_command("run --gather 2s a.txt idle") }
+    if each(true, false) { _ = start_command("run --gather 2s a.txt -- idle") }
     wait(1s)
-    join_each(["a.txt upper"])
+    join_each(["a.txt -- upper"])
     expect finish_command() == CommandResult {} and read_file("a.txt") == "A\n"
     expect finish_command() == CommandResult {} and is_tidy()
   })
@@ -745,7 +752,7 @@ test "a later join replaces an ending, whether it opens a round or enters a run'
 
 test "finish tells of a newer save or a removal that came while the round was held" with scenarios {
   with_file("a\n", () => {
-    join_each(["a.txt upper"])
+    join_each(["a.txt -- upper"])
     match each("editor", "save", "remove") {
       "editor" => write_file("a.txt", "newer\n")
       "save" => expect run_command("save a.txt", input: "newer\n") == CommandResult {}
@@ -760,11 +767,11 @@ test "finish tells of a newer save or a removal that came while the round was he
 test "every finish that's waiting tells its own round's ending, though a later join replaces it"
     with scenarios {
   with_file("a\n", () => {
-    join_each(["a.txt slow"])
+    join_each(["a.txt -- slow"])
     finishers = List.filled_by(3, _ => start_command("finish a.txt"))
     wait(1s)
     write_file("a.txt", "b\n")
-    join_each(["a.txt broken"])
+    join_each(["a.txt -- broken"])
     for finisher in finishers {
       expect finisher.wait_for_exit(3s) == 3 and finisher.stderr() == ended(3, canceled).stderr
     }
@@ -777,7 +784,7 @@ test "wherever a joined round's processes are killed, finish tells the truth abo
     with scenarios {
   set_time_limit(120s)
   with_file("a\n", () => {
-    join_each(["--gather 1s a.txt upper"])
+    join_each(["--gather 1s a.txt -- upper"])
     wait(950ms)
     operation = each(1..=400)
     (_, killed) =
@@ -804,9 +811,9 @@ test "wherever a join is killed, the earlier ending is kept until the new round 
     with scenarios {
   set_time_limit(120s)
   with_file("a\n", () => {
-    join_each(["--gather 0s a.txt broken"])
+    join_each(["--gather 0s a.txt -- broken"])
     wait(1s)
-    hook = start_command("join a.txt upper")
+    hook = start_command("join a.txt -- upper")
     operation = each(1..=200)
     (exit_code, _) = sim.pause_at_file_operation(
       operation,
@@ -826,7 +833,7 @@ test "wherever a join is killed, the earlier ending is kept until the new round 
 test "wherever finish is killed, it has told the ending or the next one does" with scenarios {
   set_time_limit(120s)
   with_file("a\n", () => {
-    join_each(["--gather 0s a.txt broken"])
+    join_each(["--gather 0s a.txt -- broken"])
     wait(1s)
     first = start_command("finish a.txt")
     operation = each(1..=200)
@@ -849,7 +856,7 @@ test "whatever fails, finish tells no success unless the joined plugin's text is
   set_time_limit(120s)
   with_file("a\n", () => {
     (hook, told) = simulate(except: [:power_loss], () => {
-      entered = run_command("join a.txt upper")
+      entered = run_command("join a.txt -- upper")
       (entered, finish_command())
     })
 
@@ -858,14 +865,14 @@ test "whatever fails, finish tells no success unless the joined plugin's text is
     if told.exit_code == 4 { expect read_file("a.txt") == "a\n" }
 
     write_file("a.txt", "b\n")
-    join_each(["a.txt upper", "a.txt footer"])
+    join_each(["a.txt -- upper", "a.txt -- footer"])
     expect finish_command() == CommandResult {} and read_file("a.txt") == "B\n# END\n"
   })
 }
 
 test "a joined wrapper that can't make its copy says why it left" with scenarios {
   with_file("a\n", () => {
-    join_each(["a.txt upper"])
+    join_each(["a.txt -- upper"])
     main_host().edit_disk(disk => {
       for path in disk.files.keys() {
         if path.contains("/texts/") { disk.files[path] = [] }
@@ -880,13 +887,13 @@ test "a joined wrapper that can't make its copy says why it left" with scenarios
 test "only finish shows what a joined plugin printed, and only that of the turn that failed"
     with scenarios {
   with_file("a\n", () => {
-    join_each(["a.txt chatty", "a.txt lint"])
+    join_each(["a.txt -- chatty", "a.txt -- lint"])
     expect finish_command() == CommandResult {}
 
     // This time `lint` passes its first turn, and fails its second.
-    join_each(["a.txt chatty", "a.txt lint"])
+    join_each(["a.txt -- chatty", "a.txt -- lint"])
     failed = ended(4, "lint exited with code 7. Your saved text is kept.")
-    expect run_command("run --name stamp a.txt footer") == failed
+    expect run_command("run --name stamp a.txt -- footer") == failed
     expect finish_command()
       == CommandResult { ..failed, stderr: "lint read a\n# end\nand is done\n{failed.stderr}" }
   })
@@ -894,7 +901,7 @@ test "only finish shows what a joined plugin printed, and only that of the turn 
 
 test "finish tells of a link that took the file's place, wherever that leads" with scenarios {
   with_file("a\n", () => {
-    join_each(["a.txt upper"])
+    join_each(["a.txt -- upper"])
     target = each("moved.txt", "/here/moved.txt", ".", "nowhere", "no/where", "a.txt", "a.txt/b")
     expect run_command(target, program: "relink") == CommandResult {}
     wait(each(0s, 1m))
@@ -906,10 +913,10 @@ test "finish tells of a link that took the file's place, wherever that leads" wi
 
 test "a join through a link that took the file's place replaces the older ending" with scenarios {
   with_file("a\n", () => {
-    join_each(["a.txt broken"])
+    join_each(["a.txt -- broken"])
     expect run_command("moved.txt", program: "relink") == CommandResult {}
     wait(1s)
-    join_each(["a.txt upper"])
+    join_each(["a.txt -- upper"])
     expect finish_command() == CommandResult {} and read_file("moved.txt") == "A\n"
     expect finish_command() == CommandResult {} and is_tidy()
   })
@@ -919,7 +926,11 @@ test "the plugins of one round each keep their own folder, and the round keeps i
     with scenarios {
   with_file("b\na\n", () => {
     for decoy in ["one/a.txt", "two/a.txt"] { write_file(decoy, "decoy\n") }
-    hooks: List<Text> = ["--cwd one a.txt upper", "--cwd /here/two a.txt footer", "a.txt sort"]
+    hooks: List<Text> = [
+      "--cwd one a.txt -- upper",
+      "--cwd /here/two a.txt -- footer",
+      "a.txt -- sort",
+    ]
     if each(true, false) {
       expect tasks.map(hooks, hook => run_command("run {hook}")) == List.filled(3, CommandResult {})
     } else {
@@ -955,7 +966,7 @@ test "with --cwd, \{file} has the wrapper's folder in front, and is otherwise as
 
 test "a DIR that can't be entered is refused by name, and spoils no round" with scenarios {
   with_file("a\n", () => {
-    join_each(["a.txt footer"])
+    join_each(["a.txt -- footer"])
     write_file("closed/note.txt", "")
     main_host().edit_disk(disk => { disk.denied = ["closed"] })
     (dir, reason) = each(
@@ -965,7 +976,7 @@ test "a DIR that can't be entered is refused by name, and spoils no round" with 
       ("closed", "access is denied"),
     )
 
-    expect run_command("{each("run", "join")} --cwd {dir} a.txt upper")
+    expect run_command("{each("run", "join")} --cwd {dir} a.txt -- upper")
       == CommandResult { exit_code: 2, stderr: "turns: \"{dir}\": {reason}\n" }
     expect not has_turn(Exec.calls)
     expect finish_command() == CommandResult {} and read_file("a.txt") == "a\n# end\n"
