@@ -216,6 +216,41 @@ test "mistakes in the command line" with scenarios {
   })
 }
 
+fn lacks_dashes(command: Str) -> CommandResult {
+  CommandResult {
+    exit_code: 2,
+    stderr: "turns: {command} needs one FILE, then --, then the plugin's command (see --help)\n",
+  }
+}
+
+test "a second file isn't run, nor is any command that lacks its --" with scenarios {
+  with_file("a\n", () => {
+    command = each("run", "join")
+    words = each(
+      "a.txt ./clean.sh -- upper",
+      "a.txt b.txt -i -- upper",
+      "a.txt upper",
+      "a.txt upper --name x --filter",
+      "a.txt sed -i s/a/b/",
+      "a.txt sort -h",
+      "-- a.txt upper",
+    )
+
+    expect run_command("{command} {words}") == lacks_dashes(command)
+    expect Exec.calls.is_empty() and read_file("a.txt") == "a\n"
+  })
+}
+
+test "the help shows the --" with scenarios {
+  with_file("a\n", () => {
+    command = each("run", "join")
+    expect run_command("--help").stdout.contains("  {command} FILE -- COMMAND... ")
+    help = run_command(each("{command} --help", "{command} a.txt -h", "help {command}"))
+    expect help.exit_code == 0
+    expect help.stdout.starts_with("usage: turns {command} [options] FILE -- COMMAND...\n")
+  })
+}
+
 test "the help says what each command does" with scenarios {
   with_file("a\n", () => {
     help = run_command("--help").stdout

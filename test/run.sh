@@ -91,6 +91,19 @@ for spelling in o.txt ./o.txt "$PWD/o.txt" soft.txt hard.txt --file=o.txt; do
 done
 rm hard.txt
 
+echo "a second file before -- isn't run, and everything after the first -- is the command"
+printf '#!/bin/sh\ntrue  \n' > build.sh
+printf '#!/bin/sh\nrm -r data\n' > clean.sh
+chmod +x build.sh clean.sh
+mkdir data
+launch trim ./*.sh -- sed -i 's/ *$//'
+expect_exit 2 trim
+expect_log trim 'one FILE, then --'
+[ -d data ] || fail "clean.sh was run"
+launch say o.txt --gather 0s -- sh -c 'echo "$0 $1 [$2]"; cat "$3"' -- --filter ''
+expect_exit 0 say
+expect_file say.log '\055- --filter []\nb\na\n'
+
 echo "{} is filled in after an option's ="
 launch sort --gather 0s o.txt -- sort --output={} {}
 expect_exit 0 sort
