@@ -206,7 +206,20 @@ fn dispatch(turns: Turns) -> u8 {
   }
 }
 
+// Whether `command` is all that follows the first `--`.
+spec fn follows_dashes(command: [Text], words: [system.Setting]) -> Bool {
+  dashes = words.size - command.size - 1
+  dashes >= 0 and every at, word in words {
+    if at > dashes { word == command[at - dashes - 1] } else { (word == "--") == (at == dashes) }
+  }
+}
+
 fn main() -> u8 {
+  // No word before `--` is ever run.
+  claim before prepare(_, command, _, _) {
+    last Env.args returned words and follows_dashes(command, words)
+  }
+
   if background.is_this_process() { return until_stopped(run_in_background) }
   turns = cli.read<Turns>("turns") catch e { return cli.report(e) }
   until_stopped(() => dispatch(turns))

@@ -241,6 +241,33 @@ test "a second file isn't run, nor is any command that lacks its --" with scenar
   })
 }
 
+test "of every short command line, only what follows the first -- is ever run" with scenarios {
+  set_time_limit(120s)
+  with_file("a\n", () => {
+    command = each("run", "join")
+    var words = List<Text>()
+    for _ in 0..each(0..=5) { words.push(each("a.txt", "idle", "--", "--gather=0s")) }
+
+    dashes = words.find("--") else words.size
+    files = words[..dashes].filter(word => word != "--gather=0s")
+    plugin = words.slice(dashes + 1, words.size) else []
+    ended = run_command("{command} {words.join(" ")}")
+    if files.size != 1 or plugin.is_empty() {
+      expect ended == lacks_dashes(command) and Exec.calls.is_empty() and is_tidy()
+    } else if files[0] == "a.txt" {
+      _ = finish_command()
+      turns = Exec.calls.filter(call => call[0] != "/proc/self/exe")
+      expect turns.size == 1
+
+      // The copy takes the place of an argument that names the file, or else comes last.
+      given = turns[0].map(word => if word.ends_with("/a.txt") { "a.txt" } else { copy word })
+      expect given == if plugin[1..].has("a.txt") { copy plugin } else { plugin + ["a.txt"] }
+    } else {
+      expect ended.exit_code == 2 and not has_turn(Exec.calls)
+    }
+  })
+}
+
 test "the help shows the --" with scenarios {
   with_file("a\n", () => {
     command = each("run", "join")
