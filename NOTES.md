@@ -19,6 +19,7 @@
     whatever was killed. A round that reached no agreed text is never told as a success.
 12. Every turn of a plugin with `--cwd` runs in that folder, and no other plugin's folder changes.
 13. `--cwd` never changes which file a round is for.
+14. No word before `--` is ever run.
 
 ## Other rules
 - A newer save can come either way: the editor writes the file and fires its wrapped plugins again, or it

@@ -108,6 +108,9 @@ folder. It edits a private copy, whose path replaces `{}`, alone or after an arg
 alone or after its first `=`. If there's none of those either, it's added at the end. Anywhere else inside
 an argument, `{}` and `{file}` stay as they are.
 
+The `--` is needed, with exactly one FILE before it, or the wrapper exits with 2 before anything runs.
+Options may stand on either side of FILE. Everything after the first `--` is COMMAND, even another `--`.
+
 | Option | Meaning | Default |
 |-|-|-|
 | `--name NAME` | What reports call the plugin | its command |
@@ -216,6 +219,7 @@ of the rules in NOTES.md.
 | 11. Endings | `finish` tells the ending that it found in the round, or else reports trouble. That ending is a success only if every plugin left the round's text unchanged, though you may have saved again since. `finish` uses an ending up only after trying to print it. A round's files are removed only if no `finish` was found to need them. | That `finish` finds the last joined round, and that its ending is kept until it's told or replaced. The ending of a round whose wrappers were killed. A failed turn's output. |
 | 12. Folders | A plugin with `--cwd` starts each turn in the folder that was found for DIR, after a check that it's still there. Any other plugin starts in its wrapper's folder. | Finding the folder and checking it, and so which DIRs are refused. That the program and the copy are found from there. |
 | 13. The same file | With or without `--cwd`, `run` and `join` choose their file by looking up FILE as it was typed. | That the round then keeps to that file, and not one of the same name in DIR. |
+| 14. The `--` | The command that a plugin is made from is exactly the words after the first `--`. Without one, no plugin is made. | That FILE is the only other operand, and that a right command line is accepted. |
 
 Three things are checked on every call: that a turn doesn't start during another, that a stored text or
 round still has its SHA-256, and that a stored round still keeps its rules.

@@ -206,6 +206,41 @@ fn dispatch(turns: Turns) -> u8 {
   }
 }
 
+// cli drops the `--`, and takes every operand after FILE for the command, wherever it stood.
+fn read_command_line() -> Turns {
+  words = Env.args()
+  dashes = words.find_where(word => word == "--")
+  turns = cli.read<Turns>("turns", prints_help: false) catch e {
+    // An option that follows a second operand was meant for the plugin, as in `a.txt sort -h`.
+    is_misplaced = match e.reason {
+      :help | :unknown_option if e.operand_count > 1 => true
+      :help => false
+      :too_few => true
+      else => dashes is none
+    }
+
+    fail if is_misplaced and e.command is "run" | "join" { lacks_dashes() } else { e }
+  }
+
+  :run(_, command, _) | :join(_, command, _) = turns else return turns
+  at = dashes else fail lacks_dashes()
+  if words[at + 1..].map(word => copy word[..]) != command { fail lacks_dashes() }
+  turns
+}
+
+fn lacks_dashes() -> cli.Error {
+  cli.invalid("turns", "run and join need one FILE, then --, then the plugin's command")
+}
+
+// cli can't show a `--`. The other commands' lines are widened to match.
+fn print_help(lines: [LogLine]) -> u8 {
+  for line in lines {
+    Console.print(line.replace("FILE  ", "FILE     ").replace("FILE COMMAND", "FILE -- COMMAND"))
+  }
+
+  0
+}
+
 // Whether `command` is all that follows the first `--`.
 spec fn follows_dashes(command: [Text], words: [system.Setting]) -> Bool {
   dashes = words.size - command.size - 1
@@ -217,11 +252,14 @@ spec fn follows_dashes(command: [Text], words: [system.Setting]) -> Bool {
 fn main() -> u8 {
   // No word before `--` is ever run.
   claim before prepare(_, command, _, _) {
-    last Env.args returned words and follows_dashes(command, words)
+    any Env.args returned words { follows_dashes(command, words) }
   }
 
   if background.is_this_process() { return until_stopped(run_in_background) }
-  turns = cli.read<Turns>("turns") catch e { return cli.report(e) }
+  turns = read_command_line() catch e {
+    return if e.reason is :help { print_help(e.help) } else { cli.report(e) }
+  }
+
   until_stopped(() => dispatch(turns))
 }
 

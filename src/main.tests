@@ -216,11 +216,9 @@ test "mistakes in the command line" with scenarios {
   })
 }
 
-fn lacks_dashes(command: Str) -> CommandResult {
-  CommandResult {
-    exit_code: 2,
-    stderr: "turns: {command} needs one FILE, then --, then the plugin's command (see --help)\n",
-  }
+const refused_for_dashes = CommandResult {
+  exit_code: 2,
+  stderr: "turns: run and join need one FILE, then --, then the plugin's command (see --help)\n",
 }
 
 test "a second file isn't run, nor is any command that lacks its --" with scenarios {
@@ -236,7 +234,7 @@ test "a second file isn't run, nor is any command that lacks its --" with scenar
       "-- a.txt upper",
     )
 
-    expect run_command("{command} {words}") == lacks_dashes(command)
+    expect run_command("{command} {words}") == refused_for_dashes
     expect Exec.calls.is_empty() and read_file("a.txt") == "a\n"
   })
 }
@@ -253,7 +251,7 @@ test "of every short command line, only what follows the first -- is ever run" w
     plugin = words.slice(dashes + 1, words.size) else []
     ended = run_command("{command} {words.join(" ")}")
     if files.size != 1 or plugin.is_empty() {
-      expect ended == lacks_dashes(command) and Exec.calls.is_empty() and is_tidy()
+      expect ended == refused_for_dashes and Exec.calls.is_empty() and is_tidy()
     } else if files[0] == "a.txt" {
       _ = finish_command()
       turns = Exec.calls.filter(call => call[0] != "/proc/self/exe")
