@@ -17,6 +17,7 @@ fn with_file(text: Str, scene: fn()) {
       "/proc/self/exe" => main()
       "relink" => relink()
       "test-link" => test_link()
+      "climb" => climb() catch _ { 9 }
       else => play_plugin(name)
     },
     scene,
@@ -57,6 +58,22 @@ fn test_link() -> u8 {
 }
 
 fn is_linked() -> Bool { run_command("", program: "test-link").exit_code == 0 }
+
+// Replaces its copy's text with the path to that, less the private folders that it's directly in.
+fn climb() -> u8 {
+  [argument] = Env.args() else return 9
+  (below, some(name)) = io.real_path("{argument}").cut_last('/') else return 9
+  var folder = copy below
+  while file_details.metadata(system.any_path(folder), false) is some(found)
+      and found.user == Process.user()
+      and found.mode == 0o700 {
+    folder = copy folder.cut_last('/').0
+  }
+
+  if folder == below { return 9 }
+  io.save("{argument}", "{folder}/{name}", durable: false)
+  0
+}
 
 // It's like the cache that a tool in a container leaves, which belongs to root.
 fn leave_locked_folder(folder: Path) {
@@ -1046,5 +1063,29 @@ test "a DIR that can't be entered is refused by name, and spoils no round" with 
 test "the help of run and join has --cwd" with scenarios {
   with_file("a\n", () => {
     expect run_command("{each("run", "join")} --help").stdout.contains("--cwd DIR")
+  })
+}
+
+test "above any plugin's copy are only private folders, and then the real file's" with scenarios {
+  with_file("a\n", () => {
+    for other in ["proj/src/b.txt", "tools/note.txt", "/tmp/c.txt"] { write_file(other, "a\n") }
+    (file, real) = each(
+      ("a.txt", "/here/a.txt"),
+      ("tools/../proj/src/b.txt", "/here/proj/src/b.txt"),
+      ("/tmp/c.txt", "/tmp/c.txt"),
+      ("./a.txt", "/here/proj/src/b.txt"),
+    )
+
+    if file == "./a.txt" {
+      expect run_command(real, program: "relink") == CommandResult {}
+    }
+
+    setting = each("", "TURNS_DIR=/tmp/elsewhere ", "TURNS_DIR=tools/state ")
+    folder = each("", "--cwd tools ", "--cwd /tmp ")
+    argument = each("", " \{}", " {real}")
+    expect run_command("{setting}{each("run", "join")} {folder}{file} -- climb{argument}")
+      == CommandResult {}
+    expect run_command("{setting}finish {file}") == CommandResult {}
+    expect read_file(real) == real
   })
 }
