@@ -20,6 +20,7 @@
 12. Every turn of a plugin with `--cwd` runs in that folder, and no other plugin's folder changes.
 13. `--cwd` never changes which file a round is for.
 14. No word before `--` is ever run.
+15. Above a plugin's copy are only folders that are private to me, and then my file's own folder.
 
 ## Other rules
 - A newer save can come either way: the editor writes the file and fires its wrapped plugins again, or it
@@ -89,6 +90,11 @@
   as long as its ending is kept. After a kill, the file's next round or `turns save` removes the texts there,
   and any `.turns-…` draft beside the file. A draft that may be a newer save becomes `turns-saved-…`, and one
   stays as it is if a restart has wiped or damaged its round. A joined wrapper tidies up without a word.
-- What a plugin leaves beside its copy and the user can't remove is reported, and stays.
+- A copy exists only during its plugin's turn, and has the same path in each of a round's turns. One that a kill
+  left is removed when any of my wrappers for that file leaves, or by `turns save`, whatever their `TURNS_DIR`.
+- What a plugin leaves beside its copy and the user can't remove is reported, and stays in `.turns.copies-…`.
+- A plugin gets no copy if something of another user's has the name `.turns.copies-…`, or if the disk won't make
+  that folder mine alone, as on exFAT or a share that shows my files as someone else's. If the file's folder stops
+  taking copies after a `join`, that wrapper counts as leaving early.
 - Disputed lines show a tab as `→`, a trailing space as `·`, and other invisible characters as `<CR>`,
   `<U+FEFF>` or, for a byte that isn't UTF-8, `<ff>`.

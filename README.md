@@ -123,8 +123,13 @@ Options may stand on either side of FILE. Everything after the first `--` is COM
 A filter, or a command with `{}`, is refused if any of its arguments leads to FILE, since that could be
 either a label or the text. The wrapper exits with 2 before it joins a round, and the plugin never runs.
 
-The copy has the file's name, but is in another folder. So if a tool finds its settings by the file's
-path, give it `{file}` as a label: `turns run --filter app.js -- prettier --stdin-filepath {file}`.
+The copy has the file's name, and is in a private folder below the file's own, inside `.turns.copies-…`,
+which is there only during a turn. So a tool that looks upward for its settings finds the ones that it would
+for the file. If that folder can't be made, as where you can't write, the wrapper says so and exits with 2
+before it enters a round. A filter with no `{}` gets no copy, and needs no such folder.
+
+If a tool's settings go by the file's exact path, or it only reads standard input, give it `{file}` as a
+label: `turns run --filter app.js -- prettier --stdin-filepath {file}`.
 Alone or after an argument's first `=`, that becomes FILE, for any plugin: exactly as you typed it, unless
 there's a `--cwd`. It doesn't count as a `{}`. A plugin that opens it reaches the real file, which still
 holds what was saved.
@@ -188,7 +193,7 @@ link in its place. A FILE that's a link from the start is followed.
 Wrappers meet in the private folder /tmp/turns-UID, or in `$TURNS_DIR` if they all set that to one
 absolute path. They use flock to take turns and to see who is alive, inotify to wake each other, and an
 exchanging rename to publish. src/rounds.stet has the rules, and src/wrappers.stet the loop that
-follows them. src/background.stet starts a joined plugin's wrapper.
+follows them. src/background.stet starts a joined plugin's wrapper, and src/copies.stet keeps the copies.
 
 ## What's proved, and what's tested
 
@@ -210,7 +215,7 @@ of the rules in NOTES.md.
 | 2. A newer save, during publishing | A round replaces the file only if its last look found the save that it began with. If the swaps take out newer saves, the last of them is put back, unless the file has been removed or publishing fails. What a swap took out counts as a newer save if it's seen to be open for writing, and a failure doesn't remove it. A finished draft that's found later is removed only if it holds the old save or the result, and nobody is seen writing to it. | That a save that can't be put back is kept. That a draft is compared with its own round's texts. That rounds which meet in different folders don't harm each other. |
 | 3. Quarrels | A round is a quarrel exactly when earlier contents have come back, and it then publishes nothing. | |
 | 4. Blame | The blamed plugins are exactly those that changed the text between its first appearance and its return. None is listed twice. | That the report names them all, and shows each of their changes. |
-| 5. Turns on private copies | Only that a lock is taken before a round is read or changed, or the file is written. | That all of a file's wrappers take the same lock, and hold it throughout. That each copy is private, and that the file stays whole through signals, kills, disk faults and power loss. |
+| 5. Turns on private copies | Only that a lock is taken before a round is read or changed, or the file is written. | That all of a file's wrappers take the same lock, and hold it throughout. That the file stays whole through signals, kills, disk faults and power loss. |
 | 6. Deaths | Only that trouble with removing an old round's files never makes a command fail. | That a plugin or wrapper that fails, hangs or dies releases the others, and that the next round works. |
 | 7. Blank or huge results | A turn can't add more than 64 MiB, and that limit is set on reading its result. It can't leave a blank text, unless its text was blank. | That results within those limits are accepted, and that a filter which prints too much is stopped at once. |
 | 8. Arguments | An argument is kept as written only if it was found not to lead to the file, alone or after its first `=`. The file's name is filled in only where you wrote `{file}`. | Working out where an argument leads, from DIR too, and making a name absolute. Filling in `{}`, and that the plugin is started with the arguments that were checked. Which commands are refused, and that they join no round. |
@@ -220,6 +225,7 @@ of the rules in NOTES.md.
 | 12. Folders | A plugin with `--cwd` starts each turn in the folder that was found for DIR, after a check that it's still there. Any other plugin starts in its wrapper's folder. | Finding the folder and checking it, and so which DIRs are refused. That the program and the copy are found from there. |
 | 13. The same file | With or without `--cwd`, `run` and `join` choose their file by looking up FILE as it was typed. | That the round then keeps to that file, and not one of the same name in DIR. |
 | 14. The `--` | The command that a plugin is made from is exactly the words after the first `--`. Without one, no plugin is made. | That FILE is the only other operand, and that a right command line is accepted. |
+| 15. Copies | A copy is only written after two folders, its own and `.turns.copies-…`, were found to be yours and closed to everyone else. | That the copy is in those folders, and that they're directly below the file's. That nothing of it stays, and the refusal where it can't be made. |
 
 Three things are checked on every call: that a turn doesn't start during another, that a stored text or
 round still has its SHA-256, and that a stored round still keeps its rules.

@@ -5,6 +5,7 @@ import file_details
 import io
 import system
 import tasks
+import unix
 import ./versions { Version }
 
 // An editor that's caught in the middle of a save gets about a second to finish it.
@@ -170,6 +171,12 @@ fn Document.draft_path(self, round_id: Str) -> Path {
 }
 
 fn Document.unfinished_draft_path(self, round_id: Str) -> Path { "{@draft_path(round_id)}.part" }
+
+// Where this user's plugins get their copies. It's the same if the file's folder has been moved.
+pub fn Document.copies_path(self) -> Path {
+  key = Version.of(@file_name()).hex().first_bytes(16)
+  system.any_path("{split_path(@full_name).0}.turns.copies-{Process.user()}-{key}")
+}
 
 // Returns none if the file is gone, or a link has taken its place.
 pub fn Document.stamp(self) -> Stamp? {

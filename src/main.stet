@@ -9,6 +9,7 @@ import sockets
 import system
 import unix
 import ./background { Request }
+import ./copies
 import ./documents { Document, WorkingFolder }
 import ./plugins { Plugin }
 import ./reports
@@ -46,7 +47,8 @@ claim never uses store.RoundFolder.mark_told except [wrappers.finish, wrappers.d
 claim never uses wrappers.drop_ending except [join]
 
 // No round or save depends on removing what an earlier round left, which may be impossible.
-claim never uses io.remove_tree except [wrappers.tidy_up, Plugin.run]
+claim never uses io.remove_tree except [wrappers.tidy_up]
+claim never uses io.Folder.remove_tree except [wrappers.tidy_up, copies.clear_quietly]
 
 // Lets the plugins that fire on one save rewrite the file in turn, until all are content.
 type Turns =

@@ -17,6 +17,7 @@ fn with_file(text: Str, scene: fn()) {
       "/proc/self/exe" => main()
       "relink" => relink()
       "test-link" => test_link()
+      "list" => list() catch _ { 9 }
       "climb" => climb() catch _ { 9 }
       else => play_plugin(name)
     },
@@ -58,6 +59,11 @@ fn test_link() -> u8 {
 }
 
 fn is_linked() -> Bool { run_command("", program: "test-link").exit_code == 0 }
+
+fn list() -> u8 {
+  for name in io.list_names(".") { Console.print(name) }
+  0
+}
 
 // Replaces its copy's text with the path to that, less the private folders that it's directly in.
 fn climb() -> u8 {
@@ -352,7 +358,7 @@ test "a newer save isn't lost, before whichever file operation it comes" with sc
   set_time_limit(120s)
   with_file("a\n", () => {
     is_through_wrapper = each(true, false)
-    operation = each(1..=400)
+    operation = each(1..=600)
     (wrapper, saved) = sim.pause_at_file_operation(
       operation,
       1s,
@@ -364,7 +370,7 @@ test "a newer save isn't lost, before whichever file operation it comes" with sc
       },
     )
 
-    if operation == 400 { expect saved is none }  // So no operation was left out.
+    if operation == 600 { expect saved is none }  // So no operation was left out.
     if saved is none { return }
 
     // The save came before the round, during it, or after it.
@@ -377,7 +383,7 @@ test "a newer save isn't lost, before whichever file operation it comes" with sc
 test "a removed file isn't brought back, before whichever file operation it goes" with scenarios {
   set_time_limit(120s)
   with_file("a\n", () => {
-    operation = each(1..=400)
+    operation = each(1..=600)
     (wrapper, removed) = sim.pause_at_file_operation(
       operation,
       1s,
@@ -385,7 +391,7 @@ test "a removed file isn't brought back, before whichever file operation it goes
       _ => remove_file("a.txt"),
     )
 
-    if operation == 400 { expect removed is none }  // So no operation was left out.
+    if operation == 600 { expect removed is none }  // So no operation was left out.
     if removed is none { return }
 
     // It went before the round, during it, or after it.
@@ -414,7 +420,7 @@ test "a link that takes the file's place cancels the round, changed or not" with
 test "a link isn't replaced, before whichever file operation it comes" with scenarios {
   set_time_limit(120s)
   with_file("a\n", () => {
-    operation = each(1..=400)
+    operation = each(1..=600)
     (wrapper, relinked) = sim.pause_at_file_operation(
       operation,
       1s,
@@ -422,7 +428,7 @@ test "a link isn't replaced, before whichever file operation it comes" with scen
       _ => run_command("moved.txt", program: "relink"),
     )
 
-    if operation == 400 { expect relinked is none }  // So no operation was left out.
+    if operation == 600 { expect relinked is none }  // So no operation was left out.
     if relinked is none { return }
 
     if operation == 2 {
@@ -445,7 +451,7 @@ test "a link to a folder or to nothing cancels the round too, whenever it comes"
   with_file("a\n", () => {
     wrapper = start_command("run a.txt -- upper")
     wait(150ms)  // It has joined.
-    operation = each(1..=400)
+    operation = each(1..=600)
     (exit_code, relinked) = sim.pause_at_file_operation(
       operation,
       1s,
@@ -453,7 +459,7 @@ test "a link to a folder or to nothing cancels the round too, whenever it comes"
       _ => run_command(each(".", "nowhere"), program: "relink"),
     )
 
-    if operation == 400 { expect relinked is none }  // So no operation was left out.
+    if operation == 600 { expect relinked is none }  // So no operation was left out.
     if relinked is none { return }
 
     expect (exit_code, read_file("moved.txt")) is (some(3), some("a\n")) | (some(0), some("A\n"))
@@ -528,15 +534,15 @@ test "wherever a wrapper is told to stop, it leaves a whole file and no other te
   set_time_limit(120s)
   with_file("a\n", () => {
     wrapper = start_command("run --gather 0s a.txt -- upper")
-    operation = each(1..=400)
+    operation = each(1..=600)
     (exit_code, stopped) = sim.pause_at_file_operation(
       operation,
       1s,
       () => wrapper.wait_for_exit(20s),
       _ => wrapper.signal(:term),
     )
-    if operation == 400 { expect stopped is none }  // So no operation was left out.
-    expect exit_code is not none
+    if operation == 600 { expect stopped is none }  // So no operation was left out.
+    expect exit_code is not none and is_alone()
     expect (read_file("a.txt"), count_files_containing("A\n")) is (some("a\n"), 0)
       | (some("A\n"), 1)
   })
@@ -611,11 +617,11 @@ test "a round that shares no lock does no harm, before whichever file operation 
     with scenarios {
   set_time_limit(120s)
   with_file("a\n", () => {
-    operation = each(1..=400)
+    operation = each(1..=600)
     (upper, other) =
       sim.pause_at_file_operation(operation, 5s, () => run_apart("upper"), _ => run_apart("footer"))
 
-    if operation == 400 { expect other is none }  // So no operation was left out.
+    if operation == 600 { expect other is none }  // So no operation was left out.
     footer = other else return
 
     // It came before the round, during it, or after it.
@@ -640,7 +646,7 @@ fn texts_named(prefix: Str) -> List<List<u8>> {
 test "an editor's save during publishing isn't lost, wherever the disk then fails" with scenarios {
   set_time_limit(120s)
   with_file("a\n", () => {
-    operation = each(1..=400)
+    operation = each(1..=600)
     (_, is_saved) = sim.pause_at_file_operation(
       operation,
       1s,
@@ -656,7 +662,7 @@ test "an editor's save during publishing isn't lost, wherever the disk then fail
       },
     )
 
-    if operation == 400 { expect is_saved is none }  // So no operation was left out.
+    if operation == 600 { expect is_saved is none }  // So no operation was left out.
     if is_saved != true { return }
 
     main_host().edit_disk(disk => { disk.failing_calls = [] })
@@ -671,14 +677,14 @@ test "wherever a wrapper is killed, the next save's round leaves nothing beside 
   set_time_limit(120s)
   with_file("a\n", () => {
     wrapper = start_command("run --gather 0s a.txt -- upper")
-    operation = each(1..=400)
+    operation = each(1..=600)
     (_, killed) = sim.pause_at_file_operation(
       operation,
       1s,
       () => wrapper.wait_for_exit(20s),
       _ => wrapper.signal(:kill),
     )
-    if operation == 400 { expect killed is none }  // So no operation was left out.
+    if operation == 600 { expect killed is none }  // So no operation was left out.
 
     write_file("a.txt", "b\n")
     expect run_command("run --gather 0s a.txt -- upper") == CommandResult {}
@@ -863,10 +869,10 @@ test "wherever a joined round's processes are killed, finish tells the truth abo
   with_file("a\n", () => {
     join_each(["--gather 1s a.txt -- upper"])
     wait(950ms)
-    operation = each(1..=400)
+    operation = each(1..=600)
     (_, killed) =
       sim.pause_at_file_operation(operation, 1s, () => wait(3s), _ => main_host().kill())
-    if operation == 400 { expect killed is none }  // So no operation was left out.
+    if operation == 600 { expect killed is none }  // So no operation was left out.
 
     text = read_file("a.txt")
     if each(true, false) {
@@ -1087,5 +1093,40 @@ test "above any plugin's copy are only private folders, and then the real file's
       == CommandResult {}
     expect run_command("{setting}finish {file}") == CommandResult {}
     expect read_file(real) == real
+  })
+}
+
+// Whether nothing is beside a.txt but the folder that every simulated machine has.
+fn is_alone() -> Bool { run_command("", program: "list").stdout == "a.txt\ndata\n" }
+
+test "wherever a wrapper is killed, the file's next round or save removes its copy" with scenarios {
+  set_time_limit(120s)
+  with_file("a\n", () => {
+    wrapper = start_command("run --gather 0s a.txt -- idle")
+    operation = each(1..=600)
+    (_, killed) = sim.pause_at_file_operation(
+      operation,
+      1s,
+      () => wrapper.wait_for_exit(20s),
+      _ => wrapper.signal(:kill),
+    )
+    if operation == 600 { expect killed is none }  // So no operation was left out.
+    if killed is none { return }
+
+    next = each("save a.txt", "run --gather 0s a.txt -- idle")
+    expect run_command("{each("", "TURNS_DIR=/tmp/other ")}{next}") == CommandResult {}
+    expect is_alone()
+  })
+}
+
+test "the copy of a wrapper that's killed in its turn is gone when the others have left"
+    with scenarios {
+  with_file("a\n", () => {
+    survivor = start_command("run a.txt -- idle")
+    victim = start_command("run a.txt -- slow")
+    wait(1s)
+    expect not is_alone()
+    victim.signal(:kill)
+    expect survivor.wait_for_exit(1s) == 4 and is_alone()
   })
 }

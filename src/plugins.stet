@@ -4,6 +4,7 @@ import io
 import net
 import system
 import tasks
+import ./copies { PrivateCopy }
 import ./documents { Document, WorkingFolder }
 
 // In a plugin's arguments, these stand for the path of its private copy, and for FILE's name.
@@ -125,14 +126,17 @@ fn prefix_before_file(word: Str, document: Document, folder: WorkingFolder?) -> 
   none
 }
 
-// Has the plugin rewrite `text`. Its copy is made anew in `folder`, under the file's own name,
-// since many tools choose a language by that. What it prints, apart from a filter's text, goes to
-// `pipe`, or else to the wrapper's own streams.
+// Only a filter that has no {} does without one.
+pub fn Plugin.needs_copy(self) -> Bool {
+  not @is_filter or @arguments.any(argument => argument is :copy_path(_))
+}
+
+// Has the plugin rewrite `text`. What it prints, apart from a filter's text, goes to `pipe`, or
+// else to the wrapper's own streams.
 pub fn Plugin.run(
   self,
   text: [u8],
-  folder: Path,
-  file_name: Str,
+  private_copy: PrivateCopy,
   pipe: net.ConnId? = none,
 ) -> TurnResult {
   // Only a plugin that exited with 0 and left nothing running has made a text.
@@ -145,7 +149,7 @@ pub fn Plugin.run(
     if @is_filter {
       last exec.run returned finished and made == finished.unchecked_output
     } else {
-      last io.Folder.read(_, file_name) returned made
+      last io.Folder.read(_, private_copy.document.file_name()) returned made
     }
   }
 
@@ -158,9 +162,9 @@ pub fn Plugin.run(
   claim before io.Folder.read(_, _, limit) { limit == text.size + 67_108_864 }
 
   // It's given the text, in its copy and, if it's a filter, as its input.
-  claim before io.save(_, contents, _) { contents == text }
+  claim before io.Folder.save(data: contents) { contents == text }
   claim before exec.run(input: given) {
-    io.save returned _ and (not @is_filter or given == some(text))
+    (io.Folder.save returned _ or not @needs_copy()) and (not @is_filter or given == some(text))
   }
 
   // It starts in its own folder, which was found to be still there, or else in the wrapper's.
@@ -172,23 +176,24 @@ pub fn Plugin.run(
     }
   }
 
-  // Whatever an earlier turn left in the folder, this one gets as far as writing its copy.
-  claim after io.remove_tree failed { io.make_private_folders called }
+  if not @needs_copy() { return @run_command(text, private_copy, pipe) }
+  private_copy.during(text, () => @run_command(text, private_copy, pipe))
+}
 
-  private_copy: Path = "{folder}/{file_name}"
-  io.remove_tree(folder, durable: false) catch _ {}  // A container's cache may belong to root.
-  io.make_private_folders(folder, durable: false)
-  io.save(private_copy, text, durable: false)
-
-  var copy_name = exec.path_argument(private_copy), start_folder: Path? = none
+fn Plugin.run_command(
+  self,
+  text: [u8],
+  private_copy: PrivateCopy,
+  pipe: net.ConnId?,
+) -> TurnResult {
+  var start_folder: Path? = none
   if @working_folder is some(chosen) {
     start_folder = chosen.checked_path() catch e { return :failed("lost its folder ({e})") }
-    copy_name = documents.absolute(copy_name)  // TURNS_DIR may be relative.
   }
 
   arguments = @arguments.map(argument => match argument {
     :literal(word) => copy word
-    :copy_path(prefix) => "{prefix}{copy_name}"
+    :copy_path(prefix) => "{prefix}{exec.path_argument(private_copy.path())}"
     :label(prefix, typed_name) => "{prefix}{typed_name}"
   })
 
@@ -212,7 +217,7 @@ pub fn Plugin.run(
   edited = if @is_filter {
     take ran.unchecked_output
   } else {
-    io.Folder.open_to_read(folder).read(file_name, max_size) catch e {
+    private_copy.read(max_size) catch e {
       if e.reason is :too_large { return :failed(too_much_text) }
       return :failed("left no copy to read ({e.reason})")
     }

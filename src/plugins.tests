@@ -4,6 +4,7 @@ import file_details
 import sim
 import system { FakeDisk }
 import unix { FakeProcess }
+import ./versions { Version }
 
 with Fs, Disk, FileInfo, FileControl = FakeDisk.new(),
   Exec, Scripts = FakeExec.new(),
@@ -87,10 +88,16 @@ test "a word isn't passed on if the disk can't say where it leads" {
   }
 }
 
+fn copy_of(file: Path) -> PrivateCopy { PrivateCopy { document: Document.locate(file), id: "id" } }
+
+fn copy_name() -> Text {
+  "/here/.turns.copies-0-{Version.of("a.go").hex().first_bytes(16)}/id/a.go"
+}
+
 fn run_filter(script: Script, text: Str) -> TurnResult {
   Exec.register("tidy", script)
   Plugin.new(["tidy", "--as", "\{file}"], Document.locate("a.py"), "a.py", true, 5s)
-    .run(text, "private", "a.py")
+    .run(text, copy_of("a.py"))
 }
 
 test "a filter's output is the new text, and it gets no path that it didn't ask for" {
@@ -143,16 +150,12 @@ fn expected_words(words: [(Text, Text)], is_filter: Bool) -> List<Text>? {
 
   if whole.has("a.go") and (is_filter or whole.has("\{}")) { return none }
   filled = words.map(((start, end)) => match (start[..], end[..]) {
-    ("" | "=" | "--out=", "\{}" | "a.go") => "{start}private/a.go"
+    ("" | "=" | "--out=", "\{}" | "a.go") => "{start}{copy_name()}"
     ("" | "=" | "--out=", "\{file}") => "{start}./a.go"
     else => start + end
   })
 
-  if is_filter or whole.has("\{}") or whole.has("a.go") {
-    filled
-  } else {
-    filled + ["private/a.go"]
-  }
+  if is_filter or whole.has("\{}") or whole.has("a.go") { filled } else { filled + [copy_name()] }
 }
 
 test "every command of two words reaches its plugin as README.md says, or is refused" {
@@ -174,7 +177,7 @@ test "every command of two words reaches its plugin as README.md says, or is ref
     return
   }
 
-  expect plugin.run("old", "private", "a.go") == :made(copy "old".bytes)
+  expect plugin.run("old", copy_of("a.go")) == :made(copy "old".bytes)
   expect expected_words(words, is_filter) == copy Exec.calls[0][1..]
 }
 
@@ -245,9 +248,9 @@ test "a plugin starts in the folder that a link first led to, and can reach its 
     file_details.make_symlink("proj", "link")
   }
 
-  expect plugin.run("old", "private", "a.go") == :made(copy "old".bytes)
+  expect plugin.run("old", copy_of("a.go")) == :made(copy "old".bytes)
   expect Exec.start_settings[0].folder?.display() == "/here/proj/sub"
-  expect Exec.calls == [["tidy", "/here/private/a.go"]]
+  expect Exec.calls == [["tidy", copy_name()]]
 }
 
 test "a plugin isn't started once its folder has gone away" {
@@ -262,7 +265,7 @@ test "a plugin isn't started once its folder has gone away" {
     }
   }
 
-  expect plugin.run("old", "private", "a.go") is :failed(reason)
+  expect plugin.run("old", copy_of("a.go")) is :failed(reason)
     and reason.starts_with("lost its folder (")
   expect Exec.calls.is_empty()
 }

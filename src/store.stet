@@ -4,7 +4,6 @@
 //       ROUND/state           the round and the save that it began with, after their SHA-256
 //       ROUND/texts/VERSION   each text that the round has seen
 //       ROUND/seats/SEAT      locked by that member's wrapper for as long as it lives
-//       ROUND/copies/SEAT/    that member's private copy
 //       ROUND/untold          in the last joined round, until a `finish` has told its ending
 //       ROUND/listeners/ID    locked by a `finish` that's waiting to tell it
 //
@@ -125,8 +124,6 @@ pub fn RoundFolder.text(self, version: Version) -> List<u8> {
 
 fn RoundFolder.text_path(self, version: Version) -> Path { "{@path}/texts/{version.hex()}" }
 
-pub fn RoundFolder.private_folder(self, seat: Seat) -> Path { "{@path}/copies/{seat}" }
-
 pub fn RoundFolder.occupy(self, seat: Seat) -> io.Lock { io.lock("{@path}/seats/{seat}") }
 
 pub fn RoundFolder.is_occupied(self, seat: Seat) -> Bool { is_locked("{@path}/seats/{seat}") }
@@ -167,9 +164,7 @@ fn is_locked(path: Path) -> Bool {
 pub type Watcher { events: file_watch.TreeWatch? }
 
 pub fn RoundFolder.watch(self) -> Watcher {
-  events = file_watch.watch_tree(@path, [
-    "/texts", "/copies",
-  ]) catch io.Error { reason: :too_many, .. } {
+  events = file_watch.watch_tree(@path, ["/texts"]) catch io.Error { reason: :too_many, .. } {
     return Watcher { events: none }
   }
 

@@ -2,6 +2,7 @@
 // `finish` follows a round to its end in the same way, but has no seat in it.
 import io
 import tasks
+import ./copies { PrivateCopy }
 import ./documents { Document, SetAside }
 import ./plugins { Plugin, TurnResult }
 import ./reports
@@ -37,6 +38,7 @@ type Wrapper {
 // Calls `on_entry` once the plugin is in the round.
 pub fn take_part(document: Document, store: Store, entrant: Entrant, on_entry: fn()) -> Ending {
   ending = {
+    if entrant.plugin.needs_copy() { copies.check_possible(document) }
     wrapper = join(document, store, entrant)
     on_entry()
     wrapper.play(entrant) catch e {
@@ -148,10 +150,14 @@ pub fn save_newer(document: Document, store: Store, text: [u8]) {
   tidy_up(document, store)
 }
 
-// The last wrapper or `finish` to leave removes the round. If that fails, the next to leave tries
-// again.
+// The last wrapper or `finish` to leave removes the round, and any copy that a killed wrapper left.
+// If that fails, the next to leave tries again.
 fn tidy_up(document: Document, store: Store) {
   claim succeeds
+
+  as_cleanup(() => copies.clear(document)) catch e {
+    Log.line("turns: a plugin's files weren't removed: {e}")
+  }
 
   as_cleanup(() => store.exclusively(() => {
     for folder in store.abandoned() {
@@ -262,15 +268,15 @@ fn Wrapper.hold(self, edit watcher: Watcher, time: Duration) {
 }
 
 fn Wrapper.take_turn(self, edit watcher: Watcher, entrant: Entrant, given: Version) {
-  // The plugin gets the text that it's being asked about, in its own folder.
-  claim before Plugin.run(_, text, folder, _, _) {
-    Version.of(text) == given and identical(folder, @folder.private_folder(@seat))
+  // The plugin gets the text that it's being asked about, in its own copy.
+  claim before Plugin.run(_, text, private_copy, _) {
+    Version.of(text) == given and private_copy == @private_copy()
   }
 
   // What's recorded for it is what it made. So it accepts a text only by handing it back unchanged.
   claim before Round.finish_turn(_, seat, version) {
     seat == @seat
-      and any Plugin.run(_, _, _, _, _) returned turn {
+      and any Plugin.run(_, _, _, _) returned turn {
         turn is :made(text) and version == Version.of(text)
       }
   }
@@ -278,9 +284,8 @@ fn Wrapper.take_turn(self, edit watcher: Watcher, entrant: Entrant, given: Versi
   text = @folder.text(given)
   var printed = List<u8>()
   turn = @while_open(edit watcher, () => {
-    (folder, name) = (@folder.private_folder(@seat), @document.file_name())
-    if not entrant.is_joined { return entrant.plugin.run(text, folder, name) }
-    plugins.keep_output(edit printed, pipe => entrant.plugin.run(text, folder, name, pipe))
+    if not entrant.is_joined { return entrant.plugin.run(text, @private_copy()) }
+    plugins.keep_output(edit printed, pipe => entrant.plugin.run(text, @private_copy(), pipe))
   }) catch io.Error { reason: :canceled, .. } {
     TurnResult.failed("was interrupted")
   }
@@ -292,6 +297,10 @@ fn Wrapper.take_turn(self, edit watcher: Watcher, entrant: Entrant, given: Versi
     }
     :failed(reason) => _ = @update((edit open) => open.give_up(@seat, reason, printed))
   }
+}
+
+fn Wrapper.private_copy(self) -> PrivateCopy {
+  PrivateCopy { document: @document, id: "{@folder.id}-{@seat}" }
 }
 
 // Runs `work`, and cancels it if the round ends first.

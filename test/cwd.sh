@@ -108,4 +108,4 @@ done
 expect_file a.txt 'tint\n'
 
 echo "nothing is left behind"
-for left in state/*/* .turns-*; do [ ! -e "$left" ] || fail "$left is still there"; done
+for left in state/*/* .turns*; do [ ! -e "$left" ] || fail "$left is still there"; done

@@ -214,4 +214,4 @@ expect_quiet finish grown
 echo "nothing is left behind"
 for file in a.txt "$odd"; do expect_quiet finish "$file"; done
 eventually has_no_wrappers
-for left in state/*/* .turns-*; do [ ! -e "$left" ] || fail "$left is still there"; done
+for left in state/*/* .turns*; do [ ! -e "$left" ] || fail "$left is still there"; done

@@ -116,7 +116,7 @@ for name in one two; do
   launch "$name" --gather 1s o.txt -- sh -c 'echo "${0%/*}"; ls -A "${0%/*}" >&2; sed -i.bak s/a/b/ "$0"' {}
 done
 expect_exit 0 one two
-[ "$(cat one.log two.log | grep -v "^$TURNS_DIR/" | sort -u)" = o.txt ] || fail "$(cat one.log two.log)"
+[ "$(cat one.log two.log | grep -v "^$(pwd -P)/\.turns\.copies-" | sort -u)" = o.txt ] || fail "$(cat one.log two.log)"
 [ "$(head -1 one.log)" != "$(head -1 two.log)" ] || fail "they shared a folder"
 
 echo "a word that can't be the file's path reaches the plugin as it is"
@@ -245,4 +245,4 @@ expect_log lower 'another program has the file open for writing'
 expect_file a.py 'OLD\n'
 
 echo "nothing is left behind"
-for left in state/*/* .turns-*; do [ ! -e "$left" ] || fail "$left is still there"; done
+for left in state/*/* .turns*; do [ ! -e "$left" ] || fail "$left is still there"; done
