@@ -1,0 +1,47 @@
+#!/bin/sh
+# Runs the built program, $PROGRAM, with an ordinary user's rights, on files of other users and groups.
+set -eu
+export TURNS_DIR="$PWD/state"
+
+# Only root can make such files. Without its capabilities, it's then like any other user.
+ordinary() { setpriv --bounding-set=-all --inh-caps=-all "$@"; }
+colleague=54321
+if ! { touch trial && chown $colleague trial && ordinary true; } 2> /dev/null; then
+  echo "it needs root and setpriv" > "$SKIP_FILE"
+  exit 0
+fi
+
+fail() { echo "$*"; exit 1; }
+
+# expect CODE ARGUMENTS... runs the program to its end. What it prints goes to `log`.
+expect() {
+  expected=$1
+  shift
+  code=0
+  ordinary "$PROGRAM" "$@" > log 2>&1 || code=$?
+  [ "$code" = "$expected" ] || fail "$*: exit code $code, not $expected: $(cat log)"
+}
+
+expect_log() { grep -qF -- "$1" log || fail "it didn't say '$1', but: $(cat log)"; }
+expect_file() { printf "$2" | cmp -s - "$1" || fail "$1 doesn't hold '$2', but: $(cat "$1")"; }
+
+echo "a save that's still being written to a colleague's file isn't lost"
+touch a.txt
+chown $colleague a.txt
+chmod 664 a.txt
+{
+  printf 'b\na\n' >&3
+  expect 2 run --filter a.txt -- sort
+  expect_log "another user's"
+  expect 0 join --filter a.txt -- sort
+  expect 2 finish a.txt
+  expect_log "another user's"
+  echo 'rest of my save' >&3
+} 3> a.txt
+expect_file a.txt 'b\na\nrest of my save\n'
+
+echo "a round that changes nothing in a colleague's file succeeds"
+expect 0 run --filter a.txt -- cat
+
+echo "nothing is left behind"
+for left in state/*/* .turns*; do [ ! -e "$left" ] || fail "$left is still there"; done
