@@ -1,6 +1,7 @@
-import system { FakeDisk, OpenFile }
+import system { Disks, FakeDisk, OpenFile }
+import unix { FakeProcess }
 
-with Fs, Disk, FileInfo, FileControl = FakeDisk.new()
+with Fs, Disk, Disks, FileInfo, FileControl = FakeDisk.new(), Process = FakeProcess.new()
 
 fn saved_document() -> (Document, Save) {
   io.save("a.py", "saved")
@@ -60,6 +61,42 @@ test "a file that's open for writing isn't replaced" {
   expect document.publish(save, "result", "round") fails OpenElsewhere {}
   editor.write_at(0, "newer")
   expect io.read_text("a.py") == "newer" and io.list_names(".") == ["a.py"]
+}
+
+// Root makes the file, and the test then goes on as `user`, whose only group has the same number.
+fn saved_for(user: Int, owner: Int, group: Int, mode: Int) -> (Document, Save) {
+  (document, save) = saved_document()
+  file_details.chown("a.py", owner, group)
+  file_details.chmod("a.py", mode)
+  file_details.chown(".", user, user)
+  Fs.user = user
+  Fs.group = user
+  Process.own_user = user
+  (document, save)
+}
+
+test "whoever owns a file, and whoever publishes, what an editor is still to write isn't lost" {
+  (user, owner) = (each(0, 500), each(0, 500, 1000))
+  (document, save) = saved_for(user, owner, group: user, mode: 0o664)
+  Fs.supports_swaps = each(true, false)
+  editor = if each(true, false) { some(io.open_to_write("a.py")) } else { none }
+  is_published = document.publish(save, "result", "round") catch _ { false }
+
+  // Only root and the owner can tell that there's no editor.
+  expect is_published == (editor is none and (user == 0 or user == owner))
+  if editor is some(file) { file.write_at(5, " and more") }
+  expect io.list_names(".") == ["a.py"]
+  expect io.read_text("a.py")
+    == if is_published { "result" } else if editor is none { "saved" } else { "saved and more" }
+}
+
+test "a disk that can't tell who's writing, such as NFS, has only the user's own files replaced" {
+  (user, owner) = (each(0, 500), each(0, 500, 1000))
+  (document, save) = saved_for(user, owner, group: user, mode: 0o664)
+  Fs.supports_swaps = false
+  for _ in 0..5 { FileInfo.has_writer_in.answer_next(:unknown) }
+  expect (document.publish(save, "result", "round") catch _ { false }) == (user == owner)
+  expect io.read_text("a.py") == if user == owner { "result" } else { "saved" }
 }
 
 // An editor that takes no lock. It makes each move just before one of the publisher's exchanges or
