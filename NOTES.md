@@ -75,8 +75,8 @@
   editor has closed it or after a second. If it can't be put back, as when the file stays open for
   writing, it's kept beside the file as `turns-saved-…`, and that wrapper says so and exits with 2. If the
   wrapper is killed or the disk fails just then, the next wrapper to look keeps it in the same way.
-- Such a save can still be lost in that instant if the disk can't exchange names or tell who's writing, as on
-  NFS, or if a second write lands on the round's result and builds on it, as with two quick appends.
+- Such a save can still be lost in that instant if the disk can't exchange names or tell who's writing my own file,
+  as on NFS, or if a second write lands on the round's result and builds on it, as with two quick appends.
 - Symbolic links are followed, and the file keeps its permissions. Its other hard links keep the old
   text, and have rounds of their own. A round stays with the file that a link led to when it began.
 - A link that takes the file's place during a round counts as a newer save, wherever it leads. In the instant
@@ -85,7 +85,7 @@
 - Other users, and wrappers with another `TURNS_DIR`, have rounds of their own too, as does a name in another
   case on a disk that ignores case. The first to publish cancels the others, as a newer save would.
 - A file that nobody changed isn't rewritten. One that's read-only, or that another program has open for
-  writing, isn't replaced, and the wrappers exit with 2.
+  writing, isn't replaced, and the wrappers exit with 2. A file is another user's if the disk shows any owner but me.
 - A round leaves only an empty folder where the wrappers meet, though a joined one keeps its texts there for
   as long as its ending is kept. After a kill, the file's next round or `turns save` removes the texts there,
   and any `.turns-…` draft beside the file. A draft that may be a newer save becomes `turns-saved-…`, and one

@@ -146,6 +146,11 @@ A turn's result may be at most 64 MiB (67,108,864 bytes) longer than the text th
 only be blank (empty, or nothing but ASCII white space) if that was. Otherwise the plugin fails, and your
 saved text stays. A filter that prints more is stopped at once. The saved file's own size has no limit.
 
+Linux only says whether a file is being written to its owner, or to root, and only on a local disk. So unless
+you're root on a local disk, a round never replaces another user's file, even if you may write to it. Your
+saved text stays, and `run` and `finish` say why and exit with 2. A round that changes nothing still exits
+with 0. Your own files on NFS are replaced, so a save that's still being written to one can be lost.
+
 A plugin isn't sandboxed. If it reaches FILE some other way, as by a name inside a shell script or by
 formatting a whole folder, it edits the real file, and that looks like a newer save. So give a script the
 copy, as in `sh -c 'fmt "$0"' {}`.
@@ -212,7 +217,7 @@ of the rules in NOTES.md.
 |-|-|-|
 | 1. Only an agreed result | A text is published only if every plugin in the round left it unchanged in a turn of its own. Each turn's copy, and a filter's input, is the round's current text. A turn counts only if the plugin exited with 0, and its result is the very bytes that were printed or read back. | That the plugin is given the path of that copy. That an agreed text does get published. |
 | 2. A newer save, through `turns save` or a new wrapper | `turns save` succeeds only if it has written all of its input, byte for byte, and ended every round that it found. A round that's over stays over, and publishes nothing. A wrapper only joins a round for the very save that it read. | Finding the rounds that are under way. That saving, touching or removing the file yourself ends a round early. |
-| 2. A newer save, during publishing | A round replaces the file only if its last look found the save that it began with. If the swaps take out newer saves, the last of them is put back, unless the file has been removed or publishing fails. What a swap took out counts as a newer save if it's seen to be open for writing, and a failure doesn't remove it. A finished draft that's found later is removed only if it holds the old save or the result, and nobody is seen writing to it. | That a save that can't be put back is kept. That a draft is compared with its own round's texts. That rounds which meet in different folders don't harm each other. |
+| 2. A newer save, during publishing | A round replaces the file only if its last look found the save that it began with. It replaces another user's file only if the system could say whether that was being written. If the swaps take out newer saves, the last of them is put back, unless the file has been removed or publishing fails. What a swap took out counts as a newer save if it's seen to be open for writing, and a failure doesn't remove it. A finished draft that's found later is removed only if it holds the old save or the result, and nobody is seen writing to it. | That a save that can't be put back is kept. That a draft is compared with its own round's texts. That rounds which meet in different folders don't harm each other. |
 | 3. Quarrels | A round is a quarrel exactly when earlier contents have come back, and it then publishes nothing. | |
 | 4. Blame | The blamed plugins are exactly those that changed the text between its first appearance and its return. None is listed twice. | That the report names them all, and shows each of their changes. |
 | 5. Turns on private copies | Only that a lock is taken before a round is read or changed, or the file is written. | That all of a file's wrappers take the same lock, and hold it throughout. That the file stays whole through signals, kills, disk faults and power loss. |
@@ -232,8 +237,7 @@ round still has its SHA-256, and that a stored round still keeps its rules.
 
 The proofs don't rule these out:
 - A save that bypasses `turns save` can be lost, and a link that comes at the last moment can be replaced.
-  NOTES.md says when. A save is also lost if it's still being written to a file that another user owns,
-  since the system then doesn't say who's writing.
+  NOTES.md says when.
 - Publishing can change the file's owner, group or permissions. REVIEWS.md has the cases.
 - A plugin can reach the file by itself, as the section on commands explains.
 

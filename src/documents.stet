@@ -249,6 +249,9 @@ pub fn Document.publish(self, save: Save, text: [u8], round_id: Str) -> Bool {
   // The file is only touched if the last look found this round's own save, by stamp and by text.
   claim before Document.swap_in(_, _, _, _) { last Document.latest_save(self) returned some(save) }
 
+  // Another user's file is only replaced where a writer would be seen.
+  claim before io.swap(_, _, _) { hides_its_writers returned false }
+
   // What the exchanges displace is compared with that save.
   claim before Document.keep_newest(_, _, replaced, _) {
     replaced == save and io.swap returned true
@@ -298,11 +301,12 @@ pub fn Document.publish(self, save: Save, text: [u8], round_id: Str) -> Bool {
 fn Document.swap_in(self, staged: Save, save: Save, draft: Path) -> Bool {
   claim never uses files except [files.read, io.swap, io.rename, io.remove]
 
+  if hides_its_writers(@path()) { fail refuse(draft, :writers_unknown) }
+
   is_swapped = io.swap(draft, @path(), durable: false) catch e {
     if e.reason is :missing { return false }
     if e.reason is not :busy { fail e }
-    io.remove(draft, durable: false)
-    fail OpenElsewhere {}
+    fail refuse(draft, :open_elsewhere)
   }
 
   if not is_swapped {
@@ -313,6 +317,25 @@ fn Document.swap_in(self, staged: Save, save: Save, draft: Path) -> Bool {
   }
 
   @keep_newest(staged, save, draft)
+}
+
+fn refuse(draft: Path, refusal: Refusal) -> Refusal {
+  io.remove(draft, durable: false)
+  refusal
+}
+
+// Whether this is another user's file, and the system won't say if it's being written. The user's
+// own are given the benefit of the doubt, or nothing on NFS could be replaced.
+fn hides_its_writers(path: Path) -> Bool {
+  claim if succeeds and not result {
+    last io.is_open_for_writing returned some(_)
+      or last file_details.metadata(_, false) returned none
+      or (last file_details.metadata(_, false) returned some(found)
+        and last Process.user returned found.user)
+  }
+
+  found = file_details.metadata(path, false) else return false
+  found.user != Process.user() and io.is_open_for_writing(path) is none
 }
 
 // What an exchange took out of the file.
@@ -482,7 +505,10 @@ pub fn Document.clear_draft(self, round_id: Str, save: Save, agreed: Version) {
   if not io.exists(draft) { return }
   found = read_displaced(draft)
   is_own_text = found.occupant is :file(held) and (held == save or held.version == agreed)
-  if found.is_being_written or not is_own_text { fail @set_aside(draft, found.occupant, none) }
+  if found.is_being_written or not is_own_text or hides_its_writers(draft) {
+    fail @set_aside(draft, found.occupant, none)
+  }
+
   io.remove(draft)
 }
 
@@ -517,11 +543,12 @@ pub SetAside is Shown {
   }
 }
 
-// What that program wrote next would go to a file that had lost its name.
-pub data OpenElsewhere {}
+// Why the file wasn't replaced. What a writer wrote next would go to a file that had lost its name.
+pub table Refusal | why: LogLine {
+  open_elsewhere  | "another program has the file open for writing"
+  writers_unknown | "the file is another user's, and there's no telling whether it's being written"
+}
 
-pub OpenElsewhere is Shown {
-  fn text(self) -> LogLine {
-    "another program has the file open for writing, so it wasn't replaced"
-  }
+pub Refusal is Shown {
+  fn text(self) -> LogLine { "{@why}, so it wasn't replaced" }
 }

@@ -58,7 +58,7 @@ test "a read-only file isn't replaced" {
 test "a file that's open for writing isn't replaced" {
   (document, save) = saved_document()
   editor = io.open_to_write("a.py")
-  expect document.publish(save, "result", "round") fails OpenElsewhere {}
+  expect document.publish(save, "result", "round") fails Refusal.open_elsewhere
   editor.write_at(0, "newer")
   expect io.read_text("a.py") == "newer" and io.list_names(".") == ["a.py"]
 }
@@ -94,7 +94,7 @@ test "a disk that can't tell who's writing, such as NFS, has only the user's own
   (user, owner) = (each(0, 500), each(0, 500, 1000))
   (document, save) = saved_for(user, owner, group: user, mode: 0o664)
   Fs.supports_swaps = false
-  for _ in 0..5 { FileInfo.has_writer_in.answer_next(:unknown) }
+  FileInfo.has_writer_in.answer_next(:unknown)
   expect (document.publish(save, "result", "round") catch _ { false }) == (user == owner)
   expect io.read_text("a.py") == if user == owner { "result" } else { "saved" }
 }
@@ -330,7 +330,7 @@ test "whatever an editor does at whichever moments, the file has its last save" 
     expect publication == :published
   } else {
     expect publication == :superseded
-      or (moves.has((0, :open)) and publication == :refused("{OpenElsewhere {}}"))
+      or (moves.has((0, :open)) and publication == :refused("{Refusal.open_elsewhere}"))
   }
 
   if second is :removes {
@@ -388,6 +388,13 @@ test "a draft is kept if an editor is still to write to it" {
   expect document.clear_draft("round", save, Version.of("result")) fails SetAside { .. }
   editor.write_at(0, "newer")
   expect io.read_text("./turns-saved-{save.version.hex().first_bytes(16)}") == "newer"
+}
+
+test "another user's draft is kept if there's no telling whether they're still writing it" {
+  (document, save) = saved_for(user: 500, owner: 1000, group: 500, mode: 0o664)
+  io.save(".turns-round", "result")
+  expect io.swap(".turns-round", "a.py")
+  expect document.clear_draft("round", save, Version.of("result")) fails SetAside { .. }
 }
 
 test "a displaced link is kept, wherever it leads" {

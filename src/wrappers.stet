@@ -451,7 +451,7 @@ fn remove_round(document: Document, folder: RoundFolder) {
       SetAside(kept) => Log.line("turns: {kept}")
       // The round was never stored, or a power cut has damaged it. Any draft stays.
       io.Error(cause) => if cause.reason is not :missing | :changed { fail cause }
-      documents.OpenElsewhere(cause) => fail cause
+      documents.Refusal(cause) => fail cause
     }
   }
 
