@@ -43,5 +43,29 @@ expect_file a.txt 'b\na\nrest of my save\n'
 echo "a round that changes nothing in a colleague's file succeeds"
 expect 0 run --filter a.txt -- cat
 
+echo "a file whose group I'm not in isn't replaced"
+server=54322
+echo b > site.txt
+chgrp $server site.txt
+chmod 640 site.txt
+expect 0 join --filter site.txt -- tr b c
+expect 2 finish site.txt
+expect_log "group can't be kept"
+expect 2 run --filter site.txt -- tr b c
+expect_log "group can't be kept"
+expect 0 run --filter site.txt -- cat
+expect_file site.txt 'b\n'
+expect_rights() { [ "$(stat -c '%g %a' "$1")" = "$2" ] || fail "$1 has $(stat -c '%g %a' "$1"), not $2"; }
+expect_rights site.txt "$server 640"
+
+echo "it is if its folder gives that group to new files"
+mkdir www
+chgrp $server www
+chmod g+s www
+mv site.txt www
+expect 0 run www/site.txt -- sed -i s/b/c/
+expect_file www/site.txt 'c\n'
+expect_rights www/site.txt "$server 640"
+
 echo "nothing is left behind"
-for left in state/*/* .turns*; do [ ! -e "$left" ] || fail "$left is still there"; done
+for left in state/*/* .turns* www/.turns*; do [ ! -e "$left" ] || fail "$left is still there"; done
