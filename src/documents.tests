@@ -99,6 +99,21 @@ test "a disk that can't tell who's writing, such as NFS, has only the user's own
   expect io.read_text("a.py") == if user == owner { "result" } else { "saved" }
 }
 
+fn group_and_mode() -> (Int, Int) {
+  found = file_details.metadata("a.py", false) else panic("the file is there")
+  (found.group, found.mode)
+}
+
+test "whoever publishes, the file keeps its group and mode, or else its text" {
+  (user, group, mode) = (each(0, 500), each(0, 33, 500), each(0o600, 0o640, 0o644, 0o664, 0o606))
+  (document, save) = saved_for(user, owner: user, group, mode)
+  Fs.supports_swaps = each(true, false)
+  is_published = document.publish(save, "result", "round") catch _ { false }
+  expect group_and_mode() == (group, mode) and io.list_names(".") == ["a.py"]
+  expect is_published == (user == 0 or user == group)
+  expect io.read_text("a.py") == if is_published { "result" } else { "saved" }
+}
+
 // An editor that takes no lock. It makes each move just before one of the publisher's exchanges or
 // looks for a writer, which are counted as moments from 0.
 type Move =
@@ -110,6 +125,8 @@ type Move =
   | write(Text)
   | close
   | touch
+  | chgrp(Int)
+  | chmod(u16)
 
 type Moves = List<(Int, Move)>
 
@@ -143,6 +160,8 @@ fn Editor.make(edit self, move: Move) {
       file.write_at(0, text)
     }
     :close => @file = none
+    :chgrp(group) => file_details.chown("a.py", none, group)
+    :chmod(mode) => file_details.chmod("a.py", mode)
     :touch => {
       later = system.FileTime.from_nanos(2_000_000_000_000_000_000)
       file_details.set_times("a.py", later, later)
@@ -261,6 +280,16 @@ test "a touch doesn't make the round's result win over a newer save" {
   moves: Moves = [(first_exchange, :replace("newer")), (first_exchange + 1, :touch)]
   expect publish_during(moves) == :superseded
   expect io.read_text("a.py") == "newer" and io.list_names(".") == ["a.py"]
+}
+
+test "a new group or mode stays, at whichever moment it comes" {
+  Fs.supports_swaps = each(true, false)
+  (move, rights) = each((Move.chgrp(33), (33, 0o644)), (Move.chmod(0o600), (0, 0o600)))
+  moment = each(0..=6)
+  publication = publish_during([(moment, move)])
+  expect group_and_mode() == rights and io.list_names(".") == ["a.py"]
+  expect (publication, io.read_text("a.py"))
+    == if moment <= first_exchange { (:superseded, "saved") } else { (:published, "result") }
 }
 
 // A link may lead to the round's own save, to nothing, to a folder or to itself.
