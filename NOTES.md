@@ -21,6 +21,7 @@
 13. `--cwd` never changes which file a round is for.
 14. No word before `--` is ever run.
 15. Above a plugin's copy are only folders that are private to me, and then my file's own folder.
+16. Publishing never changes my file's group.
 
 ## Other rules
 - A newer save can come either way: the editor writes the file and fires its wrapped plugins again, or it
@@ -71,6 +72,9 @@
   with 2, saving nothing, if the folder where wrappers meet can't be made.
 - Saving the same text again, or touching or removing the file, counts as a newer save. But while a
   displaced save is being put back, a new time on the same text and file doesn't.
+- A `chgrp`, `chmod` or `chown` during the turns is kept by the result. One that comes while the result is being
+  published counts as a newer save. It can be lost in the instant of the exchange if the wrapper is killed just
+  then, if another save is being put back, or if the disk can't exchange names.
 - A save that bypasses `turns save` in the instant of publishing is displaced and put back, once the
   editor has closed it or after a second. If it can't be put back, as when the file stays open for
   writing, it's kept beside the file as `turns-saved-…`, and that wrapper says so and exits with 2. If the

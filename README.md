@@ -146,10 +146,12 @@ A turn's result may be at most 64 MiB (67,108,864 bytes) longer than the text th
 only be blank (empty, or nothing but ASCII white space) if that was. Otherwise the plugin fails, and your
 saved text stays. A filter that prints more is stopped at once. The saved file's own size has no limit.
 
-Linux only says whether a file is being written to its owner, or to root, and only on a local disk. So unless
-you're root on a local disk, a round never replaces another user's file, even if you may write to it. Your
-saved text stays, and `run` and `finish` say why and exit with 2. A round that changes nothing still exits
-with 0. Your own files on NFS are replaced, so a save that's still being written to one can be lost.
+A round doesn't replace these files, even if you may write to them. Your saved text stays, and `run` and
+`finish` say why and exit with 2. A round that changes nothing still exits with 0.
+- **Another user's file,** unless you're root and it's on a local disk, since there's no telling otherwise
+  whether a save is still being written to it. There's no telling for your own files on NFS either, but those
+  are replaced, so such a save can be lost there.
+- **A file whose group can't be kept,** as when you aren't in that group.
 
 A plugin isn't sandboxed. If it reaches FILE some other way, as by a name inside a shell script or by
 formatting a whole folder, it edits the real file, and that looks like a newer save. So give a script the
@@ -231,6 +233,7 @@ of the rules in NOTES.md.
 | 13. The same file | With or without `--cwd`, `run` and `join` choose their file by looking up FILE as it was typed. | That the round then keeps to that file, and not one of the same name in DIR. |
 | 14. The `--` | The command that a plugin is made from is exactly the words after the first `--`. Without one, no plugin is made. | That FILE is the only other operand, and that a right command line is accepted. |
 | 15. Copies | A copy is only written after two folders, its own and `.turns.copies-…`, were found to be yours and closed to everyone else. | That the copy is in those folders, and that they're directly below the file's. That nothing of it stays, and the refusal where it can't be made. |
+| 16. The group | On a disk that can swap, a result counts as published only if what it took out had the same group as the draft. Otherwise that's put back like a newer save. | That a file whose group can't be kept is refused before any swap. The same on a disk that can't swap. |
 
 Three things are checked on every call: that a turn doesn't start during another, that a stored text or
 round still has its SHA-256, and that a stored round still keeps its rules.
@@ -238,7 +241,8 @@ round still has its SHA-256, and that a stored round still keeps its rules.
 The proofs don't rule these out:
 - A save that bypasses `turns save` can be lost, and a link that comes at the last moment can be replaced.
   NOTES.md says when.
-- Publishing can change the file's owner, group or permissions. REVIEWS.md has the cases.
+- Publishing clears the setuid and setgid bits, and a `chgrp` or `chmod` at the last moment can be lost.
+  NOTES.md says when.
 - A plugin can reach the file by itself, as the section on commands explains.
 
 The tests run on a simulated machine. They save, remove the file, put a link in its place, run another

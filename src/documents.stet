@@ -19,11 +19,25 @@ pub data Stamp { inode: Int, size: Int, modified: system.FileTime }
 pub data Save { stamp: Stamp, version: Version }
 pub Save is Bytes
 
-// What has a name. A symbolic link isn't followed, so it's never the same as a save.
-type Occupant = file(Save) | link(inode: Int, target: Version)
+data Rights { user: Int, group: Int, mode: Int }
 
-fn Occupant.is_same_but_for_time(self, other: Occupant) -> Bool {
-  (:file(save), :file(other_save)) = (self, other) else return self == other
+fn Rights.of(found: unix.Metadata) -> Rights {
+  Rights { user: found.user, group: found.group, mode: found.mode }
+}
+
+fn read_rights(path: Path) -> Rights? {
+  claim if succeeds and result is some(rights) {
+    last file_details.metadata(_, false) returned some(found) and rights.group == found.group
+  }
+
+  Rights.of(try file_details.metadata(path, false))
+}
+
+// What has a name. A symbolic link isn't followed, so it's never the same as a save.
+type Occupant = file(Save, Rights) | link(inode: Int, target: Version)
+
+fn Occupant.has_same_contents(self, other: Occupant) -> Bool {
+  (:file(save, _), :file(other_save, _)) = (self, other) else return self == other
   save.version == other_save.version and save.stamp.inode == other_save.stamp.inode
 }
 
@@ -247,14 +261,20 @@ pub fn Document.publish(self, save: Save, text: [u8], round_id: Str) -> Bool {
   claim before io.stage(_, staged_text, _, _) { staged_text == text }
 
   // The file is only touched if the last look found this round's own save, by stamp and by text.
-  claim before Document.swap_in(_, _, _, _) { last Document.latest_save(self) returned some(save) }
+  claim before Document.swap_in(_, _, _, _, _) {
+    last Document.latest_save(self) returned some(save)
+  }
 
   // Another user's file is only replaced where a writer would be seen.
   claim before io.swap(_, _, _) { hides_its_writers returned false }
 
-  // What the exchanges displace is compared with that save.
-  claim before Document.keep_newest(_, _, replaced, _) {
-    replaced == save and io.swap returned true
+  // What the exchanges displace is compared with that save, and with the group that its draft has.
+  claim before Document.keep_newest(_, staged, replaced, _) {
+    io.swap returned true
+      and replaced is :file(expected, rights)
+      and staged is :file(_, staged_rights)
+      and expected == save
+      and rights.group == staged_rights.group
   }
 
   // It reports success exactly when the result went in and stayed.
@@ -277,6 +297,8 @@ pub fn Document.publish(self, save: Save, text: [u8], round_id: Str) -> Bool {
 
   if @stamp() != save.stamp { return false }
 
+  // The draft gets these, so it mustn't replace a file that has been given others since.
+  rights = read_rights(@path()) else return false
   draft = @draft_path(round_id)
   unfinished = @unfinished_draft_path(round_id)
   {
@@ -291,17 +313,20 @@ pub fn Document.publish(self, save: Save, text: [u8], round_id: Str) -> Bool {
 
   io.rename_new(unfinished, draft, durable: false)
   (staged, _) = read_save(draft)
-  is_published = @latest_save() == save and @swap_in(staged, save, draft)
+  is_published = @latest_save() == save and @swap_in(staged, save, rights, draft)
   io.remove(draft)  // This syncs the folder, and so the swap too.
   is_published
 }
 
 // An editor that writes the file itself takes no lock, so it may save just after our last look. A
 // rename would destroy that save. An exchange leaves it in the draft's place, to be put back.
-fn Document.swap_in(self, staged: Save, save: Save, draft: Path) -> Bool {
+fn Document.swap_in(self, staged: Save, save: Save, rights: Rights, draft: Path) -> Bool {
   claim never uses files except [files.read, io.swap, io.rename, io.remove]
 
+  if read_rights(@path()) != rights { return false }
   if hides_its_writers(@path()) { fail refuse(draft, :writers_unknown) }
+  staged_rights = read_rights(draft) else fail io.error(draft, :missing)
+  if staged_rights.group != rights.group { fail refuse(draft, :group_not_kept) }
 
   is_swapped = io.swap(draft, @path(), durable: false) catch e {
     if e.reason is :missing { return false }
@@ -311,12 +336,12 @@ fn Document.swap_in(self, staged: Save, save: Save, draft: Path) -> Bool {
 
   if not is_swapped {
     // This disk can't exchange names, so the most that can be done is to look once more.
-    if @stamp() != save.stamp { return false }
+    if read_rights(@path()) != rights or @stamp() != save.stamp { return false }
     io.rename(draft, @path(), durable: false)
     return true
   }
 
-  @keep_newest(staged, save, draft)
+  @keep_newest(:file(staged, staged_rights), :file(save, rights), draft)
 }
 
 fn refuse(draft: Path, refusal: Refusal) -> Refusal {
@@ -343,23 +368,24 @@ data Displaced { occupant: Occupant, is_being_written: Bool }
 
 // What the exchanges have left in the file once there have been `count` of them. Each one after the
 // first puts in what the one before took out.
-spec fn left_in_file(save: Save, staged: Save, found: [Displaced], count: Int) -> Occupant {
+spec fn left_in_file(save: Occupant, staged: Occupant, found: [Displaced], count: Int) -> Occupant {
   if count >= 2 and found.get(count - 2) is some(earlier) {
     earlier.occupant
   } else if count == 1 {
-    :file(staged)
+    staged
   } else {
-    :file(save)
+    save
   }
 }
 
 // An exchange has found a newer save if it took out anything but what was left there. After the
-// first, a new time alone doesn't count, or a touch would put an older text over the author's last.
-spec fn is_newer(save: Save, staged: Save, found: [Displaced], at: Int) -> Bool {
+// first, a new time or new rights don't count, or a touch would put an older text over the author's
+// last.
+spec fn is_newer(save: Occupant, staged: Occupant, found: [Displaced], at: Int) -> Bool {
   left = left_in_file(save, staged, found, at)
   displaced = found.get(at) else return false
   displaced.is_being_written or match (displaced.occupant, left) {
-    (:file(taken), :file(put)) if at > 0 =>
+    (:file(taken, _), :file(put, _)) if at > 0 =>
       taken.version != put.version or taken.stamp.inode != put.stamp.inode
     else => displaced.occupant != left
   }
@@ -369,7 +395,7 @@ spec fn all_displaced() -> [Displaced] { read_displaced.calls.filter_map(call =>
 
 // Follows the first exchange, and puts back any newer save that it displaced. That can displace a
 // still newer one in the same way. Returns true if there was none, so that `staged` is published.
-fn Document.keep_newest(self, staged: Save, save: Save, draft: Path) -> Bool {
+fn Document.keep_newest(self, staged: Occupant, save: Occupant, draft: Path) -> Bool {
   // Each exchange is followed by one look at what it displaced, the last exchange too.
   claim before read_displaced(_) { Document.put_back.calls.size == read_displaced.calls.size }
 
@@ -402,7 +428,7 @@ fn Document.keep_newest(self, staged: Save, save: Save, draft: Path) -> Bool {
 
   claim after Document.put_back failed { Document.set_aside called }
 
-  var expected = Occupant.file(save), placed = Occupant.file(staged), is_published = true
+  var expected = save, placed = staged, is_published = true
   loop {
     invariant read_displaced.calls.size == all_displaced().size == Document.put_back.calls.size
     invariant expected == left_in_file(save, staged, all_displaced(), all_displaced().size)
@@ -414,7 +440,7 @@ fn Document.keep_newest(self, staged: Save, save: Save, draft: Path) -> Bool {
     is_expected = if is_published {
       displaced.occupant == expected
     } else {
-      displaced.occupant.is_same_but_for_time(expected)
+      displaced.occupant.has_same_contents(expected)
     }
 
     if is_expected and not displaced.is_being_written { return is_published }
@@ -427,15 +453,16 @@ fn Document.keep_newest(self, staged: Save, save: Save, draft: Path) -> Bool {
 fn read_displaced(draft: Path) -> Displaced {
   // It counts as finished only if no writer was seen, before it was read.
   claim before read_save(_) { io.is_open_for_writing returned _ }
-  claim if succeeds and result.occupant is :file(_) {
+  claim if succeeds and result.occupant is :file(_, _) {
     last io.is_open_for_writing returned answer and result.is_being_written == (answer == true)
   }
 
   // It's a save exactly when it isn't a link, wherever that leads.
-  claim if succeeds and result.occupant is :file(save) {
+  claim if succeeds and result.occupant is :file(save, rights) {
     last read_save returned (save, _)
-      and last file_details.metadata(_, false) returned found
-      and found?.kind != :link
+      and last file_details.metadata(_, false) returned some(found)
+      and found.kind != :link
+      and found.group == rights.group
   }
 
   claim if succeeds and result.occupant is :link(inode, target) {
@@ -446,14 +473,15 @@ fn read_displaced(draft: Path) -> Displaced {
       and target == Version.of(stored)
   }
 
-  if file_details.metadata(draft, false) is some(found) and found.kind == :link {
+  found = file_details.metadata(draft, false) else fail io.error(draft, :missing)
+  if found.kind == :link {
     target = Version.of(file_details.link_target(draft))
     return Displaced { occupant: :link(found.inode, target), is_being_written: false }
   }
 
   // A save that was read half written would later be mistaken for a newer one.
   is_being_written = stays_open_for_writing(draft)
-  Displaced { occupant: :file(read_save(draft).0), is_being_written }
+  Displaced { occupant: :file(read_save(draft).0, Rights.of(found)), is_being_written }
 }
 
 fn stays_open_for_writing(path: Path) -> Bool {
@@ -497,14 +525,14 @@ pub fn Document.clear_draft(self, round_id: Str, save: Save, agreed: Version) {
   claim before io.remove(_, _) {
     last read_displaced returned found
       and not found.is_being_written
-      and found.occupant is :file(held)
+      and found.occupant is :file(held, _)
       and (held == save or held.version == agreed)
   }
 
   draft = @draft_path(round_id)
   if not io.exists(draft) { return }
   found = read_displaced(draft)
-  is_own_text = found.occupant is :file(held) and (held == save or held.version == agreed)
+  is_own_text = found.occupant is :file(held, _) and (held == save or held.version == agreed)
   if found.is_being_written or not is_own_text or hides_its_writers(draft) {
     fail @set_aside(draft, found.occupant, none)
   }
@@ -521,7 +549,7 @@ pub fn Document.clear_unfinished_draft(self, round_id: Str) {
 // A draft is hidden, so a save that's stuck there gets a name that its author will see.
 fn Document.set_aside(self, draft: Path, displaced: Occupant, cause: io.Error?) -> SetAside {
   (prefix, version) = match displaced {
-    :file(save) => ("turns-saved-", save.version)
+    :file(save, _) => ("turns-saved-", save.version)
     :link(_, target) => ("turns-saved-link-", target)
   }
 
@@ -543,10 +571,12 @@ pub SetAside is Shown {
   }
 }
 
-// Why the file wasn't replaced. What a writer wrote next would go to a file that had lost its name.
+// Why the file wasn't replaced. What a writer wrote next would go to a file that had lost its name,
+// and a group's members would lose their access.
 pub table Refusal | why: LogLine {
   open_elsewhere  | "another program has the file open for writing"
   writers_unknown | "the file is another user's, and there's no telling whether it's being written"
+  group_not_kept  | "the file's group can't be kept"
 }
 
 pub Refusal is Shown {
