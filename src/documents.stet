@@ -256,6 +256,7 @@ pub fn Document.publish(self, save: Save, text: [u8], round_id: Str) -> Bool {
     io.stage,
     io.rename_new,
     io.remove,
+    can_give_group,
     Document.swap_in,
   ]
   claim before io.stage(_, staged_text, _, _) { staged_text == text }
@@ -304,8 +305,9 @@ pub fn Document.publish(self, save: Save, text: [u8], round_id: Str) -> Bool {
   {
     // A rename only needs the folder's permission, so this is what protects a read-only file.
     _ = io.open_to_write(@path(), create: false)
+    if not can_give_group(unfinished, rights.group) { fail Refusal.group_not_kept }
     io.stage(@path(), text, at: unfinished)
-  } catch e {
+  } catch io.Error(e) {
     // A link that has just taken the file's place can fail either call, in many ways.
     if e.reason is :missing or @stamp() is none { return false }
     fail e
@@ -316,6 +318,17 @@ pub fn Document.publish(self, save: Save, text: [u8], round_id: Str) -> Bool {
   is_published = @latest_save() == save and @swap_in(staged, save, rights, draft)
   io.remove(draft)  // This syncs the folder, and so the swap too.
   is_published
+}
+
+// This is tried on an empty file at `trial`, since io.stage would go on without the group, and warn
+// that the author's file had lost permissions.
+fn can_give_group(trial: Path, group: Int) -> Bool {
+  if group == Process.group() { return true }
+  file = io.create_new(trial, none)
+  file_details.set_metadata(file, group: group) catch _ {}  // The group that it has is the answer.
+  is_given = file_details.metadata_of(file).group == group
+  io.remove(trial, durable: false)
+  is_given
 }
 
 // An editor that writes the file itself takes no lock, so it may save just after our last look. A

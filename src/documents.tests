@@ -72,6 +72,7 @@ fn saved_for(user: Int, owner: Int, group: Int, mode: Int) -> (Document, Save) {
   Fs.user = user
   Fs.group = user
   Process.own_user = user
+  Process.own_group = user
   (document, save)
 }
 

@@ -52,7 +52,7 @@ expect 0 join --filter site.txt -- tr b c
 expect 2 finish site.txt
 expect_log "group can't be kept"
 expect 2 run --filter site.txt -- tr b c
-expect_log "group can't be kept"
+expect_file log "turns: the file's group can't be kept, so it wasn't replaced\n"
 expect 0 run --filter site.txt -- cat
 expect_file site.txt 'b\n'
 expect_rights() { [ "$(stat -c '%g %a' "$1")" = "$2" ] || fail "$1 has $(stat -c '%g %a' "$1"), not $2"; }
