@@ -1,8 +1,8 @@
 # Notes
 
 ## Open questions
-- If `--cwd`'s DIR is a link that's changed during a round, should the plugin follow it? It doesn't: it stays
-  in the folder that DIR led to at first, as a shell would. If the link is removed, DIR has gone away.
+- Should a disk on which no folder can be private, such as exFAT, take plugins that need a copy? It doesn't:
+  they exit with 2, since rule 15 can't be kept there. A filter with no `{}` still works.
 
 ## Rules that must always hold
 1. My file only ever gets a result that every plugin in the round has seen and left unchanged.
@@ -65,6 +65,7 @@
 - DIR's links are followed once, as by `cd -P`, and `$PWD` has none. A DIR that the user can't enter is
   refused like a missing one. A turn fails if DIR no longer leads to a folder, or if the folder that it first
   led to has been removed, moved or replaced by a link. A new folder of the same name will do.
+- If DIR is a link that's changed during a round, the plugin stays in the folder that DIR first led to.
 - A file's name inside a script is left alone, and so is a folder. A plugin's write through one, or through
   `{file}`, counts as a newer save, and stays.
 - A suspended wrapper isn't timed out, even by `--timeout`, so its round waits for it or for a newer save.
