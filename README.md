@@ -126,7 +126,8 @@ either a label or the text. The wrapper exits with 2 before it joins a round, an
 The copy has the file's name, and is in a private folder below the file's own, inside `.turns.copies-…`,
 which is there only during a turn. So a tool that looks upward for its settings finds the ones that it would
 for the file. If that folder can't be made, as where you can't write, the wrapper says so and exits with 2
-before it enters a round. A filter with no `{}` gets no copy, and needs no such folder.
+before it enters a round. A filter with no `{}` gets no copy, and needs no such folder. After a kill, the
+file's next round or `turns save` removes what was left. To hide it from git or a watcher, ignore `.turns*`.
 
 If a tool's settings go by the file's exact path, or it only reads standard input, give it `{file}` as a
 label: `turns run --filter app.js -- prettier --stdin-filepath {file}`.
@@ -207,7 +208,7 @@ follows them. src/background.stet starts a joined plugin's wrapper, and src/copi
 The proofs are about one wrapper at a time, and don't cover one that's stopped by a signal. They take the
 system's answers as given, and two texts with one SHA-256 as the same. For every rule, these parts are only
 tested:
-- reading the command line, and passing its settings on to the plugin's turns
+- reading the command line, apart from rule 14, and passing its settings on to the plugin's turns
 - that each look, read and write is made on the right file, and that a file's wrappers find the same round
 - the words of reports, and exit codes, apart from `join`'s 0
 
