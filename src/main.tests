@@ -7,6 +7,7 @@ import server/scenarios {
   CommandResult, check_all_or_nothing, check_concurrent, count_files_containing, main_host,
   read_file, read_file_bytes, remove_file, run_command, start_command, wait, write_file,
 }
+import ./versions { Version }
 
 fn with_file(text: Str, scene: fn()) {
   scenarios.run(
@@ -548,6 +549,14 @@ test "wherever a wrapper is told to stop, it leaves a whole file and no other te
   })
 }
 
+// Whether `plugin` had the first two turns of some round. A copy's path has its round's id, and
+// then a dash and the seat.
+fn began_alone(turns: [List<Text>], plugin: Str) -> Bool {
+  turns
+    .group_by(turn => copy turn[1].cut_last('-').0)
+    .any((_, round) => round.size >= 2 and round[0][0] == plugin and round[1][0] == plugin)
+}
+
 test "whatever fails, the file is the saved text or the agreed one, and the next round works"
     with scenarios {
   set_time_limit(120s)
@@ -556,17 +565,26 @@ test "whatever fails, the file is the saved text or the agreed one, and the next
     (upper_code, footer_code) = (results[0].exit_code, results[1].exit_code)
 
     // A wrapper that fails or stalls before it joins isn't in the round. The other plugin then has
-    // the first two turns, which never happens in a round that they share.
+    // a round's first two turns, which never happens in one that they share.
     first_turns = Exec.calls.first_items(2).map(call => copy call[0])
     match read_file("a.txt") {
       some("a\n") => expect upper_code != 0 and footer_code != 0
-      some("a\n# end\n") => expect first_turns == ["footer", "footer"] and upper_code != 0
-      some("A\n") => expect first_turns == ["upper", "upper"] and footer_code != 0
+      some("a\n# end\n") => expect began_alone(Exec.calls, "footer") and upper_code != 0
+      some("A\n") => expect began_alone(Exec.calls, "upper") and footer_code != 0
       some("A\n# end\n") => expect first_turns == ["upper", "upper"]
       text => expect text == "A\n# END\n"
     }
 
-    expect fire(["upper", "footer"]) == List.filled(2, CommandResult {})
+    // After a power cut, a draft may no longer match its round. It's then kept, and reported once.
+    next = fire(["upper", "footer"])
+    var notice = ""
+    if (upper_code, footer_code) == (137, 137) and texts_named("turns-saved-") is [kept] {
+      name = "/here/turns-saved-{Version.of(kept).hex().first_bytes(16)}"
+      notice = "turns: publishing was cut short, and what may be a newer save is kept as {name}\n"
+    }
+
+    (quiet, telling) = (CommandResult {}, CommandResult { stderr: notice })
+    expect next == [telling, quiet] or next == [quiet, telling]
     expect read_file("a.txt") == "A\n# END\n"
   })
 }
