@@ -1,9 +1,5 @@
 # Notes
 
-## Open questions
-- Should a disk on which no folder can be private, such as exFAT, take plugins that need a copy? It doesn't:
-  they exit with 2, since rule 15 can't be kept there. A filter with no `{}` still works.
-
 ## Rules that must always hold
 1. My file only ever gets a result that every plugin in the round has seen and left unchanged.
 2. A newer save cancels the round, and the round never overwrites it.
@@ -98,8 +94,9 @@
 - A copy exists only during its plugin's turn, and has the same path in each of a round's turns. One that a kill
   left is removed when any of my wrappers for that file leaves, or by `turns save`, whatever their `TURNS_DIR`.
 - What a plugin leaves beside its copy and the user can't remove is reported, and stays in `.turns.copies-…`.
-- A plugin gets no copy if something of another user's has the name `.turns.copies-…`, or if the disk won't make
-  that folder mine alone, as on exFAT or a share that shows my files as someone else's. If the file's folder stops
+- A disk with no private folders takes no plugin that needs a copy. That goes for exFAT, and for a share that
+  shows my files as someone else's. The wrapper exits with 2, and a filter with no `{}` still works.
+- A plugin gets no copy if something of another user's has the name `.turns.copies-…`. If the file's folder stops
   taking copies after a `join`, that wrapper counts as leaving early.
 - Disputed lines show a tab as `→`, a trailing space as `·`, and other invisible characters as `<CR>`,
   `<U+FEFF>` or, for a byte that isn't UTF-8, `<ff>`.
