@@ -881,6 +881,23 @@ test "every finish that's waiting tells its own round's ending, though a later j
   })
 }
 
+test "a finish that's suspended while another tells the ending still tells the same one"
+    with scenarios {
+  with_file("a\n", () => {
+    join_each(["a.txt -- slow", "a.txt -- lower"])
+    first = start_command("finish a.txt")
+    wait(1s)
+    first.signal(:stop)
+    second = finish_command()
+    expect second.exit_code == 1 and second.stderr.contains("keep undoing each other")
+    expect first.exit_code() is none
+
+    first.signal(:cont)
+    expect first.wait_for_exit(1s) == 1 and first.stderr() == second.stderr
+    expect is_tidy() and finish_command() == CommandResult {}
+  })
+}
+
 test "wherever a joined round's processes are killed, finish tells the truth about the file"
     with scenarios {
   set_time_limit(120s)
