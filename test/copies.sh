@@ -1,21 +1,7 @@
 #!/bin/sh
 # Runs the built program, $PROGRAM, with plugins that look upward from their copy for settings.
-set -eu
-export TURNS_DIR="$PWD/shared/state"
-
-fail() { echo "$*"; exit 1; }
-
-# expect CODE OUTPUT ARGUMENTS... runs the program to its end. Its errors go to `log`.
-expect() {
-  expected=$1 output=$2
-  shift 2
-  code=0
-  "$PROGRAM" "$@" > out 2> log || code=$?
-  [ "$code" = "$expected" ] || fail "$*: exit code $code, not $expected: $(cat log)"
-  expect_file out "$output"
-}
-
-expect_file() { printf '%b' "$2" | cmp -s - "$1" || fail "$1 doesn't hold '$2', but: $(cat "$1")"; }
+. "$(dirname "$0")/helpers.sh"
+export TURNS_DIR="$here/shared/state"
 
 climb='d=$(cd "$(dirname "$0")" && pwd -P)
   until [ -f "$d/style.txt" ] || [ "$d" = / ]; do d=$(dirname "$d"); done'
@@ -54,7 +40,7 @@ echo "after a kill, the file's next round or save removes the copy, wherever the
 for next in 'run --filter proj/src/a.txt -- cat' 'save proj/src/a.txt'; do
   rm -f started
   "$PROGRAM" run proj/src/a.txt -- sh -c 'echo "$0" > started; exec sleep 25' &
-  until [ -s started ]; do sleep 0.05; done
+  eventually test -s started
   kill -9 $!
   wait $! 2> /dev/null || true
   [ -e "$(cat started)" ] || fail "there was no copy to remove"
@@ -62,17 +48,7 @@ for next in 'run --filter proj/src/a.txt -- cat' 'save proj/src/a.txt'; do
   expect_only proj/src a.txt
 done
 
-# Root is bound by modes only without its capabilities.
-if [ "$(id -u)" = 0 ]; then
-  if ! setpriv --bounding-set=-all --inh-caps=-all true 2> /dev/null; then
-    echo "root needs setpriv, to drop its capabilities" > "$SKIP_FILE"
-    exit 0
-  fi
-
-  printf '#!/bin/sh\nexec setpriv --bounding-set=-all --inh-caps=-all "%s" "$@"\n' "$PROGRAM" > ordinary
-  chmod +x ordinary
-  PROGRAM=$PWD/ordinary
-fi
+run_as_ordinary_user
 
 echo "in a folder that I can't write to, only a filter with no {} runs"
 trap 'chmod 755 proj/src' EXIT

@@ -1,23 +1,6 @@
 #!/bin/sh
 # Runs the built program, $PROGRAM, with plugins that have a folder of their own.
-set -eu
-export TURNS_DIR="$PWD/state"
-here=$(pwd -P)
-
-fail() { echo "$*"; exit 1; }
-
-# expect CODE OUTPUT ARGUMENTS... runs the program to its end. Its errors go to `log`.
-expect() {
-  expected=$1 output=$2
-  shift 2
-  code=0
-  "$PROGRAM" "$@" > "$here/out" 2> "$here/log" || code=$?
-  [ "$code" = "$expected" ] || fail "$*: exit code $code, not $expected: $(cat "$here/log")"
-  expect_file "$here/out" "$output"
-}
-
-expect_log() { grep -qF -- "$1" log || fail "it didn't say '$1', but: $(cat log)"; }
-expect_file() { printf '%b' "$2" | cmp -s - "$1" || fail "$1 doesn't hold '$2', but: $(cat "$1")"; }
+. "$(dirname "$0")/helpers.sh"
 
 mkdir -p sub proj/src tools docs
 echo outer > note.txt
@@ -91,8 +74,9 @@ echo "a file in DIR that has FILE's name is just another file"
 expect 0 '' run --filter --cwd proj/src a.txt -- cat a.txt
 expect_file a.txt 'color\n'
 
-echo "the copy is found even if TURNS_DIR is relative"
+echo "a relative TURNS_DIR starts from the wrapper's folder, and not from DIR"
 (TURNS_DIR=state && expect 0 '' run --cwd sub a.txt -- sed -i s/color/tint/)
+[ ! -e sub/state ] || fail "the wrappers met in DIR"
 expect_file a.txt 'tint\n'
 
 echo "once DIR has gone away, the next turn fails"
@@ -107,5 +91,4 @@ for dir in link docs; do
 done
 expect_file a.txt 'tint\n'
 
-echo "nothing is left behind"
-for left in state/*/* .turns*; do [ ! -e "$left" ] || fail "$left is still there"; done
+expect_nothing_left

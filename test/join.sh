@@ -1,39 +1,10 @@
 #!/bin/sh
 # Runs the built program, $PROGRAM, as an editor does that waits for each hook in turn.
-set -eu
-export TURNS_DIR="$PWD/state"
-
-fail() { echo "$*"; exit 1; }
-
-# expect CODE ARGUMENTS... runs the program to its end. What it prints goes to `log`.
-expect() {
-  expected=$1
-  shift
-  code=0
-  "$PROGRAM" "$@" > out 2> log || code=$?
-  [ "$code" = "$expected" ] || fail "$*: exit code $code, not $expected: $(tail -c 300 log)"
-  [ ! -s out ] || fail "$*: printed $(head -c 300 out)"
-}
-
-expect_quiet() {
-  expect 0 "$@"
-  [ ! -s log ] || fail "$*: said $(head -c 300 log)"
-}
-
-expect_file() { printf "$2" | cmp -s - "$1" || fail "$1 doesn't hold '$2', but: $(cat "$1")"; }
-
-# eventually COMMAND... waits for it to succeed.
-eventually() {
-  for _ in $(seq 400); do
-    if "$@"; then return 0; fi
-    sleep 0.05
-  done
-  fail "this never came true: $*"
-}
+. "$(dirname "$0")/helpers.sh"
 
 # Lists the processes that this script's joins have left running, by the file that they name.
 wrappers() {
-  { grep -lzF -- "$(pwd -P)/" $(grep -lzx -- '--joined-wrappe[r]' /proc/[0-9]*/cmdline) /dev/null || true; } 2> /dev/null |
+  { grep -lzF -- "$here/" $(grep -lzx -- '--joined-wrappe[r]' /proc/[0-9]*/cmdline) /dev/null || true; } 2> /dev/null |
     cut -d/ -f3
 }
 
@@ -43,8 +14,8 @@ echo "a quarrel between hooks that ran one after another is told"
 printf 'if ready:\n    go()\n' > app.py
 expect_quiet join --name spaces --filter app.py -- expand -t 4
 expect_quiet join --name tabs --filter app.py -- unexpand -t 4 --first-only
-expect 1 finish app.py
-grep -q 'tabs and spaces keep undoing each other' log || fail "$(cat log)"
+expect 1 '' finish app.py
+expect_log 'tabs and spaces keep undoing each other'
 expect_file app.py 'if ready:\n    go()\n'
 
 echo "a run ends the hold, and sees what the joined plugin made"
@@ -55,7 +26,7 @@ expect_quiet join --name sorter --gather 30s --filter a.txt -- sort
 echo "finish tells why a plugin failed, once"
 printf 'b\n a\n' > b.txt
 expect_quiet join --name lint b.txt -- sh -c "echo 'line 2: bad indent'; exit 1"
-expect 4 finish ./b.txt
+expect 4 '' finish ./b.txt
 expect_file log 'line 2: bad indent\nturns: b.txt: lint exited with code 1. Your saved text is kept.\n'
 expect_quiet finish b.txt
 
@@ -94,19 +65,19 @@ odd=$(printf 'odd\377')
 printf 'a\n' > "$odd"
 expect_quiet join /dev/stdin -- sed -i "s/a/$odd/" /dev/stdin < "$odd"
 expect_quiet run "$odd" -- true
-expect_file "$odd" 'odd\377\n'
+expect_file "$odd" 'odd\0377\n'
 
 echo "finish tells of a wrapper that was killed, however late it asks"
 expect_quiet finish a.txt
-rounds=state/$(printf %s "$(pwd -P)/a.txt" | sha256sum | cut -c-64)
+rounds=state/$(printf %s "$here/a.txt" | sha256sum | cut -c-64)
 for signal in KILL TERM; do
   printf 'a\n' > a.txt
   expect_quiet join --name victim --gather 1m a.txt -- sed -i s/a/b/
   kill -"$signal" $(wrappers)
   flock "$rounds"/*/seats/0 true  # It leaves the list of processes a little before it leaves its seat.
   expect_quiet run a.txt -- sed -i s/a/c/
-  expect 4 finish a.txt
-  grep -q 'victim left before the round was over' log || fail "$(cat log)"
+  expect 4 '' finish a.txt
+  expect_log 'victim left before the round was over'
 done
 
 echo "a suspended wrapper doesn't keep finish from telling of a newer save"
@@ -121,7 +92,7 @@ kill -CONT $(wrappers)
 echo "finish says why a text couldn't be published, and doesn't publish it later"
 printf 'a\n' > a.txt
 { expect_quiet join --gather 0s a.txt -- sed -i s/a/b/; eventually has_no_wrappers; } 3>> a.txt
-expect 2 finish a.txt
+expect 2 '' finish a.txt
 expect_file log "turns: another program has the file open for writing, so it wasn't replaced\n"
 expect_file a.txt 'a\n'
 
@@ -133,20 +104,20 @@ ln -s deep/soft softer
 ln -s deep/er aside
 for spelling in softer "aside/$odd" "$PWD//sub/../deep/./soft" /dev/stdin; do
   expect_quiet join "deep/er/$odd" -- false
-  expect 4 finish "$spelling" < softer
+  expect 4 '' finish "$spelling" < softer
 done
 
 expect_quiet join softer -- true
 mv "deep/er/$odd" moved
 ln -s ../../moved "deep/er/$odd"
-expect 3 finish softer
+expect 3 '' finish softer
 expect_quiet finish softer
 
 printf 'a\n' > deep/er/b.txt
 expect_quiet join deep/er/b.txt -- true
 rm -r deep
-expect 3 finish deep/er/b.txt
-expect 2 finish deep/er/b.txt
+expect 3 '' finish deep/er/b.txt
+expect 2 '' finish deep/er/b.txt
 
 echo "finish shows the end of a failed turn's output, byte for byte"
 # expect_output REASON ARGUMENTS... joins a plugin that fails, and has to leave what's in `wanted`.
@@ -154,7 +125,7 @@ expect_output() {
   reason=$1
   shift
   expect_quiet join --name bad "$@"
-  expect 4 finish a.txt
+  expect 4 '' finish a.txt
   { cat wanted; echo "turns: a.txt: bad $reason. Your saved text is kept."; } | cmp - log
   expect_quiet finish a.txt
 }
@@ -206,12 +177,13 @@ done
 echo "a joined plugin may add 64 MiB, and no more"
 printf 'b\na\n' > grown
 expect_quiet join --filter grown -- head -c $((4 + 67108865)) /dev/zero
-expect 4 finish grown
+expect 4 '' finish grown
 expect_quiet join --filter grown -- head -c $((4 + 67108864)) /dev/zero
 expect_quiet finish grown
 [ "$(wc -c < grown)" = $((4 + 67108864)) ] || fail "it has $(wc -c < grown) bytes"
 
-echo "nothing is left behind"
+echo "the last wrappers leave"
 for file in a.txt "$odd"; do expect_quiet finish "$file"; done
 eventually has_no_wrappers
-for left in state/*/* .turns*; do [ ! -e "$left" ] || fail "$left is still there"; done
+
+expect_nothing_left

@@ -1,12 +1,9 @@
 #!/bin/sh
 # Runs README.md's examples for editors that wait for each hook, with the built program, $PROGRAM.
-set -eu
-export TURNS_DIR="$PWD/state"
+. "$(dirname "$0")/helpers.sh"
 mkdir bin
 ln -s "$PROGRAM" bin/turns
 PATH="$PWD/bin:$PATH"
-
-fail() { echo "$*"; exit 1; }
 
 # block LANGUAGE prints that block of the section.
 block() {
@@ -16,12 +13,11 @@ block() {
 
 echo "the shell's example prints what's shown"
 block sh | sh > printed 2>&1
-grep -q undoing printed || fail "$(cat printed)"
+expect_log undoing printed
 block text | cmp - printed
 
 if ! command -v vim > /dev/null || ! command -v script > /dev/null; then
-  echo "the vimrc needs vim and script" > "$SKIP_FILE"
-  exit 0
+  skip "the vimrc needs vim and script"
 fi
 
 # edit KEYS types them into Vim, on a terminal. What Vim shows goes to `screen`.

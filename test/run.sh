@@ -1,9 +1,6 @@
 #!/bin/sh
-# Runs the built program, $PROGRAM, with real plugins. It starts in an empty folder.
-set -eu
-export TURNS_DIR="$PWD/state"
-
-fail() { echo "$*"; exit 1; }
+# Runs the built program, $PROGRAM, with real plugins.
+. "$(dirname "$0")/helpers.sh"
 
 # launch NAME ARGUMENTS... starts a wrapper in the background. What it prints goes to NAME.log.
 launch() {
@@ -24,24 +21,13 @@ expect_exit() {
   done
 }
 
-expect_log() { grep -qF -- "$2" "$1.log" || fail "$1 didn't say '$2', but: $(cat "$1.log")"; }
-expect_file() { printf "$2" | cmp -s - "$1" || fail "$1 doesn't hold '$2', but: $(cat "$1")"; }
-
-wait_for() {
-  for _ in $(seq 400); do
-    [ ! -s "$1" ] || return 0
-    sleep 0.05
-  done
-  fail "$1 never appeared"
-}
-
 # Starts a round that stays in the turn of the plugin `stuck`, which has started a process of its own.
 launch_stuck_round() {
   printf 'old\n' > a.py
   rm -f sleeper.pid
   launch idle --gather 1s a.py -- true
   launch stuck --gather 1s a.py -- sh -c 'echo stale > "$0"; sleep 25 & echo $! > sleeper.pid; wait'
-  wait_for sleeper.pid
+  eventually test -s sleeper.pid
 }
 
 expect_plugin_stopped() {
@@ -85,8 +71,8 @@ for spelling in o.txt ./o.txt "$PWD/o.txt" soft.txt hard.txt --file=o.txt; do
   launch filter --filter o.txt -- sort "$spelling"
   launch in-place o.txt -- sed -i s/a/b/ {} "$spelling"
   expect_exit 2 filter in-place
-  expect_log filter "\"$spelling\""
-  expect_log in-place '{} for the text, or {file} for just the name'
+  expect_log "\"$spelling\"" filter.log
+  expect_log '{} for the text, or {file} for just the name' in-place.log
   expect_file o.txt 'b\na\n'
 done
 rm hard.txt
@@ -98,11 +84,11 @@ chmod +x build.sh clean.sh
 mkdir data
 launch trim ./*.sh -- sed -i 's/ *$//'
 expect_exit 2 trim
-expect_log trim 'one FILE, then --'
+expect_log 'one FILE, then --' trim.log
 [ -d data ] || fail "clean.sh was run"
 launch say o.txt --gather 0s -- sh -c 'echo "$0 $1 [$2]"; cat "$3"' -- --filter ''
 expect_exit 0 say
-expect_file say.log '\055- --filter []\nb\na\n'
+expect_file say.log '-- --filter []\nb\na\n'
 
 echo "{} is filled in after an option's ="
 launch sort --gather 0s o.txt -- sort --output={} {}
@@ -173,8 +159,8 @@ launch header --gather 1s a.py -- sed -i '1{/^#/!s/^/# header\n/}'
 launch spaces --gather 1s --filter a.py -- expand -t 4
 launch tabs --gather 1s --filter a.py -- unexpand -t 4 --first-only
 expect_exit 1 header spaces tabs
-expect_log header 'a.py: tabs and spaces keep undoing each other'
-expect_log tabs '+→b'
+expect_log 'a.py: tabs and spaces keep undoing each other' header.log
+expect_log '+→b' tabs.log
 expect_file a.py 'if a:\n    b\n'
 
 echo "a newer save cancels the round, and stops the plugin"
@@ -188,7 +174,7 @@ echo "a link that takes the file's place counts as a newer save"
 printf 'b\na\n' > l.txt
 launch sort l.txt -- sh -c 'test -L l.txt || { mv l.txt moved.txt; ln -s moved.txt l.txt; }; sort -o "$0" "$0"' {}
 expect_exit 3 sort
-expect_log sort 'a newer save'
+expect_log 'a newer save' sort.log
 [ "$(readlink l.txt)" = moved.txt ] || fail "the link was replaced"
 expect_file moved.txt 'b\na\n'
 
@@ -198,7 +184,7 @@ for signal in 9 15; do
   kill -"$signal" "$(cat stuck.pid)"
   expect_exit $((128 + signal)) stuck
   expect_exit 4 idle
-  expect_log idle 'stuck left before the round was over'
+  expect_log 'stuck left before the round was over' idle.log
   expect_plugin_stopped
   expect_file a.py 'old\n'
 done
@@ -218,7 +204,7 @@ expect_failure() {
   shift
   launch bad --gather 0s a.py -- "$@"
   expect_exit 4 bad
-  expect_log bad "$reason"
+  expect_log "$reason" bad.log
   expect_file a.py 'OLD\n'
 }
 expect_failure "couldn't be run" ./no-such-plugin
@@ -229,7 +215,7 @@ expect_failure 'emptied its copy' sh -c 'sort "$0" > "$0"' {}
 expect_failure 'left the text blank' sed -i 's/./ /g'
 launch fmt --filter a.py -- sh -c 'echo "$(nosuchfmt)"'
 expect_exit 4 fmt
-expect_log fmt 'fmt left the text blank'
+expect_log 'fmt left the text blank' fmt.log
 expect_file a.py 'OLD\n'
 
 echo "a blank text may stay blank"
@@ -241,8 +227,7 @@ expect_file blank.txt '\n\n'
 echo "a file that's open for writing isn't replaced"
 launch lower --filter a.py -- tr A-Z a-z 3>> a.py
 expect_exit 2 lower
-expect_log lower 'another program has the file open for writing'
+expect_log 'another program has the file open for writing' lower.log
 expect_file a.py 'OLD\n'
 
-echo "nothing is left behind"
-for left in state/*/* .turns*; do [ ! -e "$left" ] || fail "$left is still there"; done
+expect_nothing_left

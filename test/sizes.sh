@@ -1,16 +1,12 @@
 #!/bin/sh
 # Runs the built program, $PROGRAM, with plugins that add up to 64 MiB, and more.
-set -eu
-export TURNS_DIR="$PWD/state"
-
-fail() { echo "$*"; exit 1; }
+. "$(dirname "$0")/helpers.sh"
 
 # expect_too_much ARGUMENTS... runs a wrapper for the file `grown`, which has to stay as it is.
 expect_too_much() {
   cp grown before
-  code=0
-  "$PROGRAM" run --gather 0s "$@" 2> log || code=$?
-  [ $code = 4 ] && grep -q 'made too much text' log || fail "exit code $code: $(cat log)"
+  expect 4 '' run --gather 0s "$@"
+  expect_log 'made too much text'
   cmp before grown
 }
 
