@@ -300,6 +300,38 @@ test "the help shows the --" with scenarios {
   })
 }
 
+test "the help lines up its commands" with scenarios {
+  with_file("a\n", () => {
+    help = run_command("--help")
+    expect help.exit_code == 0 and help.stdout == """
+      usage: turns COMMAND
+      Lets the plugins that fire on one save rewrite the file in turn, until all are content.
+        run FILE -- COMMAND...   take part in FILE's round, with this plugin
+        join FILE -- COMMAND...  enter a plugin in FILE's round, and exit
+        finish FILE              let the joined plugins start, and tell how their round ends
+        save FILE                save standard input as FILE, and cancel its round
+        -h, --help
+
+      """
+  })
+}
+
+test "the help of run and join lines up their options" with scenarios {
+  with_file("a\n", () => {
+    expect run_command("{each("run", "join")} --help").stdout.ends_with("""
+
+        --name NAME      what reports call the plugin, in place of its command
+        --filter         the plugin reads standard input and prints the new text
+        --cwd DIR        the folder that the plugin runs in
+        --gather TIME    how long to wait for other plugins (200ms, or for join 10s)
+        --timeout TIME   how long each of the plugin's turns may take (30s by default)
+        --max-changes N  how often the plugin may change the text in one round (20 by default)
+        -h, --help
+
+      """)
+  })
+}
+
 test "the help says what each command does" with scenarios {
   with_file("a\n", () => {
     help = run_command("--help").stdout

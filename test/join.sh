@@ -30,6 +30,14 @@ expect 4 '' finish ./b.txt
 expect_file log 'line 2: bad indent\nturns: b.txt: lint exited with code 1. Your saved text is kept.\n'
 expect_quiet finish b.txt
 
+echo "finish tells of a save that canceled the round, though a run has come since"
+printf 'b\na\n' > a.txt
+expect_quiet join --name sorter --gather 30s --filter a.txt -- sort
+printf 'z\ny\n' | expect_quiet save a.txt
+expect 0 'z\ny\n' run a.txt -- cat
+expect 3 '' finish a.txt
+expect_log newer
+
 echo "a forgotten finish only delays the work"
 printf 'b\na\n' > a.txt
 expect_quiet join --gather 100ms --filter a.txt -- sort

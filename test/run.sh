@@ -163,6 +163,18 @@ expect_log 'a.py: tabs and spaces keep undoing each other' header.log
 expect_log '+→b' tabs.log
 expect_file a.py 'if a:\n    b\n'
 
+echo "a plugin that never settles, undoes itself or is too slow leaves the saved text"
+printf 'a\n' > a.txt
+expect 5 'a\na\nx\na\nx\nx\n' run --name counter --max-changes 2 a.txt -- sh -c 'cat "$0"; echo x >> "$0"'
+expect_log settled
+expect_file a.txt 'a\n'
+expect 1 '' run --name flip --filter a.txt -- tr ab ba
+expect_log own
+expect_file a.txt 'a\n'
+expect 4 '' run --name slow --timeout 1s a.txt -- sh -c 'echo half > "$0"; exec sleep 8'
+expect_log longer
+expect_file a.txt 'a\n'
+
 echo "a newer save cancels the round, and stops the plugin"
 launch_stuck_round
 printf 'newer\n' | "$PROGRAM" save link.py
