@@ -108,6 +108,21 @@ fn fire(plugins: [Str]) -> List<CommandResult> {
   tasks.map(plugins, plugin => run_command("run a.txt -- {plugin}"))
 }
 
+// Repeats the test once for each file operation that the machine makes while `work` runs. It pauses
+// the machine just before that one, and calls `interrupt` with its number. The second result is
+// none in the runs where `work` ends first, which it has to do before operation `bound`.
+fn at_each_file_operation<A, B>(
+  work: concurrent fn() -> A,
+  interrupt: concurrent fn(Int) -> B,
+  bound: Int = 600,
+  pause: Duration = 1s,
+) -> (A, B?) {
+  operation = each(1..=bound)
+  results = sim.pause_at_file_operation(operation, pause, work, _ => interrupt(operation))
+  if operation == bound { expect results.1 is none }  // So no operation was left out.
+  results
+}
+
 fn ended(exit_code: Int, message: Str) -> CommandResult {
   CommandResult { exit_code, stderr: "turns: a.txt: {message}\n" }
 }
@@ -391,10 +406,7 @@ test "a newer save isn't lost, before whichever file operation it comes" with sc
   set_time_limit(120s)
   with_file("a\n", () => {
     is_through_wrapper = each(true, false)
-    operation = each(1..=600)
-    (wrapper, saved) = sim.pause_at_file_operation(
-      operation,
-      1s,
+    (wrapper, saved) = at_each_file_operation(
       () => run_command("run --gather 0s a.txt -- upper"),
       _ => if is_through_wrapper {
         expect run_command("save a.txt", input: "newer\n") == CommandResult {}
@@ -402,8 +414,6 @@ test "a newer save isn't lost, before whichever file operation it comes" with sc
         write_file("a.txt", "newer\n")
       },
     )
-
-    if operation == 600 { expect saved is none }  // So no operation was left out.
     if saved is none { return }
 
     // The save came before the round, during it, or after it.
@@ -416,15 +426,10 @@ test "a newer save isn't lost, before whichever file operation it comes" with sc
 test "a removed file isn't brought back, before whichever file operation it goes" with scenarios {
   set_time_limit(120s)
   with_file("a\n", () => {
-    operation = each(1..=600)
-    (wrapper, removed) = sim.pause_at_file_operation(
-      operation,
-      1s,
+    (wrapper, removed) = at_each_file_operation(
       () => run_command("run --gather 0s a.txt -- upper"),
       _ => remove_file("a.txt"),
     )
-
-    if operation == 600 { expect removed is none }  // So no operation was left out.
     if removed is none { return }
 
     // It went before the round, during it, or after it.
@@ -453,18 +458,16 @@ test "a link that takes the file's place cancels the round, changed or not" with
 test "a link isn't replaced, before whichever file operation it comes" with scenarios {
   set_time_limit(120s)
   with_file("a\n", () => {
-    operation = each(1..=600)
-    (wrapper, relinked) = sim.pause_at_file_operation(
-      operation,
-      1s,
+    (wrapper, relinked_at) = at_each_file_operation(
       () => run_command("run --gather 0s a.txt -- upper"),
-      _ => run_command("moved.txt", program: "relink"),
+      operation => {
+        _ = run_command("moved.txt", program: "relink")
+        operation
+      },
     )
+    if relinked_at is none { return }
 
-    if operation == 600 { expect relinked is none }  // So no operation was left out.
-    if relinked is none { return }
-
-    if operation == 2 {
+    if relinked_at == 2 {
       // There's no round yet. resolve_link refuses a link that appears between its first two looks.
       expect wrapper
         == CommandResult { exit_code: 2, stderr: "turns: \"a.txt\": access is denied\n" }
@@ -484,15 +487,10 @@ test "a link to a folder or to nothing cancels the round too, whenever it comes"
   with_file("a\n", () => {
     wrapper = start_command("run a.txt -- upper")
     wait(150ms)  // It has joined.
-    operation = each(1..=600)
-    (exit_code, relinked) = sim.pause_at_file_operation(
-      operation,
-      1s,
+    (exit_code, relinked) = at_each_file_operation(
       () => wrapper.wait_for_exit(20s),
       _ => run_command(each(".", "nowhere"), program: "relink"),
     )
-
-    if operation == 600 { expect relinked is none }  // So no operation was left out.
     if relinked is none { return }
 
     expect (exit_code, read_file("moved.txt")) is (some(3), some("a\n")) | (some(0), some("A\n"))
@@ -551,14 +549,11 @@ test "wherever one wrapper is killed, the other tells the truth about the file" 
     survivor = start_command("run a.txt -- idle")
     victim = start_command("run a.txt -- upper")
     wait(150ms)  // Both have joined.
-    operation = each(1..=1500)
-    (exit_code, killed) = sim.pause_at_file_operation(
-      operation,
-      1s,
+    (exit_code, _) = at_each_file_operation(
       () => survivor.wait_for_exit(10s),
       _ => victim.signal(:kill),
+      bound: 1500,
     )
-    if operation == 1500 { expect killed is none }  // So no operation was left out.
     expect (exit_code, read_file("a.txt")) is (some(0), some("A\n")) | (some(4), some("a\n"))
   })
 }
@@ -567,14 +562,8 @@ test "wherever a wrapper is told to stop, it leaves a whole file and no other te
   set_time_limit(120s)
   with_file("a\n", () => {
     wrapper = start_command("run --gather 0s a.txt -- upper")
-    operation = each(1..=600)
-    (exit_code, stopped) = sim.pause_at_file_operation(
-      operation,
-      1s,
-      () => wrapper.wait_for_exit(20s),
-      _ => wrapper.signal(:term),
-    )
-    if operation == 600 { expect stopped is none }  // So no operation was left out.
+    (exit_code, _) =
+      at_each_file_operation(() => wrapper.wait_for_exit(20s), _ => wrapper.signal(:term))
     expect exit_code is not none and is_alone()
     expect (read_file("a.txt"), count_files_containing("A\n")) is (some("a\n"), 0)
       | (some("A\n"), 1)
@@ -667,11 +656,8 @@ test "a round that shares no lock does no harm, before whichever file operation 
     with scenarios {
   set_time_limit(120s)
   with_file("a\n", () => {
-    operation = each(1..=600)
     (upper, other) =
-      sim.pause_at_file_operation(operation, 5s, () => run_apart("upper"), _ => run_apart("footer"))
-
-    if operation == 600 { expect other is none }  // So no operation was left out.
+      at_each_file_operation(() => run_apart("upper"), _ => run_apart("footer"), pause: 5s)
     footer = other else return
 
     // It came before the round, during it, or after it.
@@ -696,10 +682,7 @@ fn texts_named(prefix: Str) -> List<List<u8>> {
 test "an editor's save during publishing isn't lost, wherever the disk then fails" with scenarios {
   set_time_limit(120s)
   with_file("a\n", () => {
-    operation = each(1..=600)
-    (_, is_saved) = sim.pause_at_file_operation(
-      operation,
-      1s,
+    (_, is_saved) = at_each_file_operation(
       () => run_command("run --gather 0s a.txt -- upper"),
       _ => {
         if texts_named(".turns-").is_empty() { return false }
@@ -711,8 +694,6 @@ test "an editor's save during publishing isn't lost, wherever the disk then fail
         true
       },
     )
-
-    if operation == 600 { expect is_saved is none }  // So no operation was left out.
     if is_saved != true { return }
 
     main_host().edit_disk(disk => { disk.failing_calls = [] })
@@ -727,14 +708,7 @@ test "wherever a wrapper is killed, the next save's round leaves nothing beside 
   set_time_limit(120s)
   with_file("a\n", () => {
     wrapper = start_command("run --gather 0s a.txt -- upper")
-    operation = each(1..=600)
-    (_, killed) = sim.pause_at_file_operation(
-      operation,
-      1s,
-      () => wrapper.wait_for_exit(20s),
-      _ => wrapper.signal(:kill),
-    )
-    if operation == 600 { expect killed is none }  // So no operation was left out.
+    _ = at_each_file_operation(() => wrapper.wait_for_exit(20s), _ => wrapper.signal(:kill))
 
     write_file("a.txt", "b\n")
     expect run_command("run --gather 0s a.txt -- upper") == CommandResult {}
@@ -936,10 +910,7 @@ test "wherever a joined round's processes are killed, finish tells the truth abo
   with_file("a\n", () => {
     join_each(["--gather 1s a.txt -- upper"])
     wait(950ms)
-    operation = each(1..=600)
-    (_, killed) =
-      sim.pause_at_file_operation(operation, 1s, () => wait(3s), _ => main_host().kill())
-    if operation == 600 { expect killed is none }  // So no operation was left out.
+    _ = at_each_file_operation(() => wait(3s), _ => main_host().kill())
 
     text = read_file("a.txt")
     if each(true, false) {
@@ -964,14 +935,9 @@ test "wherever a join is killed, the earlier ending is kept until the new round 
     join_each(["--gather 0s a.txt -- broken"])
     wait(1s)
     hook = start_command("join a.txt -- upper")
-    operation = each(1..=200)
-    (exit_code, _) = sim.pause_at_file_operation(
-      operation,
-      1s,
-      () => hook.wait_for_exit(5s),
-      _ => main_host().kill(),
-    )
-    if operation == 200 { expect exit_code == 0 }  // So no operation was left out.
+    (exit_code, killed) =
+      at_each_file_operation(() => hook.wait_for_exit(5s), _ => main_host().kill(), bound: 200)
+    if killed is none { expect exit_code == 0 }
 
     main_host().kill()
     told = finish_command()
@@ -986,14 +952,11 @@ test "wherever finish is killed, it has told the ending or the next one does" wi
     join_each(["--gather 0s a.txt -- broken"])
     wait(1s)
     first = start_command("finish a.txt")
-    operation = each(1..=200)
-    (_, killed) = sim.pause_at_file_operation(
-      operation,
-      1s,
+    _ = at_each_file_operation(
       () => first.wait_for_exit(5s),
       _ => first.signal(each(:kill, :term)),
+      bound: 200,
     )
-    if operation == 200 { expect killed is none }  // So no operation was left out.
 
     second = finish_command()
     expect second == ended(4, broken)
@@ -1170,14 +1133,8 @@ test "wherever a wrapper is killed, the file's next round or save removes its co
   set_time_limit(120s)
   with_file("a\n", () => {
     wrapper = start_command("run --gather 0s a.txt -- idle")
-    operation = each(1..=600)
-    (_, killed) = sim.pause_at_file_operation(
-      operation,
-      1s,
-      () => wrapper.wait_for_exit(20s),
-      _ => wrapper.signal(:kill),
-    )
-    if operation == 600 { expect killed is none }  // So no operation was left out.
+    (_, killed) =
+      at_each_file_operation(() => wrapper.wait_for_exit(20s), _ => wrapper.signal(:kill))
     if killed is none { return }
 
     next = each("save a.txt", "run --gather 0s a.txt -- idle")
