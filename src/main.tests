@@ -290,7 +290,7 @@ test "of every short command line, only what follows the first -- is ever run" w
     plugin = words.slice(dashes + 1, words.size) else []
     ended = run_command("{command} {words.join(" ")}")
     if files.size != 1 or plugin.is_empty() {
-      expect ended == refused_for_dashes and Exec.calls.is_empty() and is_tidy()
+      expect ended == refused_for_dashes and Exec.calls.is_empty() and is_store_empty()
     } else if files[0] == "a.txt" {
       _ = finish_command()
       turns = Exec.calls.filter(call => call[0] != "/proc/self/exe")
@@ -564,7 +564,7 @@ test "wherever a wrapper is told to stop, it leaves a whole file and no other te
     wrapper = start_command("run --gather 0s a.txt -- upper")
     (exit_code, _) =
       at_each_file_operation(() => wrapper.wait_for_exit(20s), _ => wrapper.signal(:term))
-    expect exit_code is not none and is_alone()
+    expect exit_code is not none and is_nothing_beside_file()
     expect (read_file("a.txt"), count_files_containing("A\n")) is (some("a\n"), 0)
       | (some("A\n"), 1)
   })
@@ -766,7 +766,7 @@ test "join refuses what run does, in the same words, and spoils no round" with s
 fn finish_command() -> CommandResult { run_command("finish a.txt") }
 
 // Whether all that's left where the wrappers meet is empty folders.
-fn is_tidy() -> Bool {
+fn is_store_empty() -> Bool {
   main_host().edit_disk(disk => not disk.files.any((path, _) => path.starts_with("/tmp/")))
 }
 
@@ -787,7 +787,7 @@ test "finish gives hooks that were joined one by one what run gives those that f
     }
 
     expect run_command("finish ./a.txt") == expected and read_file("a.txt") == text
-    expect is_tidy() and finish_command() == CommandResult {}
+    expect is_store_empty() and finish_command() == CommandResult {}
   })
 }
 
@@ -830,7 +830,7 @@ test "stopping finish neither stops the round nor uses up its ending" with scena
     join_each(["--gather 1h a.txt -- broken"])
     wait(3s)
     expect has_turn(Exec.calls) and Exec.calls.last()?.first() == "broken"
-    expect finish_command() == ended(4, broken) and is_tidy()
+    expect finish_command() == ended(4, broken) and is_store_empty()
   })
 }
 
@@ -840,7 +840,7 @@ test "an ending outlasts runs and saves, and is told once" with scenarios {
     wait(11s)
     expect run_command("run a.txt -- upper") == CommandResult {}
     expect run_command("save a.txt", input: "b\n") == CommandResult {}
-    expect finish_command() == ended(4, broken) and is_tidy()
+    expect finish_command() == ended(4, broken) and is_store_empty()
     expect finish_command() == CommandResult {}
   })
 }
@@ -853,7 +853,7 @@ test "a later join replaces an ending, whether it opens a round or enters a run'
     wait(1s)
     join_each(["a.txt -- upper"])
     expect finish_command() == CommandResult {} and read_file("a.txt") == "A\n"
-    expect finish_command() == CommandResult {} and is_tidy()
+    expect finish_command() == CommandResult {} and is_store_empty()
   })
 }
 
@@ -867,7 +867,7 @@ test "finish tells of a newer save or a removal that came while the round was he
     }
 
     wait(each(0s, 1m))
-    expect finish_command() == ended(3, canceled) and not has_turn(Exec.calls) and is_tidy()
+    expect finish_command() == ended(3, canceled) and not has_turn(Exec.calls) and is_store_empty()
   })
 }
 
@@ -883,7 +883,7 @@ test "every finish that's waiting tells its own round's ending, though a later j
       expect finisher.wait_for_exit(3s) == 3 and finisher.stderr() == ended(3, canceled).stderr
     }
 
-    expect finish_command() == ended(4, broken) and is_tidy()
+    expect finish_command() == ended(4, broken) and is_store_empty()
   })
 }
 
@@ -900,7 +900,7 @@ test "a finish that's suspended while another tells the ending still tells the s
 
     first.signal(:cont)
     expect first.wait_for_exit(1s) == 1 and first.stderr() == second.stderr
-    expect is_tidy() and finish_command() == CommandResult {}
+    expect is_store_empty() and finish_command() == CommandResult {}
   })
 }
 
@@ -924,7 +924,7 @@ test "wherever a joined round's processes are killed, finish tells the truth abo
         ended(4, "upper left before the round was over. Your saved text is kept.")
       }
 
-    expect is_tidy() and texts_named(".turns-").is_empty()
+    expect is_store_empty() and texts_named(".turns-").is_empty()
   })
 }
 
@@ -986,6 +986,17 @@ test "whatever fails, finish tells no success unless the joined plugin's text is
 test "a joined wrapper that can't make its copy says why it left" with scenarios {
   with_file("a\n", () => {
     join_each(["a.txt -- upper"])
+    write_file(".turns.copies-0-{Version.of("a.txt").hex().first_bytes(16)}", "in the way")
+
+    told = finish_command()
+    expect told.exit_code == 4 and read_file("a.txt") == "a\n"
+    expect told.stderr.contains("upper left before the round was over (the plugin can't be given")
+  })
+}
+
+test "a joined wrapper that finds a stored text damaged says why it left" with scenarios {
+  with_file("a\n", () => {
+    join_each(["a.txt -- upper"])
     main_host().edit_disk(disk => {
       for path in disk.files.keys() {
         if path.contains("/texts/") { disk.files[path] = [] }
@@ -1018,7 +1029,7 @@ test "finish tells of a link that took the file's place, wherever that leads" wi
     target = each("moved.txt", "/here/moved.txt", ".", "nowhere", "no/where", "a.txt", "a.txt/b")
     expect run_command(target, program: "relink") == CommandResult {}
     wait(each(0s, 1m))
-    expect finish_command() == ended(3, canceled) and is_linked() and is_tidy()
+    expect finish_command() == ended(3, canceled) and is_linked() and is_store_empty()
     expect finish_command().exit_code
       == if target.ends_with("moved.txt") or target == "." { 0 } else { 2 }
   })
@@ -1031,7 +1042,7 @@ test "a join through a link that took the file's place replaces the older ending
     wait(1s)
     join_each(["a.txt -- upper"])
     expect finish_command() == CommandResult {} and read_file("moved.txt") == "A\n"
-    expect finish_command() == CommandResult {} and is_tidy()
+    expect finish_command() == CommandResult {} and is_store_empty()
   })
 }
 
@@ -1127,7 +1138,7 @@ test "above any plugin's copy are only private folders, and then the real file's
 }
 
 // Whether nothing is beside a.txt but the folder that every simulated machine has.
-fn is_alone() -> Bool { run_command("", program: "list").stdout == "a.txt\ndata\n" }
+fn is_nothing_beside_file() -> Bool { run_command("", program: "list").stdout == "a.txt\ndata\n" }
 
 test "wherever a wrapper is killed, the file's next round or save removes its copy" with scenarios {
   set_time_limit(120s)
@@ -1139,7 +1150,7 @@ test "wherever a wrapper is killed, the file's next round or save removes its co
 
     next = each("save a.txt", "run --gather 0s a.txt -- idle")
     expect run_command("{each("", "TURNS_DIR=/tmp/other ")}{next}") == CommandResult {}
-    expect is_alone()
+    expect is_nothing_beside_file()
   })
 }
 
@@ -1149,8 +1160,8 @@ test "the copy of a wrapper that's killed in its turn is gone when the others ha
     survivor = start_command("run a.txt -- idle")
     victim = start_command("run a.txt -- slow")
     wait(1s)
-    expect not is_alone()
+    expect not is_nothing_beside_file()
     victim.signal(:kill)
-    expect survivor.wait_for_exit(1s) == 4 and is_alone()
+    expect survivor.wait_for_exit(1s) == 4 and is_nothing_beside_file()
   })
 }
