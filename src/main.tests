@@ -1,6 +1,5 @@
 // These tests run several wrappers, and their plugins, as processes on one simulated machine.
 import exec
-import file_details
 import sim
 import tasks
 import server/scenarios {
@@ -8,123 +7,24 @@ import server/scenarios {
   read_file, read_file_bytes, remove_file, run_command, start_command, wait, write_file,
 }
 import ./versions { Version }
+import ./scenes/helpers {
+  at_each_file_operation, broken, canceled, ended, finish_command, fire, has_turn, is_linked,
+  is_nothing_beside_file, is_store_empty, join_each, texts_named,
+}
+import ./scenes/programs
 
 fn with_file(text: Str, scene: fn()) {
   scenarios.run(
     main,
     autostart: false,
     files: [("a.txt", text.bytes)],
-    other_programs: name => match name {
-      "/proc/self/exe" => main()
-      "relink" => relink()
-      "test-link" => test_link()
-      "list" => list() catch _ { 9 }
-      "climb" => climb() catch _ { 9 }
-      else => play_plugin(name)
+    other_programs: name => if name == "/proc/self/exe" {
+      main()
+    } else {
+      programs.run_program(name)
     },
     scene,
   )
-}
-
-// Each of the tests' plugins edits the file that its first argument names.
-fn play_plugin(name: Str) -> u8 {
-  arguments = Env.args()
-  argument = arguments.first() else panic("a plugin is given its copy")
-  path = system.any_path(argument.trim_prefix("--file="))
-  text = io.read_text(path) catch _ { return 9 }
-  if name == "slow" { _ = tasks.sleep(2s) }
-  io.save(path, rewrite(name, text), durable: false) catch _ { return 9 }
-  if name == "litter" {
-    leave_locked_folder("{path}.cache") catch _ { return 9 }
-  }
-
-  if name is "chatty" | "lint" {
-    io.write_stdout("{name} read {text}") catch _ { return 9 }
-    io.print_error("and is done")
-  }
-
-  if name == "broken" or (name == "lint" and text.contains("#")) { 7 } else { 0 }
-}
-
-// Moves the file to moved.txt, and leaves a symbolic link to its argument in its place.
-fn relink() -> u8 {
-  [target] = Env.args() else return 9
-  io.rename("a.txt", "moved.txt", durable: false) catch _ { return 9 }
-  file_details.make_symlink("{target}", "a.txt") catch _ { return 9 }
-  0
-}
-
-fn test_link() -> u8 {
-  _ = file_details.link_target("a.txt") catch _ { return 1 }
-  0
-}
-
-fn is_linked() -> Bool { run_command("", program: "test-link").exit_code == 0 }
-
-fn list() -> u8 {
-  for name in io.list_names(".") { Console.print(name) }
-  0
-}
-
-// Replaces its copy's text with the path to that, less the private folders that it's directly in.
-fn climb() -> u8 {
-  [argument] = Env.args() else return 9
-  (below, some(name)) = io.real_path("{argument}").cut_last('/') else return 9
-  var folder = copy below
-  while file_details.metadata(system.any_path(folder), false) is some(found)
-      and found.user == Process.user()
-      and found.mode == 0o700 {
-    folder = copy folder.cut_last('/').0
-  }
-
-  if folder == below { return 9 }
-  io.save("{argument}", "{folder}/{name}", durable: false)
-  0
-}
-
-// It's like the cache that a tool in a container leaves, which belongs to root.
-fn leave_locked_folder(folder: Path) {
-  if io.exists(folder) { return }
-  io.make_folders(folder)
-  io.save("{folder}/entry", "")
-  file_details.chmod(folder, 0o555)
-}
-
-fn rewrite(plugin: Str, text: Str) -> Text {
-  match plugin {
-    "upper" | "slow" => text.upper_ascii()
-    "lower" => text.lower_ascii()
-    "sort" => text.lines().sorted().join("\n") + "\n"
-    "footer" | "litter" => if text.contains("#") { copy text } else { "{text}# end\n" }
-    "grow" | "broken" => "{text}more\n"
-    "wipe" => ""
-    "erase" => " \n"
-    else => copy text
-  }
-}
-
-// Launches a wrapper for each plugin, all at once.
-fn fire(plugins: [Str]) -> List<CommandResult> {
-  tasks.map(plugins, plugin => run_command("run a.txt -- {plugin}"))
-}
-
-// Repeats the test once for each file operation that the machine makes while `work` runs. It pauses
-// the machine just before that one, and calls `interrupt` with its number. The second result is
-// none in the runs where `work` ends first, which it has to do before operation `bound`.
-fn at_each_file_operation<A, B>(
-  work: concurrent fn() -> A,
-  interrupt: concurrent fn(Int) -> B,
-  bound: Int = 600,
-  pause: Duration = 1s,
-) -> (A, B?) {
-  operation = each(1..=bound)
-  results = sim.pause_at_file_operation(operation, pause, work, _ => interrupt(operation))
-  if operation == bound { expect results.1 is none }  // So no operation was left out.
-  results
-}
-
-fn ended(exit_code: Int, message: Str) -> CommandResult {
-  CommandResult { exit_code, stderr: "turns: a.txt: {message}\n" }
 }
 
 test "three plugins that fire together get a text that suits them all" with scenarios {
@@ -668,17 +568,6 @@ test "a round that shares no lock does no harm, before whichever file operation 
   })
 }
 
-// The texts of the files in a.txt's folder whose names begin with `prefix`.
-fn texts_named(prefix: Str) -> List<List<u8>> {
-  main_host().edit_disk(disk => {
-    disk.files.filter_map((path, text) => if path.trim_prefix("/here/").starts_with(prefix) {
-      some(copy text)
-    } else {
-      none
-    })
-  })
-}
-
 test "an editor's save during publishing isn't lost, wherever the disk then fails" with scenarios {
   set_time_limit(120s)
   with_file("a\n", () => {
@@ -717,14 +606,6 @@ test "wherever a wrapper is killed, the next save's round leaves nothing beside 
   })
 }
 
-// Runs a hook for each of these, one after another, as Vim does.
-fn join_each(hooks: [Str]) {
-  for hook in hooks { expect run_command("join {hook}") == CommandResult {} }
-}
-
-// Whether any of these commands was a plugin's.
-fn has_turn(started: [List<Text>]) -> Bool { started.any(call => call[0] != "/proc/self/exe") }
-
 test "joined plugins hold their round until the last one's 10 seconds have passed" with scenarios {
   with_file("b\na\n", () => {
     join_each(["a.txt -- upper"])
@@ -762,16 +643,6 @@ test "join refuses what run does, in the same words, and spoils no round" with s
     expect read_file("a.txt") == "a\n# end\n"
   })
 }
-
-fn finish_command() -> CommandResult { run_command("finish a.txt") }
-
-// Whether all that's left where the wrappers meet is empty folders.
-fn is_store_empty() -> Bool {
-  main_host().edit_disk(disk => not disk.files.any((path, _) => path.starts_with("/tmp/")))
-}
-
-const canceled = "a newer save canceled this round."
-const broken = "broken exited with code 7. Your saved text is kept."
 
 test "finish gives hooks that were joined one by one what run gives those that fire together"
     with scenarios {
@@ -1136,9 +1007,6 @@ test "above any plugin's copy are only private folders, and then the real file's
     expect read_file(real) == real
   })
 }
-
-// Whether nothing is beside a.txt but the folder that every simulated machine has.
-fn is_nothing_beside_file() -> Bool { run_command("", program: "list").stdout == "a.txt\ndata\n" }
 
 test "wherever a wrapper is killed, the file's next round or save removes its copy" with scenarios {
   set_time_limit(120s)
