@@ -8,12 +8,13 @@ limits src/main.stet
   // src/background only starts another copy of this program.
   only src/background, src/plugins may use programs
   // This keeps other modules from writing the author's file behind Document's back.
-  only src/copies, src/documents, src/store may use files
-  only src/copies, src/documents, src/main may use system.any_path
+  only src/copies, src/documents, src/store may use files except files.read
+  only src/copies, src/documents, src/names, src/store may use files.read
+  only src/copies, src/documents, src/main, src/names may use system.any_path
 
 // This test script stands in for an editor, in an empty folder of its own.
 limits test/moved.stet
   may edit .
   may run anything
   only test/moved may use programs
-  only test/moved may use files
+  only test/moved may use files, files.read

@@ -1,11 +1,11 @@
 // The author's file: telling one save from another, and replacing a save with a round's result.
-// Also where names lead, for a wrapper and for a plugin that runs in another folder.
 import bytes { Bytes }
 import file_details
 import io
 import system
 import tasks
 import unix
+import ./names { WorkingFolder }
 import ./versions { Version }
 
 // An editor that's caught in the middle of a save gets about a second to finish it.
@@ -47,131 +47,21 @@ pub type Document { pub readonly full_name: Text }
 pub Document is Bytes
 
 // Finds the file, which needn't exist yet, though its folder has to.
-pub fn Document.locate(path: Path) -> Document {
-  target = file_details.resolve_link(path)
+pub fn Document.locate(path: Path) -> Document { Document { full_name: names.follow(path) } }
 
-  // A link in /dev, such as /dev/stdin, hasn't been followed yet.
-  if file_details.metadata(target, false)?.kind == :link {
-    return Document { full_name: io.real_path(target) }
-  }
-
-  // The file's own real path would be a draft's or a backup's, if it were renamed just then.
-  target_name = target.display()
-  (folder, name) = split_path(target_name)
-  real_folder = io.real_path(system.any_path("{folder}."))
-  Document { full_name: "{real_folder.trim_suffix("/")}/{name}" }
-}
-
-// The files that a round which was joined by `path` may be for, whatever has happened since: each
-// link on the way, which may have taken a file's place, and then the name that they lead to.
+// The files that a round which was joined by `path` may be for, whatever has happened since, as any
+// link on the way may have taken a file's place.
 pub fn Document.all_along(path: Path) -> List<Document> {
-  var found = List<Document>(), next = Document.at(path.display())
-  while not found.has(next) {
-    found.push(next)
-    next = next.follow_link() catch e {
-      if not leads_nowhere(e) { fail e }
-      break
-    }
-  }
-
-  // A link in /dev, such as /dev/stdin, can't be followed a step at a time.
-  found.push_unique(Document.locate(path)) catch e {
-    if not leads_nowhere(e) { fail e }
-  }
-
-  found
+  names.all_along(path).map(full_name => Document { full_name })
 }
-
-// Fails with :invalid if this isn't a link.
-fn Document.follow_link(self) -> Document {
-  target = file_details.link_target(@path())
-  folder = if target.starts_with("/") { "" } else { split_path(@full_name).0 }
-  Document.at(folder + system.decode_file_name(target))
-}
-
-// The name isn't followed, and its folder needn't exist.
-fn Document.at(path: Str) -> Document {
-  (folder, name) = split_path(path)
-  real_folder = io.real_path(system.any_path("{folder}.")) catch e {
-    if e.reason is not :missing | :not_folder or folder.is_empty() { fail e }
-    Document.at(folder.trim_suffix("/")).full_name
-  }
-
-  Document { full_name: "{real_folder.trim_suffix("/")}/{name}" }
-}
-
-pub fn check_exists(path: Path) {
-  if io.stat(path) is none { fail io.error(path, :missing) }
-}
-
-// The folder keeps its last slash.
-fn split_path(path: Str) -> (Str, Str) {
-  at = if path.find_last('/') is some(slash) { slash + 1 } else { 0 }
-  (path[..at], path[at..])
-}
-
-// The folder that a plugin runs in. `full_name` is where `name` led when it was found, and is
-// absolute with no links in it, so the plugin stays where its arguments were checked.
-pub type WorkingFolder { name: Text, pub readonly full_name: Text }
-pub WorkingFolder is Bytes
-
-// Fails unless `path` leads to a folder that can be entered.
-pub fn WorkingFolder.locate(path: Path) -> WorkingFolder {
-  name = path.display()
-  full_name = real_folder_name(name)
-
-  // A name such as /dev/fd/3 would lead nowhere for a joined plugin's wrapper.
-  is_process_bound = name.starts_with("/dev/fd/") or name.starts_with("/proc/self/")
-  WorkingFolder { name: if is_process_bound { copy full_name } else { name }, full_name }
-}
-
-// Fails if the folder has gone away, or the link that it was named by has.
-pub fn WorkingFolder.checked_path(self) -> Path {
-  _ = real_folder_name(@name)
-  path = system.any_path(@full_name)
-  if real_folder_name(@full_name) != @full_name { fail io.error(path, :not_folder) }
-  path
-}
-
-fn real_folder_name(name: Str) -> Text {
-  // Only a folder that can be entered has a "." to look up.
-  io.real_path(system.any_path("{name}/.")) catch e {
-    fail io.error(system.any_path(name), e.reason)
-  }
-}
-
-// Where `word` leads for a program that runs in this folder.
-fn WorkingFolder.resolve(self, word: Str) -> Text {
-  if word.strip_prefix("/proc/self/cwd/") is some(below) { return join_path(@full_name, below) }
-  if word.starts_with("/") { copy word } else { join_path(@full_name, word) }
-}
-
-// Puts the wrapper's own folder in front of a relative name, and changes nothing else.
-pub fn absolute(name: Str) -> Text {
-  if name.starts_with("/") { copy name } else { join_path(io.real_path("."), name) }
-}
-
-fn join_path(folder: Str, name: Str) -> Text { "{folder.trim_suffix("/")}/{name}" }
 
 // Whether a program that took `word` for a path would reach this file, if it ran in `folder`, or
 // else in the wrapper's own. `word` can be any text.
 pub fn Document.is_named_by(self, word: Str, folder: WorkingFolder?) -> Bool {
-  path = system.any_path(if folder is some(chosen) { chosen.resolve(word) } else { copy word })
-
-  // Only the inode shows a hard link, and only the name holds while an editor is replacing the
-  // file.
-  (io.is_same_file(path, @path()) or Document.locate(path).full_name == @full_name) catch e {
-    if not leads_nowhere(e) { fail e }
-    false
-  }
+  names.leads_to(if folder is some(chosen) { chosen.resolve(word) } else { copy word }, @full_name)
 }
 
-// Whether a failure to follow a path is the path's fault, and not the disk's.
-fn leads_nowhere(failure: io.Error) -> Bool {
-  failure.reason is :missing | :not_folder | :denied | :invalid | :not_utf8
-}
-
-pub fn Document.file_name(self) -> Str { split_path(@full_name).1 }
+pub fn Document.file_name(self) -> Str { names.last_name(@full_name) }
 
 // A short name that stands for this file and no other.
 pub fn Document.key(self) -> Text { Version.of(@full_name).hex() }
@@ -181,7 +71,7 @@ fn Document.path(self) -> Path { system.any_path(@full_name) }
 // It's beside the file, since a rename can't cross disks. Each round has its own, since another
 // user's round may publish at the same moment.
 fn Document.draft_path(self, round_id: Str) -> Path {
-  system.any_path("{split_path(@full_name).0}.turns-{round_id}")
+  system.any_path(names.beside(@full_name, ".turns-{round_id}"))
 }
 
 fn Document.unfinished_draft_path(self, round_id: Str) -> Path { "{@draft_path(round_id)}.part" }
@@ -189,7 +79,7 @@ fn Document.unfinished_draft_path(self, round_id: Str) -> Path { "{@draft_path(r
 // Where this user's plugins get their copies. It's the same if the file's folder has been moved.
 pub fn Document.copies_path(self) -> Path {
   key = Version.of(@file_name()).hex().first_bytes(16)
-  system.any_path("{split_path(@full_name).0}.turns.copies-{Process.user()}-{key}")
+  system.any_path(names.beside(@full_name, ".turns.copies-{Process.user()}-{key}"))
 }
 
 // Returns none if the file is gone, or a link has taken its place.
@@ -566,7 +456,7 @@ fn Document.set_aside(self, draft: Path, displaced: Occupant, cause: io.Error?) 
     :link(_, target) => ("turns-saved-link-", target)
   }
 
-  name = "{split_path(@full_name).0}{prefix}{version.hex().first_bytes(16)}"
+  name = names.beside(@full_name, "{prefix}{version.hex().first_bytes(16)}")
   io.rename(draft, system.any_path(name))
   SetAside { name, cause }
 }

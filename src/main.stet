@@ -10,7 +10,8 @@ import system
 import unix
 import ./background { Request }
 import ./copies
-import ./documents { Document, WorkingFolder }
+import ./documents { Document }
+import ./names { WorkingFolder }
 import ./plugins { Plugin }
 import ./reports
 import ./rounds { ChangeLimit }
@@ -100,13 +101,13 @@ fn prepare(file: cli.File, command: Words, options: RunOptions, is_joined: Bool)
     if options.cwd is none {
       name == file.text()
     } else {
-      last documents.absolute(file.text()) returned full and name == full
+      last names.absolute(file.text()) returned full and name == full
     }
   }
 
   folder = if options.cwd is some(dir) { some(WorkingFolder.locate(dir.path())) } else { none }
   document = Document.locate(file.path())
-  label = if folder is none { copy file.text() } else { documents.absolute(file.text()) }
+  label = if folder is none { copy file.text() } else { names.absolute(file.text()) }
   entrant = Entrant {
     name: options.name else command.join(" "),
     plugin: Plugin.new(command, document, label, options.filter, options.timeout, folder),
@@ -183,7 +184,7 @@ fn finish(file: cli.File) -> u8 {
     if wrappers.finish(document, found, tell_with_output) is some(exit_code) { return exit_code }
   }
 
-  documents.check_exists(file.path())
+  names.check_exists(file.path())
   0
 }
 

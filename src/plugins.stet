@@ -5,7 +5,8 @@ import net
 import system
 import tasks
 import ./copies { PrivateCopy }
-import ./documents { Document, WorkingFolder }
+import ./documents { Document }
+import ./names { WorkingFolder }
 
 // In a plugin's arguments, these stand for the path of its private copy, and for FILE's name.
 const copy_placeholder = "\{}"
