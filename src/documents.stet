@@ -33,12 +33,15 @@ fn read_rights(path: Path) -> Rights? {
   Rights.of(try file_details.metadata(path, false))
 }
 
+// A regular file as it was found. Publishing replaces it only while neither part has changed.
+data FileState { save: Save, rights: Rights }
+
 // What has a name. A symbolic link isn't followed, so it's never the same as a save.
-type Occupant = file(Save, Rights) | link(inode: Int, target: Version)
+type Occupant = file(FileState) | link(inode: Int, target: Version)
 
 fn Occupant.has_same_contents(self, other: Occupant) -> Bool {
-  (:file(save, _), :file(other_save, _)) = (self, other) else return self == other
-  save.version == other_save.version and save.stamp.inode == other_save.stamp.inode
+  (:file(one), :file(another)) = (self, other) else return self == other
+  one.save.version == another.save.version and one.save.stamp.inode == another.save.stamp.inode
 }
 
 // `full_name` is absolute and had no links in it when it was found, so all wrappers of one file
@@ -152,20 +155,14 @@ pub fn Document.publish(self, save: Save, text: [u8], round_id: Str) -> Bool {
   claim before io.stage(_, staged_text, _, _) { staged_text == text }
 
   // The file is only touched if the last look found this round's own save, by stamp and by text.
-  claim before Document.swap_in(_, _, _, _, _) {
-    last Document.latest_save(self) returned some(save)
-  }
+  claim before Document.swap_in(_, _, _, _) { last Document.latest_save(self) returned some(save) }
 
   // Another user's file is only replaced where a writer would be seen.
   claim before io.swap(_, _, _) { hides_its_writers returned false }
 
   // What the exchanges displace is compared with that save, and with the group that its draft has.
-  claim before Document.keep_newest(_, staged, replaced, _) {
-    io.swap returned true
-      and replaced is :file(expected, rights)
-      and staged is :file(_, staged_rights)
-      and expected == save
-      and rights.group == staged_rights.group
+  claim before Document.keep_newest(_, staged, original, _) {
+    io.swap returned true and original.save == save and original.rights.group == staged.rights.group
   }
 
   // It reports success exactly when the result went in and stayed.
@@ -204,8 +201,8 @@ pub fn Document.publish(self, save: Save, text: [u8], round_id: Str) -> Bool {
   }
 
   io.rename_new(unfinished, draft, durable: false)
-  (staged, _) = read_save(draft)
-  is_published = @latest_save() == save and @swap_in(staged, save, rights, draft)
+  (staged_save, _) = read_save(draft)
+  is_published = @latest_save() == save and @swap_in(staged_save, FileState { save, rights }, draft)
   io.remove(draft)  // This syncs the folder, and so the swap too.
   is_published
 }
@@ -223,13 +220,17 @@ fn can_give_group(trial: Path, group: Int) -> Bool {
 
 // An editor that writes the file itself takes no lock, so it may save just after our last look. A
 // rename would destroy that save. An exchange leaves it in the draft's place, to be put back.
-fn Document.swap_in(self, staged: Save, save: Save, rights: Rights, draft: Path) -> Bool {
+fn Document.swap_in(self, staged_save: Save, original: FileState, draft: Path) -> Bool {
   claim never uses files except [files.read, io.swap, io.rename, io.remove]
 
-  if read_rights(@path()) != rights { return false }
+  if read_rights(@path()) != original.rights { return false }
   if hides_its_writers(@path()) { fail refuse(draft, :writers_unknown) }
+
+  // `publish` only tried the group on another file, to spare the user a warning. io.stage goes on
+  // without a group that it can't give, so it's this look at the real draft that keeps the rule.
   staged_rights = read_rights(draft) else fail io.error(draft, :missing)
-  if staged_rights.group != rights.group { fail refuse(draft, :group_not_kept) }
+  staged = FileState { save: staged_save, rights: staged_rights }
+  if staged.rights.group != original.rights.group { fail refuse(draft, :group_not_kept) }
 
   is_swapped = io.swap(draft, @path(), durable: false) catch e {
     if e.reason is :missing { return false }
@@ -239,12 +240,12 @@ fn Document.swap_in(self, staged: Save, save: Save, rights: Rights, draft: Path)
 
   if not is_swapped {
     // This disk can't exchange names, so the most that can be done is to look once more.
-    if read_rights(@path()) != rights or @stamp() != save.stamp { return false }
+    if read_rights(@path()) != original.rights or @stamp() != original.save.stamp { return false }
     io.rename(draft, @path(), durable: false)
     return true
   }
 
-  @keep_newest(:file(staged, staged_rights), :file(save, rights), draft)
+  @keep_newest(staged, original, draft)
 }
 
 fn refuse(draft: Path, refusal: Refusal) -> Refusal {
@@ -271,25 +272,30 @@ data Displaced { occupant: Occupant, is_being_written: Bool }
 
 // What the exchanges have left in the file once there have been `count` of them. Each one after the
 // first puts in what the one before took out.
-spec fn left_in_file(save: Occupant, staged: Occupant, found: [Displaced], count: Int) -> Occupant {
+spec fn left_in_file(
+  original: FileState,
+  staged: FileState,
+  found: [Displaced],
+  count: Int,
+) -> Occupant {
   if count >= 2 and found.get(count - 2) is some(earlier) {
     earlier.occupant
   } else if count == 1 {
-    staged
+    :file(staged)
   } else {
-    save
+    :file(original)
   }
 }
 
 // An exchange has found a newer save if it took out anything but what was left there. After the
 // first, a new time or new rights don't count, or a touch would put an older text over the author's
 // last.
-spec fn is_newer(save: Occupant, staged: Occupant, found: [Displaced], at: Int) -> Bool {
-  left = left_in_file(save, staged, found, at)
+spec fn is_newer(original: FileState, staged: FileState, found: [Displaced], at: Int) -> Bool {
+  left = left_in_file(original, staged, found, at)
   displaced = found.get(at) else return false
   displaced.is_being_written or match (displaced.occupant, left) {
-    (:file(taken, _), :file(put, _)) if at > 0 =>
-      taken.version != put.version or taken.stamp.inode != put.stamp.inode
+    (:file(taken), :file(put)) if at > 0 =>
+      taken.save.version != put.save.version or taken.save.stamp.inode != put.save.stamp.inode
     else => displaced.occupant != left
   }
 }
@@ -298,7 +304,7 @@ spec fn all_displaced() -> [Displaced] { read_displaced.calls.filter_map(call =>
 
 // Follows the first exchange, and puts back any newer save that it displaced. That can displace a
 // still newer one in the same way. Returns true if there was none, so that `staged` is published.
-fn Document.keep_newest(self, staged: Occupant, save: Occupant, draft: Path) -> Bool {
+fn Document.keep_newest(self, staged: FileState, original: FileState, draft: Path) -> Bool {
   // Each exchange is followed by one look at what it displaced, the last exchange too.
   claim before read_displaced(_) { Document.put_back.calls.size == read_displaced.calls.size }
 
@@ -314,9 +320,10 @@ fn Document.keep_newest(self, staged: Occupant, save: Occupant, draft: Path) -> 
   claim if succeeds and Document.put_back never returned false {
     found = all_displaced()
     every at, displaced in found {
-      if is_newer(save, staged, found, at)
-          and not any later in at + 1..found.size { is_newer(save, staged, found, later) } {
-        left_in_file(save, staged, found, Document.put_back.calls.size + 1) == displaced.occupant
+      if is_newer(original, staged, found, at)
+          and not any later in at + 1..found.size { is_newer(original, staged, found, later) } {
+        left_in_file(original, staged, found, Document.put_back.calls.size + 1)
+          == displaced.occupant
       }
     }
   }
@@ -325,19 +332,21 @@ fn Document.keep_newest(self, staged: Occupant, save: Occupant, draft: Path) -> 
   claim if succeeds {
     found = all_displaced()
     found.size > 0
-      and result == not is_newer(save, staged, found, 0)
+      and result == not is_newer(original, staged, found, 0)
       and result == Document.put_back never called
   }
 
   claim after Document.put_back failed { Document.set_aside called }
 
-  var expected = save, placed = staged, is_published = true
+  var expected = Occupant.file(original), placed = Occupant.file(staged), is_published = true
   loop {
     invariant read_displaced.calls.size == all_displaced().size == Document.put_back.calls.size
-    invariant expected == left_in_file(save, staged, all_displaced(), all_displaced().size)
-    invariant placed == left_in_file(save, staged, all_displaced(), all_displaced().size + 1)
+    invariant expected == left_in_file(original, staged, all_displaced(), all_displaced().size)
+    invariant placed == left_in_file(original, staged, all_displaced(), all_displaced().size + 1)
     invariant is_published == all_displaced().is_empty()
-    invariant every at in 0..all_displaced().size { is_newer(save, staged, all_displaced(), at) }
+    invariant every at in 0..all_displaced().size {
+      is_newer(original, staged, all_displaced(), at)
+    }
 
     displaced = read_displaced(draft)
     is_expected = if is_published {
@@ -356,12 +365,12 @@ fn Document.keep_newest(self, staged: Occupant, save: Occupant, draft: Path) -> 
 fn read_displaced(draft: Path) -> Displaced {
   // It counts as finished only if no writer was seen, before it was read.
   claim before read_save(_) { io.is_open_for_writing returned _ }
-  claim if succeeds and result.occupant is :file(_, _) {
+  claim if succeeds and result.occupant is :file(_) {
     last io.is_open_for_writing returned answer and result.is_being_written == (answer == true)
   }
 
   // It's a save exactly when it isn't a link, wherever that leads.
-  claim if succeeds and result.occupant is :file(save, rights) {
+  claim if succeeds and result.occupant is :file(FileState { save, rights }) {
     last read_save returned (save, _)
       and last file_details.metadata(_, false) returned some(found)
       and found.kind != :link
@@ -384,7 +393,8 @@ fn read_displaced(draft: Path) -> Displaced {
 
   // A save that was read half written would later be mistaken for a newer one.
   is_being_written = stays_open_for_writing(draft)
-  Displaced { occupant: :file(read_save(draft).0, Rights.of(found)), is_being_written }
+  held = FileState { save: read_save(draft).0, rights: Rights.of(found) }
+  Displaced { occupant: :file(held), is_being_written }
 }
 
 fn stays_open_for_writing(path: Path) -> Bool {
@@ -428,14 +438,14 @@ pub fn Document.clear_draft(self, round_id: Str, save: Save, agreed: Version) {
   claim before io.remove(_, _) {
     last read_displaced returned found
       and not found.is_being_written
-      and found.occupant is :file(held, _)
-      and (held == save or held.version == agreed)
+      and found.occupant is :file(held)
+      and (held.save == save or held.save.version == agreed)
   }
 
   draft = @draft_path(round_id)
   if not io.exists(draft) { return }
   found = read_displaced(draft)
-  is_own_text = found.occupant is :file(held, _) and (held == save or held.version == agreed)
+  is_own_text = found.occupant is :file(held) and (held.save == save or held.save.version == agreed)
   if found.is_being_written or not is_own_text or hides_its_writers(draft) {
     fail @set_aside(draft, found.occupant, none)
   }
@@ -452,7 +462,7 @@ pub fn Document.clear_unfinished_draft(self, round_id: Str) {
 // A draft is hidden, so a save that's stuck there gets a name that its author will see.
 fn Document.set_aside(self, draft: Path, displaced: Occupant, cause: io.Error?) -> SetAside {
   (prefix, version) = match displaced {
-    :file(save, _) => ("turns-saved-", save.version)
+    :file(held) => ("turns-saved-", held.save.version)
     :link(_, target) => ("turns-saved-link-", target)
   }
 
