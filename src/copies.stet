@@ -6,7 +6,9 @@
 //       ID/                            locked by a wrapper for one turn
 //         NAME                         that turn's copy
 //
-// Nothing here depends on where wrappers meet, so any of them can remove what a kill has left.
+// Copies are only ever removed by a sweep, which takes all that isn't locked out of the home, and
+// then the home itself if that's empty. Nothing here depends on where wrappers meet, so any of them
+// can sweep up what a kill has left.
 import file_details
 import io
 import system
@@ -18,6 +20,9 @@ const max_attempts = 100
 
 // No other plugin, of this round or another, has the same `id`.
 pub data PrivateCopy { document: Document, id: Text }
+
+// A copy's folder while its turn lasts. `lock` keeps sweeps out of it.
+data TurnFolder { home: io.Folder, folder: io.Folder, lock: io.Lock }
 
 fn PrivateCopy.folder(self) -> Path { "{@document.copies_path()}/{@id}" }
 
@@ -33,48 +38,52 @@ pub fn PrivateCopy.during<T: Owned, E>(self, text: [u8], work: fn() -> T fails E
   // A text is only written once its folder has been found private, in a home that was too.
   claim before io.Folder.save(_, _, _, _, _) { PrivateCopy.occupy(self) returned _ }
 
-  (home, folder, held) = take retrying(() => @occupy())
+  occupied = retrying(() => @occupy())
   done = {
-    folder.save(@document.file_name(), text, durable: false)
+    occupied.folder.save(@document.file_name(), text, durable: false)
     work()
   } catch e {
-    release(home, folder, held)
+    occupied.vacate()
     fail e
   }
 
-  release(home, folder, held)
+  occupied.vacate()
   done
 }
 
-fn PrivateCopy.occupy(self) -> (io.Folder, io.Folder, io.Lock) {
+fn PrivateCopy.occupy(self) -> TurnFolder {
   claim if succeeds {
-    any keep_private(checked) returned _ { checked.name == result.0.name }
-      and any keep_private(checked) returned _ { checked.name == result.1.name }
+    any keep_private(checked) returned _ { checked.name == result.home.name }
+      and any keep_private(checked) returned _ { checked.name == result.folder.name }
   }
 
   home = make_home(@document)
   home.make_folders(@id, mode: 0o700, durable: false)
   folder = home.subfolder(@id)
   keep_private(folder)
-  held = lock(home, @id, folder, forever)
-  (home, folder, held)
+  lock = lock_folder(home, @id, folder, forever)
+  TurnFolder { home, folder, lock }
 }
 
-fn release(home: io.Folder, folder: io.Folder, take held: io.Lock) {
+// Unlocks the folder, so that the sweep takes it too.
+fn TurnFolder.vacate(take self) {
+  TurnFolder { home, folder, lock } = take self
   file_details.set_metadata(folder, mode: 0o700) catch _ {}  // The plugin may have changed that.
-  _ = take held
-  clear_quietly(home)
+  _ = take lock
+  sweep_ignoring_failure(home)
 }
 
-// Fails unless the file can have copies.
-pub fn check_possible(document: Document) { clear_quietly(retrying(() => make_home(document))) }
+// Fails unless the file can have copies. Finding out takes making their home, which is then swept.
+pub fn check_and_sweep(document: Document) {
+  sweep_ignoring_failure(retrying(() => make_home(document)))
+}
 
-// Removes every copy of the file that no wrapper is using.
-pub fn clear(document: Document) {
+// Sweeps the file's home, if it has one. It fails if something there can't be removed.
+pub fn find_and_sweep(document: Document) {
   path = document.copies_path()
   found = file_details.metadata(path, false) else return
   if not is_own_folder(found) { return }
-  clear_home(open_home(path)) catch io.Error { reason: :missing, .. } {}
+  sweep(open_home(path)) catch io.Error { reason: :missing, .. } {}
 }
 
 fn retrying<T: Owned>(make: fn() -> T fails io.Error | NoPlace) -> T {
@@ -126,7 +135,7 @@ fn keep_private(folder: io.Folder) {
 fn is_own_folder(found: Metadata) -> Bool { found.kind == :folder and found.user == Process.user() }
 
 // Fails with :missing if `folder` is no longer the one that's called `id`.
-fn lock(home: io.Folder, id: Str, folder: io.Folder, wait: Duration) -> io.Lock {
+fn lock_folder(home: io.Folder, id: Str, folder: io.Folder, wait: Duration) -> io.Lock {
   held = folder.lock(wait)
   if file_details.metadata_in(home, id)?.inode != file_details.metadata_of(folder).inode {
     fail home.error(id, :missing)
@@ -135,38 +144,35 @@ fn lock(home: io.Folder, id: Str, folder: io.Folder, wait: Duration) -> io.Lock 
   held
 }
 
-// What can't be removed is left for `clear` to report.
-fn clear_quietly(home: io.Folder) {
+// What can't be removed is left for `find_and_sweep` to report.
+fn sweep_ignoring_failure(home: io.Folder) {
   claim succeeds
 
-  as_cleanup(() => clear_home(home)) catch _ {}
+  as_cleanup(() => sweep(home)) catch _ {}
 }
 
-fn clear_home(home: io.Folder) {
+fn sweep(home: io.Folder) {
   if not is_own_folder(file_details.metadata_of(home)) { return }
-  remove_unused(home)
+
+  // It goes on past what can't be removed, such as a container's cache that belongs to root.
+  var trouble: io.Error? = none
+  for entry in home.list() {
+    remove_unless_locked(home, entry) catch e {
+      if e.reason is not :missing { trouble = e }
+    }
+  }
+
+  if trouble is some(cause) { fail cause }
 
   // The file's folder may have been moved during the turn.
   name = if FileInfo.real_path_of(home.handle) is :ok(now) { copy now } else { copy home.name }
   _ = io.remove_folder_if_empty(system.any_path(name), durable: false)
 }
 
-// It goes on past what can't be removed, such as a container's cache that belongs to root.
-fn remove_unused(home: io.Folder) {
-  var trouble: io.Error? = none
-  for entry in home.list() {
-    remove_if_unused(home, entry) catch e {
-      if e.reason is not :missing { trouble = e }
-    }
-  }
-
-  if trouble is some(cause) { fail cause }
-}
-
-fn remove_if_unused(home: io.Folder, entry: io.Entry) {
+fn remove_unless_locked(home: io.Folder, entry: io.Entry) {
   if entry.stat.kind != :folder { return home.remove(entry.name, durable: false) }
   folder = home.subfolder(entry.name)
-  _held = lock(home, entry.name, folder, 0s) catch io.Error { reason: :busy, .. } { return }
+  _held = lock_folder(home, entry.name, folder, 0s) catch io.Error { reason: :busy, .. } { return }
   home.remove_tree(entry.name, durable: false)
 }
 

@@ -37,11 +37,11 @@ test "a copy that's in use isn't removed, however other wrappers' steps fall" {
   document = saved_document()
   simulate(only: [], () => {
     _ = tasks.map(["one", "two", "three"], id => {
-      check_possible(document)
+      check_and_sweep(document)
       for _ in 0..2 {
         copy_of(document, id).during(id, () => {
           _ = tasks.sleep(1ms)
-          clear(document)
+          find_and_sweep(document)
           expect copy_of(document, id).read(5) == id
         })
       }
@@ -66,16 +66,16 @@ test "a copy never goes where another user could reach it, and what they put the
   }
 
   before = Fs.files.keys()
-  expect check_possible(document) fails NoPlace(_)
+  expect check_and_sweep(document) fails NoPlace(_)
   expect copy_of(document).during("text", () => { expect false }) fails NoPlace(_)
-  clear(document)
+  find_and_sweep(document)
   expect Fs.files.keys() == before and io.list_names("proj").size == 2
 }
 
 test "a disk on which no folder is private gets no copy, and keeps no folder" {
   document = saved_document()
   if each(true, false) { Fs.fixed_mode = each(0o777, 0o755, 0o710) } else { Fs.mapped_user = 65534 }
-  expect check_possible(document) fails NoPlace.shared(_)
+  expect check_and_sweep(document) fails NoPlace.shared(_)
   expect io.list_names("proj") == ["a.py"]
 }
 

@@ -49,7 +49,7 @@ claim never uses wrappers.drop_ending except [join]
 
 // No round or save depends on removing what an earlier round left, which may be impossible.
 claim never uses io.remove_tree except [wrappers.tidy_up]
-claim never uses io.Folder.remove_tree except [wrappers.tidy_up, copies.clear_quietly]
+claim never uses io.Folder.remove_tree except [wrappers.tidy_up, copies.sweep_ignoring_failure]
 
 // Lets the plugins that fire on one save rewrite the file in turn, until all are content.
 type Turns =

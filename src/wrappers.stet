@@ -38,7 +38,7 @@ type Wrapper {
 // Calls `on_entry` once the plugin is in the round.
 pub fn take_part(document: Document, store: Store, entrant: Entrant, on_entry: fn()) -> Ending {
   ending = {
-    if entrant.plugin.needs_copy() { copies.check_possible(document) }
+    if entrant.plugin.needs_copy() { copies.check_and_sweep(document) }
     wrapper = join(document, store, entrant)
     on_entry()
     wrapper.play(entrant) catch e {
@@ -155,7 +155,7 @@ pub fn save_newer(document: Document, store: Store, text: [u8]) {
 fn tidy_up(document: Document, store: Store) {
   claim succeeds
 
-  as_cleanup(() => copies.clear(document)) catch e {
+  as_cleanup(() => copies.find_and_sweep(document)) catch e {
     Log.line("turns: a plugin's files weren't removed: {e}")
   }
 
