@@ -155,7 +155,7 @@ fn join(file: cli.File, request: Request) -> u8 {
 
 // This is the wrapper that `join` leaves behind. Nobody sees what it prints, or how it exits.
 fn run_in_background() -> u8 {
-  claim before background.reply(answer) { answer is not :entered or wrappers.join returned _ }
+  claim before background.reply(answer) { answer is not :entered or wrappers.enter returned _ }
 
   Request { document, entrant } = background.read_request()
   var has_entered = false

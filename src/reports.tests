@@ -3,7 +3,7 @@ import unicode
 // Describes a round in which the plugins, in turn, make each of the texts after the first.
 fn report_of(names: [Str], texts: [Str]) -> Text? {
   var round = Round.new(Version.of(texts[0]))
-  for name in names { round.mark_ready(round.join(name, 2)) }
+  for name in names { round.mark_ready(round.enter(name, 2)) }
   for text in texts[1..] {
     seat = round.next_seat() else panic("it's nobody's turn")
     round.start_turn(seat)

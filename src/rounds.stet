@@ -105,7 +105,12 @@ pub fn Round.new(saved: Version) -> Round { Round { saved, current: saved } }
 
 pub fn Round.is_open(self) -> Bool { @phase is :between_turns | :turn(_) }
 
-pub fn Round.join(edit self, name: Str, max_changes: ChangeLimit, is_joined: Bool = false) -> Seat {
+pub fn Round.enter(
+  edit self,
+  name: Str,
+  max_changes: ChangeLimit,
+  is_joined: Bool = false,
+) -> Seat {
   require @is_open()
   claim @members == old @members + [Member { name, max_changes, is_joined }]
     and result == old @members.size

@@ -1,6 +1,6 @@
 fn ready_round(names: [Str]) -> Round {
   var round = Round.new(Version.of("saved"))
-  for name in names { round.mark_ready(round.join(name, 5)) }
+  for name in names { round.mark_ready(round.enter(name, 5)) }
   round
 }
 
@@ -22,10 +22,10 @@ test "plugins go in order of name, until each has left the text alone" {
   expect round.phase is :agreed and round.current == Version.of("sorted")
 }
 
-test "a plugin that joins during the last turn has to accept the text too" {
+test "a plugin that enters during the last turn has to accept the text too" {
   var round = ready_round(["format"])
   round.start_turn(0)
-  late = round.join("header", 5)
+  late = round.enter("header", 5)
   round.finish_turn(0, round.current)
   expect round.phase is :between_turns and round.next_seat() is none
   round.mark_ready(late)
@@ -35,9 +35,9 @@ test "a plugin that joins during the last turn has to accept the text too" {
 
 test "a joined plugin that arrives during a turn lets it end, and holds the next" {
   var round = Round.new(Version.of("saved"))
-  round.mark_ready(round.join("format", 5, is_joined: true))
+  round.mark_ready(round.enter("format", 5, is_joined: true))
   round.start_turn(0)
-  late = round.join("header", 5, is_joined: true)
+  late = round.enter("header", 5, is_joined: true)
   round.finish_turn(0, round.current)
   expect round.is_held() and round.next_seat() is none
   round.mark_ready(late)
@@ -50,10 +50,10 @@ test "after any six arrivals, gatherings and finishes, a turn may start just whe
   for _ in 0..6 {
     match each("join", "run", "finish", "a join's time passes", "a run's time passes") {
       "join" => {
-        seat = round.join("joined", 5, is_joined: true)
+        seat = round.enter("joined", 5, is_joined: true)
         if not has_hold_ended { holding.push(seat) }
       }
-      "run" => gathering.push(round.join("run", 5))
+      "run" => gathering.push(round.enter("run", 5))
       "finish" => {
         round.release()
         has_hold_ended = true
@@ -123,7 +123,7 @@ test "any three plugins over three texts end as the model says" {
   for number in 0..27 * 27 * 27 {
     plugins = [table_of(number % 27), table_of(number / 27 % 27), table_of(number / 729)]
     var round = Round.new(texts[0])
-    for name in ["a", "b", "c"] { round.mark_ready(round.join(name, 5)) }
+    for name in ["a", "b", "c"] { round.mark_ready(round.enter(name, 5)) }
     while round.next_seat() is some(seat) {
       given = texts.find(round.current) else panic("there are only three texts")
       round.start_turn(seat)

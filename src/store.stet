@@ -92,6 +92,9 @@ fn new_id() -> Text { codec.hex(Random.bytes(8)) }
 
 pub fn RoundFolder.remove(self) { io.remove_tree(@path, durable: false) }
 
+// Whether a failure to read a round means that it was never stored, or that a power cut damaged it.
+pub fn means_damaged(failure: io.Error) -> Bool { failure.reason is :missing | :changed }
+
 pub fn RoundFolder.load(self) -> State {
   path: Path = "{@path}/state"
   stored = io.read(path)

@@ -14,7 +14,7 @@ fn new_state() -> State {
   version = Version.of("saved")
   stamp = Stamp { inode: 1, size: 5, modified: FileTime.from_nanos(1) }
   var round = Round.new(version)
-  _ = round.join("format", 5)
+  _ = round.enter("format", 5)
   State { save: Save { stamp, version }, round }
 }
 

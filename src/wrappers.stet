@@ -1,4 +1,4 @@
-// One wrapper's way through a round: join it, take each turn that comes, and report the end.
+// One wrapper's way through a round: enter it, take each turn that comes, and report the end.
 // `finish` follows a round to its end in the same way, but has no seat in it.
 import io
 import tasks
@@ -7,7 +7,7 @@ import ./documents { Document, SetAside }
 import ./plugins { Plugin, TurnResult }
 import ./reports
 import ./rounds { ChangeLimit, Outcome, Round, Seat }
-import ./store { RoundFolder, State, Store, Watcher }
+import ./store { RoundFolder, State, Store, Watcher, means_damaged }
 import ./versions { Version }
 
 // How long `finish` waits for the wrappers of a round that's over. They may have a plugin to stop.
@@ -39,7 +39,7 @@ type Wrapper {
 pub fn take_part(document: Document, store: Store, entrant: Entrant, on_entry: fn()) -> Ending {
   ending = {
     if entrant.plugin.needs_copy() { copies.check_and_sweep(document) }
-    wrapper = join(document, store, entrant)
+    wrapper = enter(document, store, entrant)
     on_entry()
     wrapper.play(entrant) catch e {
       if entrant.is_joined { wrapper.explain_leaving("{e}") }
@@ -67,8 +67,8 @@ pub fn finish(document: Document, store: Store, tell: fn(Ending) -> u8) -> u8? {
   })
 
   ending = await_ending(document, store, folder) catch io.Error(cause) {
-    // A round that a power cut has damaged will never read better, so that's its ending.
-    if cause.reason is not :missing | :changed { fail cause }
+    // A damaged round will never read better, so that's its ending.
+    if not means_damaged(cause) { fail cause }
     Ending { outcome: :trouble("{cause}"), report: "{cause}" }
   }
 
@@ -161,7 +161,7 @@ fn tidy_up(document: Document, store: Store) {
 
   as_cleanup(() => store.exclusively(() => {
     for folder in store.abandoned() {
-      remove_round(document, folder) catch e {
+      tidy_round(document, folder) catch e {
         Log.line("turns: a round's files weren't removed: {e}")
       }
     }
@@ -170,8 +170,8 @@ fn tidy_up(document: Document, store: Store) {
   }
 }
 
-// Joins the open round for the file's latest save, or opens one.
-fn join(document: Document, store: Store, entrant: Entrant) -> Wrapper {
+// Enters the open round for the file's latest save, or opens one.
+fn enter(document: Document, store: Store, entrant: Entrant) -> Wrapper {
   // The round is for the very save that the file held, by its text as well as its stamp.
   claim if succeeds {
     last RoundFolder.save(result.folder, stored) returned _
@@ -195,9 +195,7 @@ fn join(document: Document, store: Store, entrant: Entrant) -> Wrapper {
   store.exclusively(() => {
     settle_untold(document, store)
     folders = store.attended()
-    for folder in folders {
-      _ = advance(document, folder, (edit _) => {})
-    }
+    for folder in folders { _ = catch_up(document, folder) }
 
     (save, text) = document.read()
     var found: (RoundFolder, State)? = none
@@ -215,7 +213,7 @@ fn join(document: Document, store: Store, entrant: Entrant) -> Wrapper {
     var (folder, state) =
       found else (store.new_folder(), State { save, round: Round.new(save.version) })
     _ = folder.add_text(text)
-    seat = state.round.join(entrant.name, entrant.max_changes, entrant.is_joined)
+    seat = state.round.enter(entrant.name, entrant.max_changes, entrant.is_joined)
     presence = folder.occupy(seat)
     folder.save(state)
     if entrant.is_joined { store.mark_untold(folder) }
@@ -260,7 +258,7 @@ fn Wrapper.explain_leaving(self, trouble: Str) {
 // Waits for `time`, or until the round is no longer held.
 fn Wrapper.hold(self, edit watcher: Watcher, time: Duration) {
   started = Clock.monotonic()
-  while @update((edit _) => {}).is_held() {
+  while @catch_up().is_held() {
     left = time - (Clock.monotonic() - started)
     if left <= 0s { return }
     tasks.limit_waits(left, () => watcher.wait())
@@ -313,8 +311,10 @@ fn Wrapper.while_open<T: Owned, E>(self, edit watcher: Watcher, work: fn() -> T 
 }
 
 fn Wrapper.wait_for_end(self, edit watcher: Watcher) {
-  while @update((edit _) => {}).is_open() { watcher.wait() }
+  while @catch_up().is_open() { watcher.wait() }
 }
+
+fn Wrapper.catch_up(self) -> Round { @update(no_step) }
 
 fn Wrapper.update(self, step: fn(edit Round)) -> Round { update(@document, @store, @folder, step) }
 
@@ -337,11 +337,14 @@ fn settle_untold(document: Document, store: Store) {
   claim succeeds
 
   {
-    if store.untold() is some(folder) {
-      _ = advance(document, folder, (edit _) => {})
-    }
+    if store.untold() is some(folder) { _ = catch_up(document, folder) }
   } catch _ {}
 }
+
+// Brings the round up to date with the file and with who is still there.
+fn catch_up(document: Document, folder: RoundFolder) -> Round { advance(document, folder, no_step) }
+
+fn no_step(edit _round: Round) {}
 
 // Ends the round if it has to end, and otherwise takes `step`. Returns the round as it then stands.
 fn advance(document: Document, folder: RoundFolder, step: fn(edit Round)) -> Round {
@@ -432,28 +435,29 @@ fn cancel(folder: RoundFolder) {
   folder.save(state)
 }
 
-// The draft goes first, since only the folder says what it's called and what it may hold.
-fn remove_round(document: Document, folder: RoundFolder) {
+// Settles a round that its wrappers have all left, and then removes it unless a `finish` needs it.
+fn tidy_round(document: Document, folder: RoundFolder) {
   claim before RoundFolder.remove(removed) { last RoundFolder.is_awaited(removed) returned false }
 
   is_awaited = folder.is_awaited()
+  settle_abandoned(document, folder, records_ending: is_awaited)
+  if not is_awaited { folder.remove() }
+}
+
+// Clears the round's drafts, while its folder still says what they're called and what they may
+// hold. A draft tells how the round ended, so any ending is recorded before that goes.
+fn settle_abandoned(document: Document, folder: RoundFolder, records_ending: Bool) {
   document.clear_unfinished_draft(folder.id)
   {
-    // Its draft tells how it ended.
-    if is_awaited {
-      _ = advance(document, folder, (edit _) => {})
-    }
-
+    if records_ending { _ = catch_up(document, folder) }
     state = folder.load()
     document.clear_draft(folder.id, state.save, state.round.current)
   } catch e {
     match e {
       SetAside(kept) => Log.line("turns: {kept}")
-      // The round was never stored, or a power cut has damaged it. Any draft stays.
-      io.Error(cause) => if cause.reason is not :missing | :changed { fail cause }
+      // A damaged round's draft stays.
+      io.Error(cause) => if not means_damaged(cause) { fail cause }
       documents.Refusal(cause) => fail cause
     }
   }
-
-  if not is_awaited { folder.remove() }
 }

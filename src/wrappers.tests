@@ -36,28 +36,28 @@ fn Wrapper.agree_on(self, text: Str) {
 
 test "wrappers of one save share a round" {
   (document, store) = saved_file()
-  first = join(document, store, entrant_named("first"))
-  second = join(document, store, entrant_named("second"))
+  first = enter(document, store, entrant_named("first"))
+  second = enter(document, store, entrant_named("second"))
   expect first.stored_round().members.map(member => copy member.name) == ["first", "second"]
   expect (first.seat, second.seat) == (0, 1)
 }
 
 test "a newer save gets a round of its own, even if it has the same stamp" {
   (document, store) = saved_file()
-  older = join(document, store, entrant_named("older"))
+  older = enter(document, store, entrant_named("older"))
   stamp = older.folder.load().save.stamp
   io.open_to_write("a.py").write_at(0, "newer")
   file_details.set_times("a.py", stamp.modified, stamp.modified)
   expect document.stamp() == stamp
 
-  newer = join(document, store, entrant_named("newer"))
+  newer = enter(document, store, entrant_named("newer"))
   expect older.stored_round().phase is :over(:superseded)
   expect newer.seat == 0 and newer.stored_round().saved == Version.of("newer")
 }
 
 test "an editor's save, a touch or a removal ends the round at its next step" {
   (document, store) = saved_file()
-  wrapper = join(document, store, entrant_named("older"))
+  wrapper = enter(document, store, entrant_named("older"))
   later = system.FileTime.from_nanos(2_000_000_000_000_000_000)
   match each("save", "touch", "remove") {
     "save" => io.save("a.py", "saved")
@@ -65,12 +65,12 @@ test "an editor's save, a touch or a removal ends the round at its next step" {
     else => io.remove("a.py")
   }
 
-  expect wrapper.update((edit _) => {}).phase is :over(:superseded)
+  expect wrapper.catch_up().phase is :over(:superseded)
 }
 
 test "a save through the wrapper cancels the round, even if the file shows no sign of it" {
   (document, store) = saved_file()
-  older = join(document, store, entrant_named("older"))
+  older = enter(document, store, entrant_named("older"))
   if each(true, false) { older.agree_on("result") }
 
   // Two quick saves can reuse an inode within one tick of the disk's clock. A link stands in for
@@ -80,24 +80,24 @@ test "a save through the wrapper cancels the round, even if the file shows no si
   io.rename("first", "a.py")
   expect document.latest_save() == older.folder.load().save
 
-  expect older.update((edit _) => {}).phase is :over(:superseded)
+  expect older.catch_up().phase is :over(:superseded)
   expect io.read_text("a.py") == "saved"
 }
 
 test "a wrapper that arrives after the agreement publishes it, and then has a round of its own" {
   (document, store) = saved_file()
-  early = join(document, store, entrant_named("early"))
+  early = enter(document, store, entrant_named("early"))
   early.agree_on("result")
-  late = join(document, store, entrant_named("late"))
+  late = enter(document, store, entrant_named("late"))
   expect early.stored_round().phase is :over(:published) and io.read_text("a.py") == "result"
   expect late.seat == 0 and late.stored_round().saved == Version.of("result")
 }
 
-test "a wrapper doesn't join a round that another has left" {
+test "a wrapper doesn't enter a round that another has left" {
   (document, store) = saved_file()
-  waiting = join(document, store, entrant_named("waiting"))
-  _ = join(document, store, entrant_named("gone"))
-  late = join(document, store, entrant_named("late"))
+  waiting = enter(document, store, entrant_named("waiting"))
+  _ = enter(document, store, entrant_named("gone"))
+  late = enter(document, store, entrant_named("late"))
   expect waiting.stored_round().phase is :over(:failed(1, _))
   expect late.seat == 0 and late.stored_round().is_open()
 }
@@ -111,7 +111,7 @@ fn Wrapper.displace_save(self) {
 
 test "a save that a killed wrapper had displaced is kept beside the file" {
   (document, store) = saved_file()
-  join(document, store, entrant_named("killed")).displace_save()
+  enter(document, store, entrant_named("killed")).displace_save()
   tidy_up(document, store)
 
   kept = "turns-saved-{Version.of("newer").hex().first_bytes(16)}"
@@ -121,14 +121,14 @@ test "a save that a killed wrapper had displaced is kept beside the file" {
 
 test "a wrapper that outlives the one that displaced a save doesn't report success" {
   (document, store) = saved_file()
-  survivor = join(document, store, entrant_named("survivor"))
+  survivor = enter(document, store, entrant_named("survivor"))
   survivor.displace_save()
-  expect survivor.update((edit _) => {}) fails SetAside { .. }
+  expect survivor.catch_up() fails SetAside { .. }
 }
 
 test "a round that a power cut has damaged is removed, and its draft stays" {
   (document, store) = saved_file()
-  wrapper = join(document, store, entrant_named("killed"))
+  wrapper = enter(document, store, entrant_named("killed"))
   wrapper.displace_save()
   draft = ".turns-{wrapper.folder.id}"
   io.save("root/key/{wrapper.folder.id}/state", "")
@@ -138,7 +138,7 @@ test "a round that a power cut has damaged is removed, and its draft stays" {
 }
 
 fn joined(document: Document, store: Store, name: Str) -> Wrapper {
-  join(document, store, Entrant { ..entrant_named(name), is_joined: true })
+  enter(document, store, Entrant { ..entrant_named(name), is_joined: true })
 }
 
 // What happens between a kill and the `finish` that asks about it.
@@ -147,9 +147,9 @@ fn pass_time(document: Document, store: Store) {
     "tidy" => tidy_up(document, store)
     "save" => save_newer(document, store, "later")
     "run" => {
-      wrapper = join(document, store, entrant_named("later"))
+      wrapper = enter(document, store, entrant_named("later"))
       wrapper.agree_on("later")
-      expect wrapper.update((edit _) => {}).phase is :over(:published)
+      expect wrapper.catch_up().phase is :over(:published)
     }
     else => {}
   }
@@ -202,10 +202,10 @@ test "a joined round that couldn't be published stays that way, and says why" {
 
   first.folder.save(state)
   file_details.chmod("a.py", 0o444)
-  expect first.update((edit _) => {}).phase is :over(:trouble(message))
+  expect first.catch_up().phase is :over(:trouble(message))
     and message.ends_with("access is denied")
 
   file_details.chmod("a.py", 0o644)
-  expect second.update((edit _) => {}).phase is :over(:trouble(_))
+  expect second.catch_up().phase is :over(:trouble(_))
   expect told(document, store) == 2 and io.read_text("a.py") == "saved"
 }

@@ -16,7 +16,7 @@ test "wherever one wrapper is killed, the other tells the truth about the file" 
   with_file("a\n", () => {
     survivor = start_command("run a.txt -- idle")
     victim = start_command("run a.txt -- upper")
-    wait(150ms)  // Both have joined.
+    wait(150ms)  // Both have entered the round.
     (exit_code, _) = at_each_file_operation(
       () => survivor.wait_for_exit(10s),
       _ => victim.signal(:kill),
@@ -128,7 +128,7 @@ test "whatever fails, the file is the saved text or the agreed one, and the next
     results = simulate(() => fire(["upper", "footer"]))
     (upper_code, footer_code) = (results[0].exit_code, results[1].exit_code)
 
-    // A wrapper that fails or stalls before it joins isn't in the round. The other plugin then has
+    // A wrapper that fails or stalls before it enters isn't in the round. The other plugin then has
     // a round's first two turns, which never happens in one that they share.
     first_turns = Exec.calls.first_items(2).map(call => copy call[0])
     match read_file("a.txt") {

@@ -100,7 +100,7 @@ test "a plugin may empty a text that's blank" with scenarios {
   })
 }
 
-test "a plugin that arrives during a round joins it" with scenarios {
+test "a plugin that arrives during a round enters it" with scenarios {
   with_file("a\n", () => {
     early = start_command("run a.txt -- slow")
     wait(3s)  // By now `slow` is in what would have been the last turn.

@@ -140,7 +140,7 @@ test "a link to a folder or to nothing cancels the round too, whenever it comes"
   set_time_limit(120s)
   with_file("a\n", () => {
     wrapper = start_command("run a.txt -- upper")
-    wait(150ms)  // It has joined.
+    wait(150ms)  // It has entered the round.
     (exit_code, relinked) = at_each_file_operation(
       () => wrapper.wait_for_exit(20s),
       _ => run_command(each(".", "nowhere"), program: "relink"),
