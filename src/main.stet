@@ -121,7 +121,7 @@ fn prepare(file: cli.File, command: Words, options: RunOptions, is_joined: Bool)
 
 fn run(request: Request) -> u8 {
   document = request.document
-  tell(wrappers.take_part(document, open_store(document), request.entrant, () => {}))
+  tell(wrappers.take_part(document, open_store(document), request.entrant))
 }
 
 fn tell(ending: Ending) -> u8 {
@@ -159,7 +159,7 @@ fn run_in_background() -> u8 {
 
   Request { document, entrant } = background.read_request()
   var has_entered = false
-  _ = wrappers.take_part(document, open_store(document), entrant, () => {
+  wrappers.take_part_joined(document, open_store(document), entrant, () => {
     has_entered = true
     background.reply(:entered)
   }) catch e {

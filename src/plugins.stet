@@ -259,8 +259,23 @@ fn Plugin.failure_reason(self, ran: exec.RunResult) -> Text? {
   }
 }
 
+// Whether what a plugin prints goes to its wrapper's own streams, or is kept to be told later.
+pub type Output = shown | kept
+
+// Runs `turn`, with a pipe to print to if its output is kept. The end of that goes in `printed`.
+pub fn Output.during<E>(
+  self,
+  edit printed: List<u8>,
+  turn: fn(net.ConnId?) -> TurnResult fails E,
+) -> TurnResult {
+  match self {
+    :shown => turn(none)
+    :kept => keep_output(edit printed, pipe => turn(pipe))
+  }
+}
+
 // Gives `turn` a pipe to print to, and leaves the end of what it printed in `printed`.
-pub fn keep_output<E>(
+fn keep_output<E>(
   edit printed: List<u8>,
   turn: fn(net.ConnId) -> TurnResult fails E,
 ) -> TurnResult {

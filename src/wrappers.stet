@@ -1,17 +1,16 @@
 // One wrapper's way through a round: enter it, take each turn that comes, and report the end.
-// `finish` follows a round to its end in the same way, but has no seat in it.
+// What `turns join` and `turns finish` add to that is in joined.stet.
+part joined
+
 import io
 import tasks
 import ./copies { PrivateCopy }
 import ./documents { Document, SetAside }
-import ./plugins { Plugin, TurnResult }
+import ./plugins { Output, Plugin, TurnResult }
 import ./reports
 import ./rounds { ChangeLimit, Outcome, Round, Seat }
 import ./store { RoundFolder, State, Store, Watcher, means_damaged }
 import ./versions { Version }
-
-// How long `finish` waits for the wrappers of a round that's over. They may have a plugin to stop.
-const leaving_time = 2s
 
 const left_early = "left before the round was over"
 
@@ -35,91 +34,36 @@ type Wrapper {
   presence: io.Lock,
 }
 
-// Calls `on_entry` once the plugin is in the round.
-pub fn take_part(document: Document, store: Store, entrant: Entrant, on_entry: fn()) -> Ending {
-  ending = {
+// The wrapper of `turns run`. It waits for other plugins, takes its turns, and learns the ending.
+pub fn take_part(document: Document, store: Store, entrant: Entrant) -> Ending {
+  require not entrant.is_joined
+
+  with_seat(document, store, entrant, wrapper => {
+    var watcher = wrapper.folder.watch()
+    _ = wrapper.while_open(edit watcher, () => tasks.sleep(entrant.gather))
+    round = wrapper.play(edit watcher, entrant.plugin, :shown)
+    ending_of(document, wrapper.folder, round)
+  })
+}
+
+// Enters the round and calls `work`. However that ends, the wrapper leaves and then tidies up.
+fn with_seat<T: Owned, E>(
+  document: Document,
+  store: Store,
+  entrant: Entrant,
+  work: fn(Wrapper) -> T fails E,
+) -> T {
+  done = {
     if entrant.plugin.needs_copy() { copies.check_and_sweep(document) }
     wrapper = enter(document, store, entrant)
-    on_entry()
-    wrapper.play(entrant) catch e {
-      if entrant.is_joined { wrapper.explain_leaving("{e}") }
-      fail e
-    }
+    work(wrapper)
   } catch e {
     tidy_up(document, store)
     fail e
   }
 
   tidy_up(document, store)
-  ending
-}
-
-// Ends the hold of the last joined round, waits until it's over, and passes its ending to `tell`.
-// Returns none if there's nothing to tell.
-pub fn finish(document: Document, store: Store, tell: fn(Ending) -> u8) -> u8? {
-  // There's nothing to tell only if no round was found to be untold.
-  claim if succeeds { (result is none) == last Store.untold(store) returned none }
-
-  (folder, listening) = try store.exclusively(() => {
-    untold = try store.untold()
-    listener = untold.listen()
-    some((untold, listener))
-  })
-
-  ending = await_ending(document, store, folder) catch io.Error(cause) {
-    // A damaged round will never read better, so that's its ending.
-    if not means_damaged(cause) { fail cause }
-    Ending { outcome: :trouble("{cause}"), report: "{cause}" }
-  }
-
-  exit_code = tell(ending)
-
-  // The ending has been told, so its exit code stands even if it can't be used up.
-  use_up(store, folder) catch e { Log.line("turns: the round's files weren't removed: {e}") }
-
-  _ = take listening
-  tidy_up(document, store)
-  exit_code
-}
-
-pub fn drop_ending(document: Document, store: Store) {
-  store.exclusively(() => {
-    if store.untold() is some(folder) { folder.mark_told() }
-  })
-
-  tidy_up(document, store)
-}
-
-fn use_up(store: Store, folder: RoundFolder) { store.exclusively(() => folder.mark_told()) }
-
-fn await_ending(document: Document, store: Store, folder: RoundFolder) -> Ending {
-  claim if succeeds {
-    last update(_, _, folder, _) returned round
-      and round.phase == :over(result.outcome)
-      and round.printed == result.printed
-  }
-
-  // A round that reached no agreed text is never told as a success.
-  claim if succeeds and reports.exit_code(result.outcome) == 0 {
-    last update(_, _, folder, _) returned round
-      and every member in round.members { member.accepted == round.current }
-  }
-
-  var watcher = folder.watch()
-  loop {
-    round = update(document, store, folder, (edit open) => open.release())
-    if round.phase is :over(_) {
-      ended = Clock.monotonic()
-      while folder.is_attended() and Clock.monotonic() - ended < leaving_time {
-        if tasks.is_canceled() { fail Interrupted {} }
-        watcher.wait()
-      }
-
-      return ending_of(document, folder, round)
-    }
-
-    watcher.wait()
-  }
+  done
 }
 
 fn ending_of(document: Document, folder: RoundFolder, round: Round) -> Ending {
@@ -221,17 +165,11 @@ fn enter(document: Document, store: Store, entrant: Entrant) -> Wrapper {
   })
 }
 
-fn Wrapper.play(self, entrant: Entrant) -> Ending {
+// Takes each turn that comes, and returns the round once it's over.
+fn Wrapper.play(self, edit watcher: Watcher, plugin: Plugin, output: Output) -> Round {
   // A plugin runs only when the round has given it the turn, and on the round's current text.
-  claim before Wrapper.take_turn(_, _, _, given) {
+  claim before Wrapper.take_turn(_, _, _, _, given) {
     last Wrapper.update returned round and round.phase == :turn(@seat) and given == round.current
-  }
-
-  var watcher = @folder.watch()
-  if entrant.is_joined {
-    @hold(edit watcher, entrant.gather)
-  } else {
-    _ = @while_open(edit watcher, () => tasks.sleep(entrant.gather))
   }
 
   loop {
@@ -241,31 +179,14 @@ fn Wrapper.play(self, entrant: Entrant) -> Ending {
     })
 
     match round.phase {
-      :over(outcome) if entrant.is_joined => return Ending { outcome, report: none }
-      :over(_) => return ending_of(@document, @folder, round)
-      :turn(seat) if seat == @seat => @take_turn(edit watcher, entrant, round.current)
+      :over(_) => return round
+      :turn(seat) if seat == @seat => @take_turn(edit watcher, plugin, output, round.current)
       else => watcher.wait()
     }
   }
 }
 
-// Nobody hears a joined wrapper, so its trouble goes in the round. If even that fails, the others
-// still see that it has left.
-fn Wrapper.explain_leaving(self, trouble: Str) {
-  _ = @update((edit open) => open.give_up(@seat, "{left_early} ({trouble})")) catch _ {}
-}
-
-// Waits for `time`, or until the round is no longer held.
-fn Wrapper.hold(self, edit watcher: Watcher, time: Duration) {
-  started = Clock.monotonic()
-  while @catch_up().is_held() {
-    left = time - (Clock.monotonic() - started)
-    if left <= 0s { return }
-    tasks.limit_waits(left, () => watcher.wait())
-  }
-}
-
-fn Wrapper.take_turn(self, edit watcher: Watcher, entrant: Entrant, given: Version) {
+fn Wrapper.take_turn(self, edit watcher: Watcher, plugin: Plugin, output: Output, given: Version) {
   // The plugin gets the text that it's being asked about, in its own copy.
   claim before Plugin.run(_, text, private_copy, _) {
     Version.of(text) == given and private_copy == @private_copy()
@@ -282,8 +203,7 @@ fn Wrapper.take_turn(self, edit watcher: Watcher, entrant: Entrant, given: Versi
   text = @folder.text(given)
   var printed = List<u8>()
   turn = @while_open(edit watcher, () => {
-    if not entrant.is_joined { return entrant.plugin.run(text, @private_copy()) }
-    plugins.keep_output(edit printed, pipe => entrant.plugin.run(text, @private_copy(), pipe))
+    output.during(edit printed, pipe => plugin.run(text, @private_copy(), pipe))
   }) catch io.Error { reason: :canceled, .. } {
     TurnResult.failed("was interrupted")
   }
@@ -331,16 +251,6 @@ pub Interrupted is Shown {
 
 // The functions below need the store's lock.
 
-// Records the ending of a joined round whose wrappers were killed, before the file changes and
-// hides it. No round or save depends on this, and `finish` tries again.
-fn settle_untold(document: Document, store: Store) {
-  claim succeeds
-
-  {
-    if store.untold() is some(folder) { _ = catch_up(document, folder) }
-  } catch _ {}
-}
-
 // Brings the round up to date with the file and with who is still there.
 fn catch_up(document: Document, folder: RoundFolder) -> Round { advance(document, folder, no_step) }
 
@@ -364,12 +274,7 @@ fn advance(document: Document, folder: RoundFolder, step: fn(edit Round)) -> Rou
   // The agreement was stored first, so that if this wrapper dies now, the next one finishes the
   // job.
   if state.round.phase is :agreed {
-    conclude(document, folder, edit state) catch e {
-      // A wrapper reports its own trouble, but `finish` only knows what's stored.
-      if not state.round.is_joined() { fail e }
-      state.round.break_off("{e}")
-    }
-
+    conclude_or_break_off(document, folder, edit state)
     folder.save(state)
   }
 
@@ -385,11 +290,6 @@ fn notice_ending(document: Document, folder: RoundFolder, edit state: State) {
   for seat in 0..state.round.members.size {
     if not folder.is_occupied(seat) { state.round.give_up(seat, left_early) }
   }
-}
-
-// Only a joined round is looked at again once all its wrappers have gone.
-fn is_deserted(folder: RoundFolder, round: Round) -> Bool {
-  round.is_joined() and not folder.is_attended()
 }
 
 fn conclude(document: Document, folder: RoundFolder, edit state: State) {
