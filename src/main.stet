@@ -1,7 +1,4 @@
-// turns run [OPTIONS] FILE -- COMMAND...
-// turns join [OPTIONS] FILE -- COMMAND...
-// turns finish FILE
-// turns save FILE
+// What each command does, and the claims that hold for the whole program.
 import cli
 import io
 import settings
@@ -9,12 +6,13 @@ import sockets
 import system
 import unix
 import ./background { Request }
+import ./command_line { RunOptions, Turns, Words }
 import ./copies
 import ./documents { Document }
 import ./names { WorkingFolder }
 import ./plugins { Plugin }
 import ./reports
-import ./rounds { ChangeLimit }
+import ./rounds
 import ./store { Store }
 import ./wrappers { Ending, Entrant }
 
@@ -50,28 +48,6 @@ claim never uses wrappers.drop_ending except [join]
 // No round or save depends on removing what an earlier round left, which may be impossible.
 claim never uses io.remove_tree except [wrappers.tidy_up]
 claim never uses io.Folder.remove_tree except [wrappers.tidy_up, copies.sweep_ignoring_failure]
-
-// Lets the plugins that fire on one save rewrite the file in turn, until all are content.
-type Turns =
-  | run(file: cli.File, command: Words, RunOptions)  // take part in FILE's round, with this plugin
-  | join(file: cli.File, command: Words, RunOptions)  // enter a plugin in FILE's round, and exit
-  | finish(file: cli.File)  // let the joined plugins start, and tell how their round ends
-  | save(file: cli.File)  // save standard input as FILE, and cancel its round
-
-type Words = List<Text> where it.size > 0
-type Timeout = Duration where it > 0s, "has to be more than 0s"
-
-data RunOptions {
-  name: Text?,                    // what reports call the plugin, in place of its command
-  filter: Bool,                   // the plugin reads standard input and prints the new text
-  cwd: cli.File?,                 // the folder that the plugin runs in
-  gather: Duration?,              // how long to wait for other plugins (200ms, or for join 10s)
-  timeout: Timeout = 30s,         // how long each of the plugin's turns may take
-  max_changes: ChangeLimit = 20,  // how often the plugin may change the text in one round
-}
-
-Turns is cli.Cli
-RunOptions is cli.Cli { name as "--name NAME", cwd as "--cwd DIR" }
 
 // The default ignores TMPDIR and XDG_RUNTIME_DIR, since plugins that were launched with different
 // environments still have to meet.
@@ -209,41 +185,6 @@ fn dispatch(turns: Turns) -> u8 {
   }
 }
 
-// cli drops the `--`, and takes every operand after FILE for the command, wherever it stood.
-fn read_command_line() -> Turns {
-  words = Env.args()
-  dashes = words.find_where(word => word == "--")
-  turns = cli.read<Turns>("turns", prints_help: false) catch e {
-    // An option that follows a second operand was meant for the plugin, as in `a.txt sort -h`.
-    is_misplaced = match e.reason {
-      :help | :unknown_option if e.operand_count > 1 => true
-      :help => false
-      :too_few => true
-      else => dashes is none
-    }
-
-    fail if is_misplaced and e.command is "run" | "join" { lacks_dashes() } else { e }
-  }
-
-  :run(_, command, _) | :join(_, command, _) = turns else return turns
-  at = dashes else fail lacks_dashes()
-  if words[at + 1..].map(word => copy word[..]) != command { fail lacks_dashes() }
-  turns
-}
-
-fn lacks_dashes() -> cli.Error {
-  cli.invalid("turns", "run and join need one FILE, then --, then the plugin's command")
-}
-
-// cli can't show a `--`. The other commands' lines are widened to match.
-fn print_help(lines: [LogLine]) -> u8 {
-  for line in lines {
-    Console.print(line.replace("FILE  ", "FILE     ").replace("FILE COMMAND", "FILE -- COMMAND"))
-  }
-
-  0
-}
-
 // Whether `command` is all that follows the first `--`.
 spec fn follows_dashes(command: [Text], words: [system.Setting]) -> Bool {
   dashes = words.size - command.size - 1
@@ -259,10 +200,7 @@ fn main() -> u8 {
   }
 
   if background.is_this_process() { return until_stopped(run_in_background) }
-  turns = read_command_line() catch e {
-    return if e.reason is :help { print_help(e.help) } else { cli.report(e) }
-  }
-
+  turns = command_line.read() catch e { return command_line.report(e) }
   until_stopped(() => dispatch(turns))
 }
 
