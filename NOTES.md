@@ -1,6 +1,7 @@
 # Notes
 
 ## Rules that must always hold
+The limits in README.md say where the program falls short of these.
 1. My file only ever gets a result that every plugin in the round has seen and left unchanged.
 2. A newer save cancels the round, and the round never overwrites it.
 3. If earlier contents come back, the round stops and my saved text stays.
@@ -85,8 +86,7 @@
   can't exchange names can't keep rule 9 for a link that comes between the last look and the rename.
 - Other users, and wrappers with another `TURNS_DIR`, have rounds of their own too, as does a name in another
   case on a disk that ignores case. The first to publish cancels the others, as a newer save would.
-- A file that nobody changed isn't rewritten. One that's read-only, or that another program has open for
-  writing, isn't replaced, and the wrappers exit with 2. A file is another user's if the disk shows any owner but me.
+- A file that nobody changed isn't rewritten. A file is another user's if the disk shows any owner but me.
 - A round leaves only an empty folder where the wrappers meet, though a joined one keeps its texts there for
   as long as its ending is kept. After a kill, the file's next round or `turns save` removes the texts there,
   and any `.turns-…` draft beside the file. A draft that may be a newer save becomes `turns-saved-…`, and one

@@ -143,24 +143,6 @@ front of a relative FILE to make `{file}` absolute. Each plugin of a round may h
 missing or isn't a folder, the wrapper says so and exits with 2 before it enters a round. If DIR goes away
 later, the plugin's next turn fails.
 
-A turn's result may be at most 64 MiB (67,108,864 bytes) longer than the text that it was given, and may
-only be blank (empty, or nothing but ASCII white space) if that was. Otherwise the plugin fails, and your
-saved text stays. A filter that prints more is stopped at once. The saved file's own size has no limit.
-
-A round doesn't replace these files, even if you may write to them. Your saved text stays, and `run` and
-`finish` say why and exit with 2. A round that changes nothing still exits with 0.
-- **Another user's file,** unless you're root and it's on a local disk, since there's no telling otherwise
-  whether a save is still being written to it. There's no telling for your own files on NFS either, but those
-  are replaced, so such a save can be lost there.
-- **A file whose group can't be kept,** as when you aren't in that group.
-
-A plugin isn't sandboxed. If it reaches FILE some other way, as by a name inside a shell script or by
-formatting a whole folder, it edits the real file, and that looks like a newer save. So give a script the
-copy, as in `sh -c 'fmt "$0"' {}`.
-
-A shell's `<(...)` doesn't reach a plugin, which inherits none of the wrapper's other open files. Put
-that text in a file, or write the `<(...)` inside the plugin's own `bash -c`.
-
 **`turns join [OPTIONS] FILE -- COMMAND...`** has `run`'s options, arguments and refusals. It enters the
 plugin in the round for FILE's latest save, and exits with 0 at once, printing nothing, or with 2 if it
 can't. The plugin's wrapper stays in the background until the round is over, with `join`'s folder and
@@ -191,7 +173,7 @@ link in its place. A FILE that's a link from the start is followed.
 
 | Exit code | Meaning |
 |-|-|
-| 0 | The file holds the agreed text, the save is done, the plugin has joined, or `finish` has nothing to tell |
+| 0 | The round left the agreed text in the file, the save is done, the plugin has joined, or `finish` has nothing to tell |
 | 1 | Plugins quarreled |
 | 2 | This wrapper had trouble of its own, such as a wrong option or a full disk, or a joined round's text couldn't be published |
 | 3 | A newer save canceled the round |
@@ -203,6 +185,56 @@ absolute path. They use flock to take turns and to see who is alive, inotify to 
 exchanging rename to publish. src/rounds.stet has the rules, and src/wrappers.stet the loop that
 follows them. src/background.stet starts a joined plugin's wrapper, and src/copies.stet keeps the copies.
 
+## Limits
+
+### Files that a round doesn't replace
+
+For these files your saved text stays, and `run` and `finish` say why and exit with 2. A round that changes
+nothing still exits with 0.
+- A read-only file isn't replaced, unless you're root. Root does replace it.
+- A file that another program has open for writing isn't replaced. On NFS there's no telling, so your own
+  files are replaced anyway, and a save that's still being written can be lost.
+- Another user's file isn't replaced, unless you're root and it's on a local disk. Otherwise there's no telling
+  whether a save is still being written to it.
+- A file whose group can't be kept isn't replaced, as when you aren't in that group.
+
+### Saves at the last moment
+
+To *publish*, a round writes its result to a *draft* beside your file, and swaps the two. If the swap takes out
+a save that your editor has just made, the round swaps again to put that back. If it can't, it keeps the save
+beside the file as `turns-saved-…`, and says so. `turns save` waits for publishing to end, so only an editor's
+own writes run these risks:
+- A save or a symbolic link that comes in that instant can be lost on a disk that can't swap two names, such
+  as NFS. On any disk, a save can be lost if a second write lands on the round's result and builds on it, as
+  with two quick appends.
+- A `turns-saved-…` that's kept while it's still empty can be overwritten by the next one that's kept so.
+- A `chgrp`, `chmod` or `chown` in that instant can be lost if the wrapper is killed just then, if another save
+  is being put back, or if the disk can't swap.
+
+### What plugins can and can't do
+
+- A plugin isn't sandboxed. If it reaches FILE by `{file}`, by a name inside a shell script or by formatting a
+  whole folder, it edits the real file. That counts as a newer save, and stays. So give a script the copy, as
+  in `sh -c 'fmt "$0"' {}`.
+- A shell's `<(...)` doesn't reach a plugin, which inherits none of the wrapper's other open files. Put that
+  text in a file, or write the `<(...)` inside the plugin's own `bash -c`.
+- A turn's result may be at most 64 MiB (67,108,864 bytes) longer than the text that it was given, and may only
+  be blank (empty, or nothing but ASCII white space) if that was. Otherwise the plugin fails. A filter that
+  prints more is stopped at once. The saved file's own size has no limit.
+- A plugin that needs a copy can't run in a folder that you can't write to. Nor can it on a disk with no
+  private folders, such as exFAT or a share that shows your files as someone else's. The wrapper says so, and
+  exits with 2 before it enters a round. A filter with no `{}` needs no copy, and still runs.
+
+### Other limits
+
+- A round with thousands of changes is slow, and can take minutes.
+- `turns save` is less careful than a round. It accepts an empty input, replaces a file that's open for writing,
+  and makes a colleague's file yours. It can change a file's group to yours, if the old one had no more access
+  than everyone else. Of two saves at once, the last to finish wins.
+- `finish` can tell an older save's success, if you've saved again since that round published. It finds no
+  round under the new name of a folder that was renamed after the `join`.
+- Replacing a file clears its setuid and setgid bits, and its other hard links keep the old text.
+
 ## What's proved, and what's tested
 
 The proofs are about one wrapper at a time, and don't cover one that's stopped by a signal. They take the
@@ -212,8 +244,7 @@ tested:
 - that each look, read and write is made on the right file, and that a file's wrappers find the same round
 - the words of reports, and exit codes, apart from `join`'s 0
 
-To *publish*, a round writes its result to a *draft* beside your file, and swaps the two. If the swap took
-out a save that you made at the last moment, it swaps again to put that back. The numbers below are those
+The numbers below are those
 of the rules in NOTES.md.
 
 | Rule | Proved | Only tested |
@@ -238,13 +269,6 @@ of the rules in NOTES.md.
 
 Three things are checked on every call: that a turn doesn't start during another, that a stored text or
 round still has its SHA-256, and that a stored round still keeps its rules.
-
-The proofs don't rule these out:
-- A save that bypasses `turns save` can be lost, and a link that comes at the last moment can be replaced.
-  NOTES.md says when.
-- Publishing clears the setuid and setgid bits, and a `chgrp` or `chmod` at the last moment can be lost.
-  NOTES.md says when.
-- A plugin can reach the file by itself, as the section on commands explains.
 
 The tests run on a simulated machine. They save, remove the file, put a link in its place, run another
 round, stop a wrapper or kill it before each file operation in turn. An editor makes up to three saves
