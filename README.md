@@ -1,22 +1,30 @@
 # turns
 
-A formatter, an import sorter and a header updater all fire on one save, and trample one another. Put
-`turns run FILE --` in front of each. Their wrappers then find each other, and the plugins rewrite
-private copies in turn until nobody wants another change. Only then is the file replaced. If earlier
-contents come back, you're told who is quarreling over which lines, and your saved text stays.
+`turns` is a Linux command that lets several editor plugins rewrite one file without trampling one another.
+It's for anyone whose formatter, import sorter and header updater all fire on the same save.
 
-It's for Linux, and needs no daemon and no configuration. Build it with `stet build -o tmp/turns`, and
-put that file on your PATH.
+You put `turns run FILE --` in front of each plugin's command. Each such process is that plugin's *wrapper*.
+The wrappers for one save find each other and hold a *round*, in which the plugins take turns at rewriting
+private copies. Your file is replaced only when none of them wants another change. If earlier contents come
+back, you're told which plugins are quarreling over which lines, and your saved text stays. There's no daemon
+to start, and nothing to configure.
 
 ## Try it
 
-Three plugins agree:
+Build the program in this folder, put it on your PATH, and go to an empty folder:
+
+    stet build -o tmp/turns
+    export PATH="$PWD/tmp:$PATH"
+    cd "$(mktemp -d)"
+
+Here three plugins fire at once, and agree on a text. `sed -i` edits the copy that it's given, and `sort` is a
+*filter*, which reads the text and prints the new one. `--gather` is how long a wrapper waits for the others.
 
 ```sh
 printf 'import sys  \nimport os\n' > app.py
-turns run --name format app.py -- sed -i 's/ *$//' &
-turns run --name header app.py -- sed -i '1{/^#/!s/^/# (c) Ada\n/}' &
-turns run --name imports --filter app.py -- sort &
+turns run --gather 1s --name format app.py -- sed -i 's/ *$//' &
+turns run --gather 1s --name header app.py -- sed -i '1{/^#/!s/^/# (c) Ada\n/}' &
+turns run --gather 1s --name imports --filter app.py -- sort &
 wait; cat app.py
 ```
 ```text
@@ -25,14 +33,14 @@ import os
 import sys
 ```
 
-Two don't. Every wrapper prints the same report, so two are silenced here. `header` changed the text
-too, but before the cycle, so it isn't blamed.
+In the next example, two plugins can't agree. Every wrapper prints the same report, so all but one are silenced.
+`header` changed the text too, but only before the text began to repeat, so it isn't blamed.
 
 ```sh
 printf 'if ready:\n    go()\n' > app.py
-turns run --name header app.py -- sed -i '1{/^#/!s/^/# (c) Ada\n/}' &
-turns run --name spaces --filter app.py -- expand -t 4 2> /dev/null &
-turns run --name tabs --filter app.py -- unexpand -t 4 --first-only 2> /dev/null &
+turns run --gather 1s --name header app.py -- sed -i '1{/^#/!s/^/# (c) Ada\n/}' &
+turns run --gather 1s --name spaces --filter app.py -- expand -t 4 2> /dev/null &
+turns run --gather 1s --name tabs --filter app.py -- unexpand -t 4 --first-only 2> /dev/null &
 wait
 ```
 ```text
@@ -101,12 +109,11 @@ augroup END
 
 ## Commands
 
-**`turns run [OPTIONS] FILE -- COMMAND...`** takes part in the round for FILE's latest save, and exits
-when that's over. COMMAND runs once for each turn, in the wrapper's environment and, without `--cwd`, its
-folder. It edits a private copy, whose path replaces `{}`, alone or after an argument's first `=`, as in
-`--output={}`. If there's no `{}`, it replaces any argument that leads to FILE, by whatever path or link,
-alone or after its first `=`. If there's none of those either, it's added at the end. Anywhere else inside
-an argument, `{}` and `{file}` stay as they are.
+### `turns run [OPTIONS] FILE -- COMMAND...`
+
+This takes part in the round for FILE's latest save, and exits when that's over. COMMAND runs once for each of
+the plugin's turns, in the wrapper's environment. If any plugin fails, hangs or is killed, the whole round ends,
+and your saved text stays.
 
 The `--` is needed, with exactly one FILE before it, or the wrapper exits with 2 before anything runs.
 Options may stand on either side of FILE. Everything after the first `--` is COMMAND, even another `--`.
@@ -118,24 +125,27 @@ Options may stand on either side of FILE. Everything after the first `--` is COM
 | `--cwd DIR` | The folder that the plugin runs in, or a link to it | the wrapper's own |
 | `--gather TIME` | How long to wait for other plugins. Raise it if yours start far apart, since one that arrives after the end gets a round to itself | 200ms, or for `join` 10s |
 | `--timeout TIME` | How long each of the plugin's turns may take | 30s |
-| `--max-changes N` | How often the plugin may change the text in one round | 20 |
+| `--max-changes N` | How often the plugin may change the text in one round. One more change ends the round | 20 |
+
+**The copy.** The path of the plugin's private copy replaces `{}`, alone or after an argument's first `=`, as in
+`--output={}`. If there's no `{}`, it replaces any argument that leads to FILE, by whatever path or link, alone
+or after its first `=`. If there's none of those either, it's added at the end. Anywhere else inside an
+argument, `{}` and `{file}` stay as they are.
 
 A filter, or a command with `{}`, is refused if any of its arguments leads to FILE, since that could be
-either a label or the text. The wrapper exits with 2 before it joins a round, and the plugin never runs.
+either a label or the text. The wrapper exits with 2 before it enters a round, and the plugin never runs.
 
 The copy has the file's name, and is in a private folder below the file's own, inside `.turns.copies-…`,
 which is there only during a turn. So a tool that looks upward for its settings finds the ones that it would
-for the file. If that folder can't be made, as where you can't write, the wrapper says so and exits with 2
-before it enters a round. A filter with no `{}` gets no copy, and needs no such folder. After a kill, the
-file's next round or `turns save` removes what was left. To hide it from git or a watcher, ignore `.turns*`.
+for the file. After a kill, the file's next round or `turns save` removes the copy that was left. To hide
+these from git or a watcher, ignore `.turns*`.
 
-If a tool's settings go by the file's exact path, or it only reads standard input, give it `{file}` as a
-label: `turns run --filter app.js -- prettier --stdin-filepath {file}`.
-Alone or after an argument's first `=`, that becomes FILE, for any plugin: exactly as you typed it, unless
-there's a `--cwd`. It doesn't count as a `{}`. A plugin that opens it reaches the real file, which still
-holds what was saved.
+**The file's name.** If a tool's settings go by the file's exact path, or it only reads standard input, give
+it `{file}` as a label: `turns run --filter app.js -- prettier --stdin-filepath {file}`. Alone or after an
+argument's first `=`, that becomes FILE, for any plugin: exactly as you typed it, unless there's a `--cwd`. It
+doesn't count as a `{}`. A plugin that opens it reaches the real file, which still holds what was saved.
 
-If a tool finds its settings from the folder that it runs in, name that folder with `--cwd`:
+**The plugin's folder.** If a tool finds its settings from the folder that it runs in, name that with `--cwd`:
 `turns run --filter --cwd proj proj/src/a.txt -- sed -f rules.sed`. COMMAND then runs as if a shell had
 changed to DIR first, so `./fmt.sh` and `rules.sed` are the ones in DIR, and it's from DIR that an argument
 leads to FILE or doesn't. DIR and FILE themselves are taken from the wrapper's own folder, which is put in
@@ -143,10 +153,12 @@ front of a relative FILE to make `{file}` absolute. Each plugin of a round may h
 missing or isn't a folder, the wrapper says so and exits with 2 before it enters a round. If DIR goes away
 later, the plugin's next turn fails.
 
-**`turns join [OPTIONS] FILE -- COMMAND...`** has `run`'s options, arguments and refusals. It enters the
-plugin in the round for FILE's latest save, and exits with 0 at once, printing nothing, or with 2 if it
-can't. The plugin's wrapper stays in the background until the round is over, with `join`'s folder and
-environment but none of its streams, and outlives the hook's shell and terminal.
+### `turns join [OPTIONS] FILE -- COMMAND...`
+
+This has `run`'s options, arguments and refusals. It enters the plugin in the round for FILE's latest save,
+and exits with 0 at once, printing nothing, or with 2 if it can't. The plugin's wrapper stays in the
+background until the round is over, with `join`'s folder and environment but none of its streams, and outlives
+the hook's shell and terminal.
 
 A joined plugin holds its round so that later hooks can get in, and no new turn starts until:
 - `turns finish FILE` is called,
@@ -156,34 +168,35 @@ A joined plugin holds its round so that later hooks can get in, and no new turn 
 After either of the first two, a later `join` enters that round without holding it. `finish` doesn't cut
 a `run`'s own gathering short.
 
-**`turns finish FILE`** is about the file's last round that any plugin entered by `join`. It ends the hold,
-waits until the round is over, and gives the report and exit code that `run` would. Stopping it doesn't
-stop the round. If a joined plugin's turn failed, `finish` first prints on standard error the last 64 KiB
-(65,536 bytes) that the plugin printed in that turn, on either stream, apart from a filter's text. Anything
-else that a joined plugin prints is dropped.
+### `turns finish FILE`
 
-If the round is over already, `finish` tells its ending just the same. An ending is kept until a `finish`
-has told it, or a later `join` enters another round for the file. Neither `run` nor `turns save` uses it
-up, and every `finish` that's waiting when the round ends tells it. With nothing to tell, `finish` exits
-with 0 at once and prints nothing, or with 2 if FILE doesn't exist.
+This is about the file's last round that any plugin entered by `join`. It ends the hold, waits until the round
+is over, and gives the report and exit code that `run` would. Stopping it doesn't stop the round. If a joined
+plugin's turn failed, `finish` first prints on standard error the last 64 KiB (65,536 bytes) that the plugin
+printed in that turn, on either stream, apart from a filter's text. Anything else that a joined plugin prints
+is dropped.
 
-**`turns save FILE`** saves its standard input as FILE, and cancels the round that's under way. An editor
-that writes the file itself cancels the round too, and so does removing the file or putting a symbolic
-link in its place. A FILE that's a link from the start is followed.
+The report and the exit code are the round's *ending*. If the round is over already, `finish` tells its ending
+just the same. An ending is kept until a `finish` has told it, or a later `join` enters another round for the
+file. Neither `run` nor `turns save` uses it up, and every `finish` that's waiting when the round ends tells
+it. With nothing to tell, `finish` exits with 0 at once and prints nothing, or with 2 if FILE doesn't exist.
 
-| Exit code | Meaning |
+### `turns save FILE`
+
+This saves its standard input as FILE, and cancels the round that's under way. An editor that writes the file
+itself cancels the round too, and so does removing the file or putting a symbolic link in its place. A FILE
+that's a link from the start is followed.
+
+### Exit codes
+
+| Code | Meaning |
 |-|-|
-| 0 | The round left the agreed text in the file, the save is done, the plugin has joined, or `finish` has nothing to tell |
-| 1 | Plugins quarreled |
-| 2 | This wrapper had trouble of its own, such as a wrong option or a full disk, or a joined round's text couldn't be published |
-| 3 | A newer save canceled the round |
-| 4 | A plugin failed, or its wrapper left early |
-| 5 | The text never settled, though it never repeated |
-
-Wrappers meet in the private folder /tmp/turns-UID, or in `$TURNS_DIR` if they all set that to one
-absolute path. They use flock to take turns and to see who is alive, inotify to wake each other, and an
-exchanging rename to publish. src/rounds.stet has the rules, and src/wrappers.stet the loop that
-follows them. src/background.stet starts a joined plugin's wrapper, and src/copies.stet keeps the copies.
+| 0 | The round left the agreed text in the file, the save is done, the plugin has joined, or `finish` has nothing to tell. |
+| 1 | Plugins quarreled. |
+| 2 | This command had trouble of its own, such as a wrong option or a full disk, or the agreed text couldn't be put in the file. |
+| 3 | A newer save canceled the round. |
+| 4 | A plugin failed, or its wrapper left early. |
+| 5 | A plugin went over its `--max-changes`, though the text never repeated. |
 
 ## Limits
 
@@ -229,50 +242,110 @@ own writes run these risks:
 
 - A round with thousands of changes is slow, and can take minutes.
 - `turns save` is less careful than a round. It accepts an empty input, replaces a file that's open for writing,
-  and makes a colleague's file yours. It can change a file's group to yours, if the old one had no more access
-  than everyone else. Of two saves at once, the last to finish wins.
+  and makes a colleague's file yours. A group that you aren't in becomes yours too, if it had the same access as
+  everyone else. Of two saves at once, the last to finish wins.
 - `finish` can tell an older save's success, if you've saved again since that round published. It finds no
   round under the new name of a folder that was renamed after the `join`.
 - Replacing a file clears its setuid and setgid bits, and its other hard links keep the old text.
 
-## What's proved, and what's tested
+## What's proved, and what's only tested
 
 The proofs are about one wrapper at a time, and don't cover one that's stopped by a signal. They take the
-system's answers as given, and two texts with one SHA-256 as the same. For every rule, these parts are only
-tested:
-- reading the command line, apart from rule 14, and passing its settings on to the plugin's turns
-- that each look, read and write is made on the right file, and that a file's wrappers find the same round
-- the words of reports, and exit codes, apart from `join`'s 0
+system's answers as given, and two texts with one SHA-256 as the same. They don't rule out the limits above.
 
-The numbers below are those
-of the rules in NOTES.md.
+### Proved
 
-| Rule | Proved | Only tested |
-|-|-|-|
-| 1. Only an agreed result | A text is published only if every plugin in the round left it unchanged in a turn of its own. Each turn's copy, and a filter's input, is the round's current text. A turn counts only if the plugin exited with 0, and its result is the very bytes that were printed or read back. | That the plugin is given the path of that copy. That an agreed text does get published. |
-| 2. A newer save, through `turns save` or a new wrapper | `turns save` succeeds only if it has written all of its input, byte for byte, and ended every round that it found. A round that's over stays over, and publishes nothing. A wrapper only joins a round for the very save that it read. | Finding the rounds that are under way. That saving, touching or removing the file yourself ends a round early. |
-| 2. A newer save, during publishing | A round replaces the file only if its last look found the save that it began with. It replaces another user's file only if the system could say whether that was being written. If the swaps take out newer saves, the last of them is put back, unless the file has been removed or publishing fails. What a swap took out counts as a newer save if it's seen to be open for writing, and a failure doesn't remove it. A finished draft that's found later is removed only if it holds the old save or the result, and nobody is seen writing to it. | That a save that can't be put back is kept. That a draft is compared with its own round's texts. That rounds which meet in different folders don't harm each other. |
-| 3. Quarrels | A round is a quarrel exactly when earlier contents have come back, and it then publishes nothing. | |
-| 4. Blame | The blamed plugins are exactly those that changed the text between its first appearance and its return. None is listed twice. | That the report names them all, and shows each of their changes. |
-| 5. Turns on private copies | Only that a lock is taken before a round is read or changed, or the file is written. | That all of a file's wrappers take the same lock, and hold it throughout. That the file stays whole through signals, kills, disk faults and power loss. |
-| 6. Deaths | Only that trouble with removing an old round's files never makes a command fail. | That a plugin or wrapper that fails, hangs or dies releases the others, and that the next round works. |
-| 7. Blank or huge results | A turn can't add more than 64 MiB, and that limit is set on reading its result. It can't leave a blank text, unless its text was blank. | That results within those limits are accepted, and that a filter which prints too much is stopped at once. |
-| 8. Arguments | An argument is kept as written only if it was found not to lead to the file, alone or after its first `=`. The file's name is filled in only where you wrote `{file}`. | Working out where an argument leads, from DIR too, and making a name absolute. Filling in `{}`, and that the plugin is started with the arguments that were checked. Which commands are refused, and that they join no round. |
-| 9. Links | A round replaces the file only if its last look found no link there. A link that a swap takes out is put back like a newer save, and is never removed as a leftover draft. | |
-| 10. Joining and holding | `join` exits with 0 only if its wrapper answers that the plugin is in an open round, and the wrapper answers so only once that's stored. No turn starts while a `run` is gathering. Nor does one while a joined plugin is, unless `finish` or a `run` has ended the hold, which then stays ended. | That the request and the answer pass between the two processes, and that the wrapper outlives its hook. That each plugin gathers for as long as it should. |
-| 11. Endings | `finish` tells the ending that it found in the round, or else reports trouble. That ending is a success only if every plugin left the round's text unchanged, though you may have saved again since. `finish` uses an ending up only after trying to print it. A round's files are removed only if no `finish` was found to need them. | That `finish` finds the last joined round, and that its ending is kept until it's told or replaced. The ending of a round whose wrappers were killed. A failed turn's output. |
-| 12. Folders | A plugin with `--cwd` starts each turn in the folder that was found for DIR, after a check that it's still there. Any other plugin starts in its wrapper's folder. | Finding the folder and checking it, and so which DIRs are refused. That the program and the copy are found from there. |
-| 13. The same file | With or without `--cwd`, `run` and `join` choose their file by looking up FILE as it was typed. | That the round then keeps to that file, and not one of the same name in DIR. |
-| 14. The `--` | The command that a plugin is made from is exactly the words after the first `--`. Without one, no plugin is made. | That FILE is the only other operand, and that a right command line is accepted. |
-| 15. Copies | A copy is only written after two folders, its own and `.turns.copies-…`, were found to be yours and closed to everyone else. | That the copy is in those folders, and that they're directly below the file's. That nothing of it stays, and the refusal where it can't be made. |
-| 16. The group | On a disk that can swap, a result counts as published only if what it took out had the same group as the draft. Otherwise that's put back like a newer save. | That a file whose group can't be kept is refused before any swap. The same on a disk that can't swap. |
+- **Only an agreed text is published.** Every plugin in the round has left it unchanged in a turn of its own.
+  Each turn's copy, and a filter's input, is the round's current text. A turn counts only if the plugin exited
+  with 0, and its result is the very bytes that were printed or read back.
+- **`turns save` ends the rounds that it finds.** It succeeds only if it has written all of its input, byte for
+  byte, and ended each of them. A round that's over stays over, and publishes nothing. A wrapper only enters a
+  round for the very save that it read.
+- **Publishing gives way to a newer save.** A round replaces the file only if its last look found the save that
+  it began with, and no symbolic link. It replaces another user's file only if the system could say whether that
+  was being written. If the swaps take out newer saves or links, the last of them is put back, unless the file
+  has been removed or publishing fails. What a swap took out counts as a newer save if it's seen to be open for
+  writing, and a failure doesn't remove it. A finished draft that's found later is removed only if it's a file
+  that holds the old save or the result, and nobody is seen writing to it.
+- **Publishing keeps the file's group, on a disk that can swap.** A result counts as published only if what it
+  took out had the same group as the draft. Otherwise that's put back like a newer save.
+- **Quarrels are found, and the right plugins are blamed.** A round is a quarrel exactly when earlier contents
+  have come back, and it then publishes nothing. The blamed plugins are exactly those that changed the text
+  between its first appearance and its return, and none is listed twice.
+- **No turn blanks the text or adds more than 64 MiB.** It can leave a blank text only if it was given one, and
+  the size limit is set on reading its result.
+- **No word before `--` is run.** A plugin is made from exactly the words after the first `--`. Without one, no
+  plugin is made.
+- **An argument is kept as written only if it was found not to lead to your file,** alone or after its first `=`.
+  The file's name is filled in only where you wrote `{file}`.
+- **A plugin starts in the right folder.** With `--cwd`, that's the one that was found for DIR, after a check that
+  it's still there. Otherwise it's the wrapper's. Either way, `run` and `join` choose their file by looking up
+  FILE as it was typed.
+- **A copy is written only after two folders were found to be yours and closed to everyone else.** Those are its
+  own and `.turns.copies-…`.
+- **`join` exits with 0 only if its wrapper answers that the plugin is in an open round,** and the wrapper answers
+  so only once that's stored.
+- **No turn starts while a `run` is gathering.** Nor does one start while a joined plugin is, unless `finish` or a
+  `run` has ended the hold, which then stays ended.
+- **`finish` tells the ending that it found in the round, or else reports trouble.** That ending is a success only
+  if every plugin left the round's text unchanged. `finish` uses an ending up only after trying to print it. A
+  round's files are removed only if no `finish` was found to need them.
+- **A lock is taken** before a round is read or changed, or the file is written.
+- **Trouble with removing an old round's files never makes a command fail.**
 
-Three things are checked on every call: that a turn doesn't start during another, that a stored text or
+Three more things are checked on every call: that a turn doesn't start during another, that a stored text or
 round still has its SHA-256, and that a stored round still keeps its rules.
+
+### Only tested
+
+- **Working together.** It's only tested that a file's wrappers find the same round, take the same lock and hold
+  it throughout, and that rounds which meet in different folders don't harm each other. The same goes for making
+  each look, read and write on the right file, and not on one of the same name in DIR.
+- **Getting the job done.** It's only tested that a right command line is accepted, that its options reach the
+  plugin's turns, that a result within the limits is accepted, and that an agreed text does get published.
+- **Failures.** It's only tested that the file stays whole through signals, kills, disk faults and power loss, that
+  a plugin or wrapper which fails, hangs or dies releases the others, and that the next round works. The same goes
+  for stopping a filter that prints too much.
+- **Newer saves.** It's only tested that `turns save` finds the rounds that are under way, and that saving, touching
+  or removing the file yourself ends a round early. The same goes for keeping a save that can't be put back, and
+  for comparing a draft with its own round's texts.
+- **The group.** It's only tested that a file whose group can't be kept is refused before any swap, and that the
+  group is kept on a disk that can't swap.
+- **Arguments and folders.** Working out where an argument or DIR leads, making a name absolute and filling in `{}`
+  are only tested. So it's only tested which commands are refused, a second FILE among them, and that they enter no
+  round. The same goes for starting the plugin with the arguments that were checked, and for finding its program
+  from DIR.
+- **Copies.** It's only tested that the plugin is given the path of its copy, that the copy is in the two private
+  folders, and that those are directly below the file's. The same goes for removing it, and for the refusal where
+  it can't be made.
+- **`join` and `finish`.** It's only tested that `join` and its wrapper hear each other, that the wrapper outlives
+  its hook, and that each plugin gathers for as long as it should. The same goes for finding the last joined round,
+  keeping its ending until it's told or replaced, the ending of a round whose wrappers were killed, and a failed
+  turn's output.
+- **Reports.** Their words are only tested, including that they name every blamed plugin and show each of its
+  changes. So are the exit codes, apart from `join`'s 0.
 
 The tests run on a simulated machine. They save, remove the file, put a link in its place, run another
 round, stop a wrapper or kill it before each file operation in turn. An editor makes up to three saves
-around the exchanges, or one that's followed by a failing disk. The faults of a round with two wrappers
+around the swaps, or one that's followed by a failing disk. The faults of a round with two wrappers
 are sampled, as are those of a `join` and its `finish`, and those of one wrapper are all tried. A `join`, its
 round and a `finish` are each killed before every file operation. The scripts in test/ use real processes,
-and run the examples for Vim.
+and run the examples above, including the one for Vim.
+
+## Working on the program
+
+Wrappers meet in the private folder /tmp/turns-UID, or in `$TURNS_DIR` if they all set that to one absolute path.
+They use flock to take turns and to see who is alive, inotify to wake each other, and an exchanging rename to
+publish. NOTES.md has the rules that a change has to keep. To check one, run `stet prove --thorough`, and then
+`stet test --thorough --scripts`.
+
+| In src/ | What it does |
+|-|-|
+| main.stet, command_line.stet | They read the command line, and carry out each command. |
+| rounds.stet, reports.stet | They decide whose turn it is and how a round ends, and put that in words. |
+| wrappers.stet | It takes a wrapper through a round. |
+| joined.stet, background.stet | They add what `join` and `finish` need, and start a joined plugin's wrapper. |
+| store.stet, versions.stet | They keep the rounds and their texts where the wrappers meet. |
+| plugins.stet, copies.stet | They run a plugin for one turn, on its private copy. |
+| documents.stet, names.stet | They publish to your file, and work out where names lead. |
+| scenes/ | It has the tests of the whole program, by subject. A module's own tests are beside it. |

@@ -1,20 +1,27 @@
 #!/bin/sh
-# Runs README.md's examples for editors that wait for each hook, with the built program, $PROGRAM.
+# Runs README.md's examples, with the built program, $PROGRAM.
 . "$(dirname "$0")/helpers.sh"
 mkdir bin
 ln -s "$PROGRAM" bin/turns
 PATH="$PWD/bin:$PATH"
 
-# block LANGUAGE prints that block of the section.
+# block LANGUAGE [N] prints README.md's first block in that language, or its Nth.
 block() {
-  sed -n '/^## If your editor waits/,/^## Commands/p' "$(dirname "$0")/../README.md" |
-    sed -n "/^\`\`\`$1\$/,/^\`\`\`\$/p" | sed '1d;$d'
+  awk -v start="\`\`\`$1" -v wanted="${2:-1}" '
+    $0 == "```" { inside = 0 }
+    inside
+    $0 == start && ++seen == wanted { inside = 1 }' "$(dirname "$0")/../README.md"
 }
 
-echo "the shell's example prints what's shown"
-block sh | sh > printed 2>&1
-expect_log undoing printed
-block text | cmp - printed
+echo "each of the shell's examples prints what's shown"
+n=0
+for telltale in 'import os' undoing undoing; do
+  n=$((n + 1))
+  block sh $n | sh > printed 2>&1
+  expect_log "$telltale" printed
+  block text $n | cmp - printed
+done
+[ -z "$(block sh $((n + 1)))" ] || fail "an example wasn't run"
 
 if ! command -v vim > /dev/null || ! command -v script > /dev/null; then
   skip "the vimrc needs vim and script"
